@@ -1,0 +1,47 @@
+// Pallets, and the trailer that carries them.
+
+pub type Centimetres = Int where it >= 1
+pub type Kilograms = Int where it >= 1
+
+// Its height and weight include the pallet itself. It may be turned to stand either way.
+pub data Pallet {
+  id: Text,
+  length_cm: Centimetres,
+  width_cm: Centimetres,
+  height_cm: Centimetres,
+  weight_kg: Kilograms,
+  // Whether others may stand on it. A wrong guess is costly, so it has no default.
+  stackable: Bool,
+  max_load_kg: Kilograms? = none,  // The most that all the pallets above it may weigh.
+  floor_only: Bool = false,        // Whether it must not stand on another.
+}
+
+// The sizes are those of the inside. The defaults describe a standard curtainsider.
+pub data Trailer {
+  length_cm: Centimetres = 1360,
+  width_cm: Centimetres = 245,
+  height_cm: Centimetres = 270,
+  payload_kg: Kilograms = 24_000,
+}
+
+// The floor that something covers, whichever way it's turned.
+pub data Footprint { long_cm: Centimetres, short_cm: Centimetres } where short_cm <= long_cm
+
+pub fn Footprint.area(self) -> i128 { i128(@long_cm) * @short_cm }
+
+pub fn Pallet.footprint(self) -> Footprint {
+  Footprint { long_cm: max(@length_cm, @width_cm), short_cm: min(@length_cm, @width_cm) }
+}
+
+// Totals are i128s, so that no input can overflow them.
+pub fn total_weight(pallets: [Pallet]) -> i128 {
+  claim result == pallets.sum(pallet => pallet.weight_kg)
+
+  pallets.sum(pallet => i128(pallet.weight_kg))
+}
+
+pub fn total_height(pallets: [Pallet]) -> i128 {
+  claim result == pallets.sum(pallet => pallet.height_cm)
+
+  pallets.sum(pallet => i128(pallet.height_cm))
+}

@@ -1,0 +1,37 @@
+// Values that the tests of several modules share.
+import ./cargo { Centimetres, Kilograms, Pallet }
+
+// A stackable euro pallet.
+pub fn euro(id: Str, height_cm: Centimetres = 100, weight_kg: Kilograms = 300) -> Pallet {
+  Pallet { id, length_cm: 120, width_cm: 80, height_cm, weight_kg, stackable: true }
+}
+
+pub fn unstackable(take pallet: Pallet) -> Pallet { Pallet { ..pallet, stackable: false } }
+
+pub type Step = Int where 1 <= it <= 6
+
+// A pallet to generate. Its numbers are coarse, so that ties and exact fits are common.
+pub data Sketch {
+  length: Step,
+  width: Step,
+  height: Step,
+  weight: Step,
+  max_load: Step?,
+  mark: Step,
+}
+
+pub fn pallets_from(sketches: [Sketch]) -> List<Pallet> {
+  List.filled_by(sketches.size, at => {
+    sketch = sketches[at]
+    Pallet {
+      id: "P{at}",
+      length_cm: 40 + 20 * sketch.length,
+      width_cm: 40 + 20 * sketch.width,
+      height_cm: 30 * sketch.height,
+      weight_kg: 150 * sketch.weight,
+      stackable: sketch.mark is not 4 | 5,
+      max_load_kg: sketch.max_load.map(load => Kilograms(150 * load)),
+      floor_only: sketch.mark is 5 | 6,
+    }
+  })
+}

@@ -1,0 +1,131 @@
+// Puts pallets on top of each other, where that's permitted.
+import ./cargo { Centimetres, Footprint, Pallet, total_height, total_weight }
+
+// Pallets from the floor upward, with their long sides parallel. A lone pallet is a stack too.
+pub type Stack { pub readonly pallets: List<Pallet> } where pallets.size >= 1
+  // Nothing stands on an unstackable pallet, and a floor-only pallet stands on nothing.
+  claim every level in 1..@pallets.size {
+    @pallets[level - 1].stackable and not @pallets[level].floor_only
+  }
+  // No pallet overhangs the one below it.
+  claim every level in 1..@pallets.size { lies_within(@pallets[level], @pallets[level - 1]) }
+  // No pallet bears more than its limit.
+  claim every level in 0..@pallets.size {
+    if @pallets[level].max_load_kg is some(limit) {
+      @pallets[level + 1..].sum(above => above.weight_kg) <= limit
+    }
+  }
+
+spec fn lies_within(upper: Pallet, lower: Pallet) -> Bool {
+  (upper.length_cm <= lower.length_cm and upper.width_cm <= lower.width_cm)
+    or (upper.length_cm <= lower.width_cm and upper.width_cm <= lower.length_cm)
+}
+
+pub spec fn Stack.height(self) -> Int { @pallets.sum(pallet => pallet.height_cm) }
+
+pub spec fn times_stacked(stacks: [Stack], pallet: Pallet) -> Int {
+  stacks.sum(stack => stack.pallets.count_of(pallet))
+}
+
+pub fn Stack.new(take pallet: Pallet) -> Stack { Stack { pallets: [pallet] } }
+
+pub fn Stack.footprint(self) -> Footprint { @pallets[0].footprint() }
+
+fn may_stand_on(upper: Pallet, lower: Pallet) -> Bool {
+  lower.stackable
+    and not upper.floor_only
+    and upper.footprint().long_cm <= lower.footprint().long_cm
+    and upper.footprint().short_cm <= lower.footprint().short_cm
+}
+
+fn can_bear(pallet: Pallet, load_kg: i128) -> Bool {
+  load_kg <= (pallet.max_load_kg else return true)
+}
+
+// Whether the pallet may go in at this level, lifting those that are there and above.
+fn Stack.admits_at(self, level: Size, pallet: Pallet) -> Bool {
+  require level <= @pallets.size
+
+  (level == 0 or may_stand_on(pallet, @pallets[level - 1]))
+    and (level == @pallets.size or may_stand_on(@pallets[level], pallet))
+    and can_bear(pallet, total_weight(@pallets[level..]))
+    and every below in 0..level {
+      can_bear(@pallets[below], total_weight(@pallets[below + 1..]) + pallet.weight_kg)
+    }
+}
+
+// Returns the lowest permitted level that has only lighter pallets above it, or failing that the
+// highest permitted one, so that weight stays low.
+fn Stack.level_for(self, pallet: Pallet) -> Size? {
+  claim if result is some(level) { level <= @pallets.size and @admits_at(level, pallet) }
+
+  var found: Size? = none
+  for level in 0..=@pallets.size {
+    if not @admits_at(level, pallet) { continue }
+    found = level
+    if @pallets[level..].all(above => above.weight_kg < pallet.weight_kg) { break }
+  }
+
+  found
+}
+
+// Returns false if the stack has no place for the pallet.
+fn Stack.add(edit self, pallet: Pallet, roof_cm: Centimetres) -> Bool {
+  claim if result { @height() <= roof_cm } else { self == old self }
+  claim if result {
+    every other: Pallet {
+      @pallets.count_of(other) == (old @pallets).count_of(other) + [pallet].count_of(other)
+    }
+  }
+
+  if total_height(@pallets) + pallet.height_cm > roof_cm { return false }
+  level = @level_for(pallet) else return false
+  @pallets.insert(level, pallet)
+  true
+}
+
+fn add_to_first_with_room(edit stacks: List<Stack>, pallet: Pallet, roof_cm: Centimetres) {
+  proved require pallet.height_cm <= roof_cm, every stack in stacks { stack.height() <= roof_cm }
+  claim every stack in stacks { stack.height() <= roof_cm }
+  claim every other: Pallet {
+    times_stacked(stacks, other) == times_stacked(old stacks, other) + [pallet].count_of(other)
+  }
+
+  for at in 0..stacks.size {
+    if stacks[at].add(pallet, roof_cm) { return }
+  }
+
+  stacks.push(Stack(pallet))
+}
+
+// Pallets that can only be a top or a bottom come first. Otherwise the rest would pair off with
+// each other, and leave these to stand alone. The id only makes ties independent of input order.
+fn awkward_first(pallets: [Pallet]) -> List<Pallet> {
+  claim is_permutation(result, pallets)
+
+  pallets.sorted_by(
+    pallet => (
+      pallet.stackable and not pallet.floor_only,
+      -pallet.footprint().area(),
+      -pallet.height_cm,
+      -pallet.weight_kg,
+      pallet.id[..],
+    )
+  )
+}
+
+pub fn stack_up(pallets: [Pallet], roof_cm: Centimetres) -> List<Stack> {
+  require every pallet in pallets { pallet.height_cm <= roof_cm }
+  claim every pallet: Pallet { times_stacked(result, pallet) == pallets.count_of(pallet) }
+  claim every stack in result { stack.height() <= roof_cm }
+
+  var stacks = List<Stack>()
+  queue = awkward_first(pallets)
+  for at, pallet in queue {
+    invariant every other: Pallet { times_stacked(stacks, other) == queue[..at].count_of(other) }
+
+    add_to_first_with_room(edit stacks, pallet, roof_cm)
+  }
+
+  stacks
+}

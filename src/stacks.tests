@@ -1,0 +1,48 @@
+import ./samples { Sketch, euro, pallets_from, unstackable }
+
+// Shows each stack from the floor upward, as in "a/b c".
+fn stacked(pallets: [Pallet]) -> Text {
+  stack_up(pallets, 270).map(stack => stack.pallets.map(pallet => pallet.id).join("/")).join(" ")
+}
+
+test "a stack may reach the roof, but not pass it" {
+  expect stacked([euro("a", 90), euro("b", 90), euro("c", 90)]) == "a/b/c"
+  expect stacked([euro("a", 91), euro("b", 90), euro("c", 90)]) == "a/b c"
+}
+
+test "nothing goes on an unstackable pallet, but it may ride on top" {
+  expect stacked([unstackable(euro("a")), unstackable(euro("b"))]) == "a b"
+  expect stacked([unstackable(euro("a")), euro("b")]) == "b/a"
+}
+
+test "pallets that can go anywhere are paired with those that can't" {
+  free = [euro("a"), euro("b")]
+  others = [euro("x"), euro("y")]
+  expect stacked(others.map(pallet => unstackable(pallet)) + free) == "a/x b/y"
+  expect stacked(others.map(pallet => Pallet { ..pallet, floor_only: true }) + free) == "x/a y/b"
+}
+
+test "tall pallets are paired with short ones" {
+  expect stacked([euro("a"), euro("b"), euro("x", 170), euro("y", 170)]) == "x/a y/b"
+}
+
+test "the heavier pallet goes lower" {
+  expect stacked([euro("a", 90, 100), euro("b", 80, 500), euro("c", 70, 300)]) == "b/c/a"
+}
+
+test "a pallet is turned to match the one below, and never overhangs it" {
+  expect stacked([euro("a"), Pallet { ..euro("b"), length_cm: 80, width_cm: 120 }]) == "a/b"
+  expect stacked([euro("a"), Pallet { ..euro("b"), length_cm: 90, width_cm: 90 }]) == "a b"
+}
+
+test "a load limit counts everything above the pallet" {
+  base = Pallet { ..euro("a", 50), floor_only: true }
+  rest = [euro("b", 50), euro("c", 50)]
+  expect stacked([Pallet { ..base, max_load_kg: 600 }, rest[0], rest[1]]) == "a/b/c"
+  expect stacked([Pallet { ..base, max_load_kg: 599 }, rest[0], rest[1]]) == "a/b c"
+}
+
+test "the order of the pallets makes no difference" (sketches: List<Sketch>) {
+  pallets = pallets_from(sketches)
+  expect stacked(pallets) == stacked(pallets.reversed())
+}

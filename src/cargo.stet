@@ -29,6 +29,19 @@ pub data Footprint { long_cm: Centimetres, short_cm: Centimetres } where short_c
 
 pub fn Footprint.area(self) -> i128 { i128(@long_cm) * @short_cm }
 
+// How much of the trailer's length and width it takes in a row of a given length. It stands
+// lengthwise if the row is long enough, since that leaves the most room beside it.
+pub fn Footprint.along(self, row_cm: Centimetres) -> Centimetres {
+  if @long_cm <= row_cm { @long_cm } else { @short_cm }
+}
+
+pub fn Footprint.across(self, row_cm: Centimetres) -> Centimetres {
+  // The two are the footprint's own sides, one each.
+  claim max(result, @along(row_cm)) == @long_cm and min(result, @along(row_cm)) == @short_cm
+
+  if @long_cm <= row_cm { @short_cm } else { @long_cm }
+}
+
 pub fn Pallet.footprint(self) -> Footprint {
   Footprint { long_cm: max(@length_cm, @width_cm), short_cm: min(@length_cm, @width_cm) }
 }

@@ -78,18 +78,52 @@ fn shortest_patterns(lots: [Lot], width_cm: Centimetres) -> List<Pattern> {
   patterns
 }
 
-// The largest footprints come first.
-fn lots_of(footprints: [Footprint]) -> List<Lot> {
-  var counts = Map<Footprint, Int>()
-  for footprint in footprints { counts.increment(footprint) }
-  counts
-    .map((footprint, count) => Lot { footprint, count })
-    .sorted_by(lot => (-lot.footprint.long_cm, -lot.footprint.short_cm))
+// Takes footprints off the end of the list, for as long as the batch stays within the limit.
+fn take_batch(edit waiting: List<Footprint>, max_selections: Int) -> List<Lot> {
+  var lots = List<Lot>()
+  while waiting.last() is some(footprint) {
+    var grown = lots
+    match lots.find_where(lot => lot.footprint == footprint) {
+      some(at) => grown[at].count += 1
+      none => grown.push(Lot { footprint, count: 1 })
+    }
+
+    if selection_count(grown) > max_selections { break }
+    lots = grown
+    _ = waiting.pop()
+  }
+
+  lots
 }
 
-// Returns rows that have one place for each of the footprints.
-pub fn find_patterns(footprints: [Footprint], width_cm: Centimetres) -> List<Pattern> {
-  require every footprint in footprints { footprint.short_cm <= width_cm }
+fn Pattern.empty_area(self, width_cm: Centimetres) -> i128 {
+  i128(@length_cm) * width_cm - @lots.sum(lot => lot.footprint.area() * lot.count)
+}
 
-  shortest_patterns(lots_of(footprints), width_cm)
+// Returns rows that have one place for each of the footprints. They're the shortest possible if the
+// footprints make one batch. The work grows exponentially with a batch's variety, and the default
+// limit covers 14 different footprints, or 40 stacks in any mix of four.
+pub fn find_patterns(
+  footprints: [Footprint],
+  width_cm: Centimetres,
+  max_selections: Int = 1 << 14,
+) -> List<Pattern> {
+  require every footprint in footprints { footprint.short_cm <= width_cm }
+  require max_selections >= 2
+
+  var patterns = List<Pattern>()
+  var waiting = footprints.sorted_by(footprint => (footprint.long_cm, footprint.short_cm))
+  while not waiting.is_empty() {
+    var rows = shortest_patterns(take_batch(edit waiting, max_selections), width_cm)
+
+    // The emptiest row goes back, since the next batch may be able to fill it.
+    if not waiting.is_empty() and rows.size > 1 {
+      emptiest = rows.find_max_by(row => row.empty_area(width_cm)) else never
+      for lot in rows.remove(emptiest).lots { waiting.grow_by(lot.count, lot.footprint) }
+    }
+
+    patterns.append(rows)
+  }
+
+  patterns
 }

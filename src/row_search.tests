@@ -56,3 +56,20 @@ test "no arrangement in rows is shorter" (sketches: Few, width_cm: Width) {
   footprints = pallets_from(sketches).map(pallet => pallet.footprint())
   expect floor_length(footprints, width_cm) == by_brute_force(footprints, [], width_cm)
 }
+
+type BatchLimit = Int where 2 <= it <= 64
+
+test "batches give each footprint one place" (sketches: List<Sketch>, limit: BatchLimit) {
+  footprints = pallets_from(sketches).map(pallet => pallet.footprint())
+  lots = find_patterns(footprints, 245, limit).flat_map(pattern => pattern.lots)
+  expect lots.sum(lot => lot.count) == footprints.size
+  for footprint in footprints {
+    expect lots.filter(lot => lot.footprint == footprint).sum(lot => lot.count)
+      == footprints.count(other => other == footprint)
+  }
+}
+
+test "a batch's part-filled row is filled from the next batch" {
+  in_threes = find_patterns(List.filled(26, industrial), 245, max_selections: 4)
+  expect in_threes.sum(pattern => Int(pattern.length_cm)) == 1300
+}

@@ -1,0 +1,73 @@
+// Plans how a load goes on the trailer, or refuses it.
+import ./cargo { Pallet, Trailer, total_weight }
+import ./rows { Row, form_rows, times_placed }
+import ./stacks { stack_up }
+
+// The rows run from the front wall, with no gaps.
+pub data Plan { floor_length_cm: Int, rows: List<Row> }
+
+pub type Refusal =
+  | no_pallets
+  | repeated_id(id: Text)
+  | too_tall(id: Text)
+  | too_wide(id: Text)
+  | too_heavy(excess_kg: i128)
+  | too_long(excess_cm: i128)
+
+pub Refusal is Shown {
+  fn text(self) -> Text {
+    match self {
+      :no_pallets => "the load has no pallets"
+      :repeated_id(id) => "pallet {id} is listed more than once"
+      :too_tall(id) => "pallet {id} is taller than the trailer"
+      :too_wide(id) => "pallet {id} is wider than the trailer, whichever way it's turned"
+      :too_heavy(excess_kg) => "the load is {excess_kg} kg over the trailer's payload"
+      :too_long(excess_cm) => "the load's rows are {excess_cm} cm longer than the trailer"
+    }
+  }
+}
+
+// Finds what no arrangement could mend.
+fn obstacle(pallets: [Pallet], trailer: Trailer) -> Refusal? {
+  if pallets.is_empty() { return :no_pallets }
+
+  var seen = Set<Text>()
+  for pallet in pallets {
+    if seen.has(pallet.id) { return :repeated_id(pallet.id) }
+    if pallet.height_cm > trailer.height_cm { return :too_tall(pallet.id) }
+    if pallet.footprint().short_cm > trailer.width_cm { return :too_wide(pallet.id) }
+    seen.add(pallet.id)
+  }
+
+  excess_kg = total_weight(pallets) - trailer.payload_kg
+  if excess_kg > 0 { :too_heavy(excess_kg) } else { none }
+}
+
+fn floor_length(rows: [Row]) -> i128 { rows.sum(row => i128(row.length_cm)) }
+
+pub fn arrange(pallets: [Pallet], trailer: Trailer) -> Plan {
+  // Every pallet is placed once, and nothing else is.
+  claim if succeeds {
+    every pallet: Pallet {
+      times_placed(result.rows, pallet) == if pallets.has(pallet) { 1 } else { 0 }
+    }
+  }
+
+  // What's accepted is within the trailer's length, payload, width and height.
+  claim if succeeds {
+    result.floor_length_cm == result.rows.sum(row => row.length_cm)
+      and result.floor_length_cm <= trailer.length_cm
+      and pallets.sum(pallet => pallet.weight_kg) <= trailer.payload_kg
+      and every row in result.rows {
+        row.fits(trailer.width_cm)
+          and every stack in row.stacks { stack.height() <= trailer.height_cm }
+      }
+  }
+
+  if obstacle(pallets, trailer) is some(refusal) { fail refusal }
+
+  rows = form_rows(stack_up(pallets, trailer.height_cm), trailer.width_cm)
+  length_cm = floor_length(rows)
+  if length_cm > trailer.length_cm { fail Refusal.too_long(length_cm - trailer.length_cm) }
+  Plan { floor_length_cm: Int(length_cm), rows }
+}

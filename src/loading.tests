@@ -1,0 +1,56 @@
+import ./samples { Sketch, euro, pallets_from, unstackable }
+
+fn euros(count: Size) -> List<Pallet> { List.filled_by(count, at => euro("P{at}")) }
+
+fn on_the_floor(pallets: [Pallet]) -> List<Pallet> { pallets.map(pallet => unstackable(pallet)) }
+
+test "a standard trailer takes 34 euro pallets, or 68 in two tiers" {
+  expect arrange(on_the_floor(euros(34)), Trailer {}).floor_length_cm == 1360
+  expect arrange(on_the_floor(euros(35)), Trailer {}) fails :too_long(40)
+  expect arrange(euros(68), Trailer {}).floor_length_cm == 1360
+  expect arrange(euros(69), Trailer {}) fails :too_long(40)
+}
+
+test "a pallet may fill the trailer exactly, and is refused if it's any larger" {
+  full = Pallet { ..euro("a", 270, 24_000), length_cm: 245, width_cm: 1360 }
+  expect arrange([full], Trailer {}).floor_length_cm == 1360
+  expect arrange([Pallet { ..full, height_cm: 271 }], Trailer {}) fails :too_tall("a")
+  expect arrange([Pallet { ..full, length_cm: 246 }], Trailer {}) fails :too_wide("a")
+  expect arrange([Pallet { ..full, width_cm: 1361 }], Trailer {}) fails :too_long(1)
+  expect arrange([Pallet { ..full, weight_kg: 24_001 }], Trailer {}) fails :too_heavy(1)
+}
+
+test "an empty load and a repeated id are refused" {
+  expect arrange([], Trailer {}) fails :no_pallets
+  expect arrange([euro("a"), euro("b"), euro("a", 50)], Trailer {}) fails :repeated_id("a")
+}
+
+const endless = Trailer { length_cm: Int.max_value(), payload_kg: Int.max_value() }
+
+test "a load is refused just when its rows are too long" (first: Sketch, rest: List<Sketch>) {
+  pallets = pallets_from([first] + rest)
+  plan = arrange(pallets, endless)
+  expect arrange(pallets.reversed(), Trailer { ..endless, length_cm: plan.floor_length_cm }) == plan
+  expect arrange(pallets, Trailer {
+    ..endless,
+    length_cm: plan.floor_length_cm - 1,
+  }) fails :too_long(1)
+}
+
+type OneBatch = List<Sketch> where 1 <= it.size <= 14
+
+test "a load never takes more floor than it would unstacked" (sketches: OneBatch) {
+  pallets = pallets_from(sketches)
+  expect arrange(pallets, endless).floor_length_cm
+    <= arrange(on_the_floor(pallets), endless).floor_length_cm
+}
+
+test "the largest numbers don't overflow" {
+  most = Int.max_value()
+  trailer = Trailer { length_cm: most, width_cm: most, height_cm: most, payload_kg: most }
+  pallets = List.filled_by(20, at => {
+    Pallet { ..euro("P{at}", most), length_cm: most, width_cm: most - at }
+  })
+
+  expect arrange(pallets, trailer) fails :too_long(_)
+}

@@ -1,0 +1,60 @@
+// Stands stacks side by side, in rows across the trailer.
+import ./cargo { Centimetres, Footprint, Pallet }
+import ./row_search { Pattern, find_patterns }
+import ./stacks { Stack, times_stacked }
+
+// Stacks from the left wall, with no gaps. The row's length decides which way each is turned.
+pub data Row { length_cm: Centimetres, stacks: List<Stack> }
+
+pub spec fn times_placed(rows: [Row], pallet: Pallet) -> Int {
+  rows.sum(row => times_stacked(row.stacks, pallet))
+}
+
+pub fn Row.fits(self, width_cm: Centimetres) -> Bool {
+  @stacks.all(stack => stack.footprint().along(@length_cm) <= @length_cm)
+    and @stacks.sum(stack => i128(stack.footprint().across(@length_cm))) <= width_cm
+}
+
+// For each footprint, lists the row of each place that the patterns have for it, last row first.
+fn free_places(patterns: [Pattern]) -> Map<Footprint, List<Int>> {
+  var places = Map<Footprint, List<Int>>()
+  for at, pattern in reverse patterns {
+    for lot in pattern.lots {
+      places.get_or_insert(lot.footprint, []).grow_by(lot.count, at)
+    }
+  }
+
+  places
+}
+
+// The search only proposes rows. A bug in it can cause a panic here, but never a wrong plan.
+pub fn form_rows(stacks: [Stack], width_cm: Centimetres) -> List<Row> {
+  claim every pallet: Pallet {
+    times_placed(result, pallet) == times_stacked(stacks, pallet)
+  }
+
+  claim every row in result {
+    every stack in row.stacks { stacks.has(stack) }
+  }
+
+  claim every row in result { row.fits(width_cm) }
+
+  patterns = find_patterns(stacks.map(stack => stack.footprint()), width_cm)
+  var places = free_places(patterns)
+  var rows = patterns.map(pattern => Row { length_cm: pattern.length_cm, stacks: [] })
+  for done, stack in stacks {
+    invariant every pallet: Pallet {
+      times_placed(rows, pallet) == times_stacked(stacks[..done], pallet)
+    }
+
+    invariant every row in rows {
+      every placed in row.stacks { stacks.has(placed) }
+    }
+
+    at = places[stack.footprint()].pop() else panic("the search leaves a place for every stack")
+    rows[at].stacks.push(stack)
+  }
+
+  if not rows.all(row => row.fits(width_cm)) { panic("the search only proposes rows that fit") }
+  rows
+}

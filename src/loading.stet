@@ -66,7 +66,9 @@ pub fn arrange(pallets: [Pallet], trailer: Trailer) -> Plan {
 
   if obstacle(pallets, trailer) is some(refusal) { fail refusal }
 
-  rows = form_rows(stack_up(pallets, trailer.height_cm), trailer.width_cm)
+  first = form_rows(stack_up(pallets, trailer.height_cm, :restricted), trailer.width_cm)
+  second = form_rows(stack_up(pallets, trailer.height_cm, :large), trailer.width_cm)
+  rows = if floor_length(second) < floor_length(first) { second } else { first }
   length_cm = floor_length(rows)
   if length_cm > trailer.length_cm { fail Refusal.too_long(length_cm - trailer.length_cm) }
   Plan { floor_length_cm: Int(length_cm), rows }

@@ -25,6 +25,15 @@ test "an empty load and a repeated id are refused" {
   expect arrange([euro("a"), euro("b"), euro("a", 50)], Trailer {}) fails :repeated_id("a")
 }
 
+test "the stacking that gives the shorter rows is chosen" {
+  tops = on_the_floor([euro("x"), euro("y")])
+  expect arrange(euros(2) + tops, Trailer {}).floor_length_cm == 80
+
+  // With a top on each crate, this would take 240 cm.
+  crates = euros(2).map(pallet => Pallet { ..pallet, width_cm: 240 })
+  expect arrange(crates + tops, Trailer {}).floor_length_cm == 200
+}
+
 const endless = Trailer { length_cm: Int.max_value(), payload_kg: Int.max_value() }
 
 test "a load is refused just when its rows are too long" (first: Sketch, rest: List<Sketch>) {

@@ -98,29 +98,28 @@ fn add_to_first_with_room(edit stacks: List<Stack>, pallet: Pallet, roof_cm: Cen
   stacks.push(Stack(pallet))
 }
 
-// Pallets that can only be a top or a bottom come first. Otherwise the rest would pair off with
-// each other, and leave these to stand alone. The id only makes ties independent of input order.
-fn awkward_first(pallets: [Pallet]) -> List<Pallet> {
+// Which pallets get their places first. Neither choice is best for every load.
+pub type Priority =
+  | restricted  // Those that must be a top or a bottom, before the rest pair off with each other.
+  | large       // Those that save the most floor by going on top.
+
+// The id only makes ties independent of the input's order.
+fn in_order(pallets: [Pallet], priority: Priority) -> List<Pallet> {
   claim is_permutation(result, pallets)
 
-  pallets.sorted_by(
-    pallet => (
-      pallet.stackable and not pallet.floor_only,
-      -pallet.footprint().area(),
-      -pallet.height_cm,
-      -pallet.weight_kg,
-      pallet.id[..],
-    )
-  )
+  pallets.sorted_by(pallet => {
+    can_wait = priority is :restricted and pallet.stackable and not pallet.floor_only
+    (can_wait, -pallet.footprint().area(), -pallet.height_cm, -pallet.weight_kg, pallet.id[..])
+  })
 }
 
-pub fn stack_up(pallets: [Pallet], roof_cm: Centimetres) -> List<Stack> {
+pub fn stack_up(pallets: [Pallet], roof_cm: Centimetres, priority: Priority) -> List<Stack> {
   require every pallet in pallets { pallet.height_cm <= roof_cm }
   claim every pallet: Pallet { times_stacked(result, pallet) == pallets.count_of(pallet) }
   claim every stack in result { stack.height() <= roof_cm }
 
   var stacks = List<Stack>()
-  queue = awkward_first(pallets)
+  queue = in_order(pallets, priority)
   for at, pallet in queue {
     invariant every other: Pallet { times_stacked(stacks, other) == queue[..at].count_of(other) }
 

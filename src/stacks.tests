@@ -2,7 +2,9 @@ import ./samples { Sketch, euro, pallets_from, unstackable }
 
 // Shows each stack from the floor upward, as in "a/b c".
 fn stacked(pallets: [Pallet]) -> Text {
-  stack_up(pallets, 270).map(stack => stack.pallets.map(pallet => pallet.id).join("/")).join(" ")
+  stack_up(pallets, 270, :restricted)
+    .map(stack => stack.pallets.map(pallet => pallet.id).join("/"))
+    .join(" ")
 }
 
 test "a stack may reach the roof, but not pass it" {

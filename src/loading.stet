@@ -1,31 +1,11 @@
 // Plans how a load goes on the trailer, or refuses it.
 import ./cargo { Pallet, Trailer, total_weight }
+import ./refusals { Refusal }
 import ./rows { Row, form_rows, times_placed }
 import ./stacks { stack_up }
 
 // The rows run from the front wall, with no gaps.
 pub data Plan { floor_length_cm: Int, rows: List<Row> }
-
-pub type Refusal =
-  | no_pallets
-  | repeated_id(id: Text)
-  | too_tall(id: Text)
-  | too_wide(id: Text)
-  | too_heavy(excess_kg: i128)
-  | too_long(excess_cm: i128)
-
-pub Refusal is Shown {
-  fn text(self) -> Text {
-    match self {
-      :no_pallets => "the load has no pallets"
-      :repeated_id(id) => "pallet {id} is listed more than once"
-      :too_tall(id) => "pallet {id} is taller than the trailer"
-      :too_wide(id) => "pallet {id} is wider than the trailer, whichever way it's turned"
-      :too_heavy(excess_kg) => "the load is {excess_kg} kg over the trailer's payload"
-      :too_long(excess_cm) => "the load's rows are {excess_cm} cm longer than the trailer"
-    }
-  }
-}
 
 // Finds what no arrangement could mend.
 fn obstacle(pallets: [Pallet], trailer: Trailer) -> Refusal? {
@@ -71,5 +51,6 @@ pub fn arrange(pallets: [Pallet], trailer: Trailer) -> Plan {
   rows = if floor_length(second) < floor_length(first) { second } else { first }
   length_cm = floor_length(rows)
   if length_cm > trailer.length_cm { fail Refusal.too_long(length_cm - trailer.length_cm) }
+
   Plan { floor_length_cm: Int(length_cm), rows }
 }

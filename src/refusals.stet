@@ -1,0 +1,24 @@
+// Why a load gets no quote.
+
+pub type Refusal =
+  | no_pallets
+  | repeated_id(id: Text)
+  | too_tall(id: Text)
+  | too_wide(id: Text)
+  | too_heavy(excess_kg: i128)
+  | too_long(excess_cm: i128)
+  | number_too_large
+
+pub Refusal is Shown {
+  fn text(self) -> Text {
+    match self {
+      :no_pallets => "the load has no pallets"
+      :repeated_id(id) => "pallet {id} is listed more than once"
+      :too_tall(id) => "pallet {id} is taller than the trailer"
+      :too_wide(id) => "pallet {id} is wider than the trailer, whichever way it's turned"
+      :too_heavy(excess_kg) => "the load is {excess_kg} kg over the trailer's payload"
+      :too_long(excess_cm) => "the load's rows are {excess_cm} cm longer than the trailer"
+      :number_too_large => "a weight or a price is too large to work out"
+    }
+  }
+}

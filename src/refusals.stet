@@ -7,6 +7,7 @@ pub type Refusal =
   | too_wide(id: Text)
   | too_heavy(excess_kg: i128)
   | too_long(excess_cm: i128)
+  | no_exchange_rate
   | number_too_large
 
 pub Refusal is Shown {
@@ -18,6 +19,7 @@ pub Refusal is Shown {
       :too_wide(id) => "pallet {id} is wider than the trailer, whichever way it's turned"
       :too_heavy(excess_kg) => "the load is {excess_kg} kg over the trailer's payload"
       :too_long(excess_cm) => "the load's rows are {excess_cm} cm longer than the trailer"
+      :no_exchange_rate => "an amount has to be converted, and the rates have no pln_per_eur"
       :number_too_large => "a weight or a price is too large to work out"
     }
   }

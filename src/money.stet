@@ -1,0 +1,65 @@
+// Amounts in złoty and euros. This is the only place where money is converted or rounded.
+import ./refusals { Refusal }
+
+pub table Currency | code: Str {
+  pln              | "PLN"
+  eur              | "EUR"
+}
+
+pub type Amount = Decimal(2)
+pub type ExchangeRate = Decimal(4) where it > 0
+
+// A sum that hasn't been rounded: `numerator / denominator` grosze or cents.
+pub data Unrounded { numerator: i128, denominator: Int, currency: Currency }
+  where numerator >= 0 and denominator >= 1
+
+// Converts to the currency of a quote.
+pub data Exchange { target: Currency, pln_per_eur: ExchangeRate? }
+
+// The nearest whole number to a fraction, with halves going up.
+pub spec fn nearest(numerator: Int, denominator: Int) -> Int {
+  if denominator > 0 { (2 * numerator + denominator) / (2 * denominator) } else { 0 }
+}
+
+proof fn within_a_half_is_nearest(whole: Int, numerator: Int, denominator: Int) {
+  require numerator >= 0, -denominator <= 2 * (numerator - whole * denominator) < denominator
+  claim whole == nearest(numerator, denominator)
+
+  remainder = 2 * (numerator - whole * denominator) + denominator
+  division_is_unique(2 * numerator + denominator, 2 * denominator, whole, remainder)
+}
+
+// What a fraction of grosze or cents comes to, in those of the target.
+pub spec fn Exchange.worth(self, numerator: Int, denominator: Int, currency: Currency) -> Int {
+  match (currency, @target, @pln_per_eur) {
+    (:eur, :pln, some(rate)) => nearest(numerator * rate.units, denominator * 10_000)
+    (:pln, :eur, some(rate)) => nearest(numerator * 10_000, denominator * rate.units)
+    else => nearest(numerator, denominator)
+  }
+}
+
+// What to multiply and divide by, to convert from this currency.
+fn Exchange.ratio(self, currency: Currency) -> (Int, Int) {
+  if currency == @target { return (1, 1) }
+  rate = @pln_per_eur else fail Refusal.no_exchange_rate
+  one = ExchangeRate(1)
+  match @target {
+    :pln => (rate.units, one.units)
+    :eur => (one.units, rate.units)
+  }
+}
+
+pub fn Exchange.convert(self, sum: Unrounded) -> Amount {
+  claim if succeeds { result >= 0 }
+  claim if succeeds {
+    result.units == @worth(sum.numerator, sum.denominator, sum.currency)
+  }
+
+  claim if sum.currency != @target and @pln_per_eur is none { fails }
+
+  (times, over) = @ratio(sum.currency)
+  divisor = i128(sum.denominator) * over
+  units = sum.numerator.mul_div(times, divisor, :half_up) else fail Refusal.number_too_large
+  proof within_a_half_is_nearest(units, sum.numerator * times, divisor)
+  Amount.units(Int.of(units) else fail Refusal.number_too_large)
+}

@@ -7,7 +7,10 @@ pub table Currency | code: Str {
 }
 
 pub type Amount = Decimal(2)
+pub type Price = Amount where it >= 0
 pub type ExchangeRate = Decimal(4) where it > 0
+
+pub data Money { amount: Price, currency: Currency }
 
 // A sum that hasn't been rounded: `numerator / denominator` grosze or cents.
 pub data Unrounded { numerator: i128, denominator: Int, currency: Currency }
@@ -62,4 +65,28 @@ pub fn Exchange.convert(self, sum: Unrounded) -> Amount {
   units = sum.numerator.mul_div(times, divisor, :half_up) else fail Refusal.number_too_large
   proof within_a_half_is_nearest(units, sum.numerator * times, divisor)
   Amount.units(Int.of(units) else fail Refusal.number_too_large)
+}
+
+// Rounding never makes a part of a sum worth more than all of it.
+pub proof fn part_is_worth_no_more(exchange: Exchange, sum: Money, part: Int, whole: Int) {
+  require 0 <= part <= whole, whole >= 1
+  claim exchange.worth(sum.amount.units * part, whole, sum.currency)
+    <= exchange.worth(sum.amount.units, 1, sum.currency)
+
+  part_rounds_no_higher(sum.amount.units, 1, part, whole)
+  if exchange.pln_per_eur is some(rate) {
+    part_rounds_no_higher(sum.amount.units * rate.units, 10_000, part, whole)
+    part_rounds_no_higher(sum.amount.units * 10_000, rate.units, part, whole)
+  }
+}
+
+proof fn part_rounds_no_higher(numerator: Int, denominator: Int, part: Int, whole: Int) {
+  require numerator >= 0, denominator >= 1, 0 <= part <= whole, whole >= 1
+  claim nearest(numerator * part, denominator * whole) <= nearest(numerator, denominator)
+
+  above = nearest(numerator, denominator) + 1
+  quotient_bound(2 * numerator + denominator, 2 * denominator, above)
+  prove numerator * part <= numerator * whole
+  prove (2 * numerator + denominator) * whole < above * 2 * denominator * whole
+  quotient_bound(2 * numerator * part + denominator * whole, 2 * denominator * whole, above)
 }

@@ -1,5 +1,7 @@
 // Values that the tests of several modules share.
 import ./cargo { Centimetres, Kilograms, Pallet }
+import ./rates { Band, RateTable, Rates }
+import ./weights { Equivalents }
 
 // A stackable euro pallet.
 pub fn euro(id: Str, height_cm: Centimetres = 100, weight_kg: Kilograms = 300) -> Pallet {
@@ -34,4 +36,16 @@ pub fn pallets_from(sketches: [Sketch]) -> List<Pallet> {
       floor_only: sketch.mark is 5 | 6,
     }
   })
+}
+
+pub fn usual_rates() -> Rates {
+  var countries = Map<Text, RateTable>()
+  countries["PL"] = [
+    Band { up_to_kg: 1500, per_km: 1.1 },
+    Band { up_to_kg: 6000, per_km: 2.2 },
+    Band { up_to_kg: 30_000, per_km: 4.4 },
+  ]
+  countries["SE"] = [Band { up_to_kg: 6000, per_km: 3 }]
+  equivalents = Equivalents { kg_per_cubic_metre: 333, kg_per_loading_metre: 1750 }
+  Rates { currency: :pln, countries, equivalents, pln_per_eur: 4.3 }
 }

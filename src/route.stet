@@ -1,0 +1,78 @@
+// The sections of a route, and what a load pays for each.
+import ./cargo { Kilograms }
+import ./money { Amount, Exchange, Money, Unrounded, part_is_worth_no_more }
+import ./rates { PerKm, Rates }
+
+pub type Kilometres = Decimal(3) where it >= 0
+
+// Tolls and fares are what the whole truck pays.
+pub type Section = road(Road) | ferry(Ferry)
+pub data Road { country: Text, km: Kilometres, toll: Money? = none }
+pub data Ferry { name: Text, fare: Money }
+
+// A section with its charges. `per_km` is in the rates' currency, and the amounts in the quote's.
+pub type Leg = road(RoadLeg) | ferry(FerryLeg)
+pub data RoadLeg { road: Road, per_km: PerKm, freight: Amount, toll_share: Amount }
+pub data FerryLeg { ferry: Ferry, fare_share: Amount }
+
+// The part of the truck that a load takes.
+pub data Share { kg: Int, of_kg: Kilograms } where 0 <= kg <= of_kg
+
+// All that decides what one load pays for a section.
+pub data Tariff { rates: read Rates, chargeable_kg: Int, share: Share, exchange: Exchange }
+
+spec fn Tariff.is_share(self, amount: Amount, cost: Money) -> Bool {
+  amount.units == @exchange.worth(cost.amount.units * @share.kg, @share.of_kg, cost.currency)
+    // Nobody pays more than the whole truck does.
+    and 0 <= amount.units <= @exchange.worth(cost.amount.units, 1, cost.currency)
+}
+
+spec fn Tariff.is_charged_right(self, leg: RoadLeg) -> Bool {
+  @rates.is_rate(leg.per_km, leg.road.country, @chargeable_kg)
+    and leg.freight >= 0
+    and leg.freight.units
+      == @exchange.worth(leg.per_km.units * leg.road.km.units, 100_000, @rates.currency)
+    and if leg.road.toll is some(toll) {
+      @is_share(leg.toll_share, toll)
+    } else {
+      leg.toll_share == 0
+    }
+}
+
+pub spec fn Tariff.is_price(self, leg: Leg, section: Section) -> Bool {
+  match (leg, section) {
+    (:road(charged), :road(road)) => charged.road == road and @is_charged_right(charged)
+    (:ferry(charged), :ferry(ferry)) =>
+      charged.ferry == ferry and @is_share(charged.fare_share, ferry.fare)
+    else => false
+  }
+}
+
+fn Tariff.share_of(self, cost: Money) -> Amount {
+  claim if succeeds { @is_share(result, cost) }
+
+  proof part_is_worth_no_more(@exchange, cost, @share.kg, @share.of_kg)
+  numerator = i128(cost.amount.units) * @share.kg
+  @exchange.convert(Unrounded { numerator, denominator: @share.of_kg, currency: cost.currency })
+}
+
+fn Tariff.price_road(self, road: Road) -> RoadLeg {
+  claim if succeeds { result.road == road and @is_charged_right(result) }
+
+  per_km = @rates.per_km(road.country, @chargeable_kg)
+
+  // The product has seven decimal places, which is five more than an amount.
+  numerator = i128(per_km.units) * road.km.units
+  unrounded = Unrounded { numerator, denominator: 100_000, currency: @rates.currency }
+  toll_share = if road.toll is some(toll) { @share_of(toll) } else { Amount(0) }
+  RoadLeg { road, per_km, freight: @exchange.convert(unrounded), toll_share }
+}
+
+pub fn Tariff.price(self, section: Section) -> Leg {
+  claim if succeeds { @is_price(result, section) }
+
+  match section {
+    :road(road) => :road(@price_road(road))
+    :ferry(ferry) => :ferry(FerryLeg { ferry, fare_share: @share_of(ferry.fare) })
+  }
+}

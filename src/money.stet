@@ -24,7 +24,7 @@ pub spec fn nearest(numerator: Int, denominator: Int) -> Int {
   if denominator > 0 { (2 * numerator + denominator) / (2 * denominator) } else { 0 }
 }
 
-proof fn within_a_half_is_nearest(whole: Int, numerator: Int, denominator: Int) {
+pub proof fn within_a_half_is_nearest(whole: Int, numerator: Int, denominator: Int) {
   require numerator >= 0, -denominator <= 2 * (numerator - whole * denominator) < denominator
   claim whole == nearest(numerator, denominator)
 

@@ -1,0 +1,37 @@
+// Moves the freight with the price of diesel.
+import ./money { Amount, nearest, within_a_half_is_nearest }
+import ./refusals { Refusal }
+
+pub type DieselPrice = Decimal(4) where it > 0
+pub type Percent = Decimal(2) where 0 <= it <= 100
+
+// The two prices may be in any unit, as long as it's the same.
+pub data Diesel {
+  base_price: DieselPrice,  // The price that the rate tables assume.
+  current_price: DieselPrice,
+  percent_of_freight: Percent,  // The part of the freight that pays for diesel at the base price.
+}
+
+// Diesel's part of the freight moves in proportion to its price. A half rounds away from zero.
+pub spec fn Diesel.is_adjustment(self, amount: Amount, freight: Amount) -> Bool {
+  rise = @current_price.units - @base_price.units
+  moved = freight.units * (@percent_of_freight.units * rise)
+  divisor = @base_price.units * 10_000
+  amount.units == if moved >= 0 { nearest(moved, divisor) } else { -nearest(-moved, divisor) }
+}
+
+pub fn Diesel.adjustment(self, freight: Amount) -> Amount {
+  require freight >= 0
+  claim if succeeds { @is_adjustment(result, freight) }
+
+  // The haulier never pays to carry a load, and the price never moves against diesel's.
+  claim if succeeds { result >= -freight }
+  claim if succeeds and @current_price >= @base_price { result >= 0 }
+  claim if succeeds and @current_price <= @base_price { result <= 0 }
+
+  change = i128(@percent_of_freight.units) * (@current_price.units - @base_price.units)
+  divisor = i128(@base_price.units) * Percent(100).units
+  units = i128(freight.units).mul_div(change, divisor, :half_up) else fail Refusal.number_too_large
+  proof within_a_half_is_nearest(units.abs(), freight.units * change.abs(), divisor)
+  Amount.units(Int.of(units) else fail Refusal.number_too_large)
+}

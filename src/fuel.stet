@@ -13,16 +13,16 @@ pub data Diesel {
 }
 
 // Diesel's part of the freight moves in proportion to its price. A half rounds away from zero.
-pub spec fn Diesel.is_adjustment(self, amount: Amount, freight: Amount) -> Bool {
+pub spec fn Diesel.is_adjustment(self, amount: Amount, freight_units: Int) -> Bool {
   rise = @current_price.units - @base_price.units
-  moved = freight.units * (@percent_of_freight.units * rise)
+  moved = freight_units * (@percent_of_freight.units * rise)
   divisor = @base_price.units * 10_000
   amount.units == if moved >= 0 { nearest(moved, divisor) } else { -nearest(-moved, divisor) }
 }
 
 pub fn Diesel.adjustment(self, freight: Amount) -> Amount {
   require freight >= 0
-  claim if succeeds { @is_adjustment(result, freight) }
+  claim if succeeds { @is_adjustment(result, freight.units) }
 
   // The haulier never pays to carry a load, and the price never moves against diesel's.
   claim if succeeds { result >= -freight }

@@ -7,6 +7,22 @@ import ./stacks { stack_up }
 // The rows run from the front wall, with no gaps.
 pub data Plan { floor_length_cm: Int, rows: List<Row> }
 
+// Every pallet is placed once, and nothing else is.
+pub spec fn Plan.places_once(self, pallets: [Pallet]) -> Bool {
+  every pallet: Pallet {
+    times_placed(@rows, pallet) == if pallets.has(pallet) { 1 } else { 0 }
+  }
+}
+
+pub spec fn Plan.is_within(self, trailer: Trailer) -> Bool {
+  @floor_length_cm == @rows.sum(row => row.length_cm)
+    and @floor_length_cm <= trailer.length_cm
+    and every row in @rows {
+      row.fits(trailer.width_cm)
+        and every stack in row.stacks { stack.height() <= trailer.height_cm }
+    }
+}
+
 // Finds what no arrangement could mend.
 fn obstacle(pallets: [Pallet], trailer: Trailer) -> Refusal? {
   if pallets.is_empty() { return :no_pallets }
@@ -26,22 +42,10 @@ fn obstacle(pallets: [Pallet], trailer: Trailer) -> Refusal? {
 fn floor_length(rows: [Row]) -> i128 { rows.sum(row => i128(row.length_cm)) }
 
 pub fn arrange(pallets: [Pallet], trailer: Trailer) -> Plan {
-  // Every pallet is placed once, and nothing else is.
+  claim if succeeds { result.places_once(pallets) }
+  claim if succeeds { result.is_within(trailer) }
   claim if succeeds {
-    every pallet: Pallet {
-      times_placed(result.rows, pallet) == if pallets.has(pallet) { 1 } else { 0 }
-    }
-  }
-
-  // What's accepted is within the trailer's length, payload, width and height.
-  claim if succeeds {
-    result.floor_length_cm == result.rows.sum(row => row.length_cm)
-      and result.floor_length_cm <= trailer.length_cm
-      and pallets.sum(pallet => pallet.weight_kg) <= trailer.payload_kg
-      and every row in result.rows {
-        row.fits(trailer.width_cm)
-          and every stack in row.stacks { stack.height() <= trailer.height_cm }
-      }
+    pallets.sum(pallet => pallet.weight_kg) <= trailer.payload_kg
   }
 
   if obstacle(pallets, trailer) is some(refusal) { fail refusal }

@@ -1,5 +1,6 @@
 // The haulier's prices.
 import ./cargo { Kilograms }
+import ./fuel { Diesel }
 import ./money { Currency, ExchangeRate }
 import ./refusals { Refusal }
 import ./weights { Equivalents }
@@ -17,6 +18,7 @@ pub data Rates {
   currency: Currency,  // That of the rate tables.
   countries: Map<Text, RateTable>,
   equivalents: Equivalents,
+  diesel: Diesel,
   pln_per_eur: ExchangeRate? = none,
 }
 

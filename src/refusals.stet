@@ -7,6 +7,7 @@ pub type Refusal =
   | too_wide(id: Text)
   | too_heavy(excess_kg: i128)
   | too_long(excess_cm: i128)
+  | no_route
   | unknown_country(country: Text)
   | above_rate_table(country: Text, chargeable_kg: Int)
   | no_exchange_rate
@@ -21,6 +22,7 @@ pub Refusal is Shown {
       :too_wide(id) => "pallet {id} is wider than the trailer, whichever way it's turned"
       :too_heavy(excess_kg) => "the load is {excess_kg} kg over the trailer's payload"
       :too_long(excess_cm) => "the load's rows are {excess_cm} cm longer than the trailer"
+      :no_route => "the route has no sections"
       :unknown_country(country) => "the rates have no table for {country}"
       :above_rate_table(country, kg) => "the table for {country} has no rate for {kg} kg"
       :no_exchange_rate => "an amount has to be converted, and the rates have no pln_per_eur"

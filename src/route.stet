@@ -15,6 +15,21 @@ pub type Leg = road(RoadLeg) | ferry(FerryLeg)
 pub data RoadLeg { road: Road, per_km: PerKm, freight: Amount, toll_share: Amount }
 pub data FerryLeg { ferry: Ferry, fare_share: Amount }
 
+pub fn Leg.freight(self) -> Amount {
+  match self {
+    :road(road) => road.freight
+    :ferry(_) => 0
+  }
+}
+
+// The load's share of the toll or the fare.
+pub fn Leg.shared_cost(self) -> Amount {
+  match self {
+    :road(road) => road.toll_share
+    :ferry(ferry) => ferry.fare_share
+  }
+}
+
 // The part of the truck that a load takes.
 pub data Share { kg: Int, of_kg: Kilograms } where 0 <= kg <= of_kg
 

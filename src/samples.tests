@@ -1,5 +1,6 @@
 // Values that the tests of several modules share.
 import ./cargo { Centimetres, Kilograms, Pallet }
+import ./fuel { Diesel }
 import ./rates { Band, RateTable, Rates }
 import ./weights { Equivalents }
 
@@ -47,5 +48,6 @@ pub fn usual_rates() -> Rates {
   ]
   countries["SE"] = [Band { up_to_kg: 6000, per_km: 3 }]
   equivalents = Equivalents { kg_per_cubic_metre: 333, kg_per_loading_metre: 1750 }
-  Rates { currency: :pln, countries, equivalents, pln_per_eur: 4.3 }
+  diesel = Diesel { base_price: 5, current_price: 5.5, percent_of_freight: 30 }
+  Rates { currency: :pln, countries, equivalents, diesel, pln_per_eur: 4.3 }
 }

@@ -1,0 +1,66 @@
+import ./fuel { Diesel }
+import ./money { ExchangeRate, Money }
+import ./rates { Band, PerKm }
+import ./route { Ferry, Road }
+import ./samples { euro, usual_rates }
+import ./weights { Equivalents }
+
+// Five pallets make three stacks, which stand in one row of 120 cm.
+fn to_sweden(currency: Currency) -> Job {
+  route: List<Section> = [
+    :road(Road { country: "PL", km: 300, toll: Money { amount: 160, currency: :pln } }),
+    :ferry(Ferry { name: "Ystad", fare: Money { amount: 400, currency: :eur } }),
+    :road(Road { country: "SE", km: 60 }),
+  ]
+
+  Job { currency, pallets: List.filled_by(5, at => euro("P{at}")), route }
+}
+
+test "a quote in złoty, worked by hand" {
+  quoted = quote(to_sweden(:pln), usual_rates())
+  expect quoted.weights
+    == Weights { actual_kg: 1500, volume_kg: 1599, floor_kg: 2100, chargeable_kg: 2100 }
+  expect quoted.legs.map(leg => leg.freight()) == [660, 0, 180]
+  expect quoted.legs.map(leg => leg.shared_cost()) == [14, 150.5, 0]
+  expect quoted.fuel_adjustment == 25.2
+  expect quoted.total == 1029.7
+}
+
+test "the same quote in euros" {
+  quoted = quote(to_sweden(:eur), usual_rates())
+  expect quoted.legs.map(leg => leg.freight()) == [153.49, 0, 41.86]
+  expect quoted.legs.map(leg => leg.shared_cost()) == [3.26, 35, 0]
+  expect quoted.fuel_adjustment == 5.86
+  expect quoted.total == 239.47
+}
+
+test "a load that counts as more than the payload pays the whole toll and fare, and no more" {
+  job = Job { ..to_sweden(:pln), trailer: Trailer { payload_kg: 1500 } }
+  expect quote(job, usual_rates()).legs.map(leg => leg.shared_cost()) == [160, 1720, 0]
+}
+
+test "there's no quote without a route, or for a load that doesn't fit" {
+  expect quote(Job { ..to_sweden(:pln), route: [] }, usual_rates()) fails :no_route
+  short = Job { ..to_sweden(:pln), trailer: Trailer { length_cm: 119 } }
+  expect quote(short, usual_rates()) fails :too_long(1)
+}
+
+test "any prices give a quote, unless it's too large to hold" (
+  currency: Currency,
+  road: Road,
+  ferry: Ferry,
+  per_km: PerKm,
+  diesel: Diesel,
+  equivalents: Equivalents,
+  pln_per_eur: ExchangeRate,
+) {
+  var rates = Rates { ..usual_rates(), diesel, equivalents, pln_per_eur }
+  rates.countries[road.country] = [Band { up_to_kg: Int.max_value(), per_km }]
+  job = Job { ..to_sweden(currency), route: [:road(road), :ferry(ferry)] }
+  quoted = quote(job, rates) catch refusal {
+    expect refusal == :number_too_large
+    return
+  }
+
+  expect quoted.total >= quoted.legs.sum(leg => leg.shared_cost())
+}

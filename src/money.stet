@@ -1,9 +1,15 @@
 // Amounts in złoty and euros. This is the only place where money is converted or rounded.
+import json { Json }
 import ./refusals { Refusal }
 
 pub table Currency | code: Str {
   pln              | "PLN"
   eur              | "EUR"
+}
+
+pub Currency is Json {
+  pln as "PLN"
+  eur as "EUR"
 }
 
 pub type Amount = Decimal(2)

@@ -1,4 +1,5 @@
 // The library's entry point, which quotes for carrying part of a truck's load.
+import json { Json }
 import ./cargo { Pallet, Trailer }
 import ./loading { Plan, arrange }
 import ./money { Amount, Currency, Exchange }
@@ -14,6 +15,8 @@ pub data Job {
   route: List<Section>,
   trailer: Trailer = Trailer {},
 }
+
+pub Job is Json
 
 pub data Quote {
   currency: Currency,

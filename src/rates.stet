@@ -1,4 +1,5 @@
 // The haulier's prices.
+import json { Json }
 import ./cargo { Kilograms }
 import ./fuel { Diesel }
 import ./money { Currency, ExchangeRate }
@@ -21,6 +22,8 @@ pub data Rates {
   diesel: Diesel,
   pln_per_eur: ExchangeRate? = none,
 }
+
+pub Rates is Json
 
 // The rate is that of the first band in the country's table that holds the weight.
 pub spec fn Rates.is_rate(self, per_km: PerKm, country: Str, chargeable_kg: Int) -> Bool {

@@ -1,4 +1,5 @@
 // The sections of a route, and what a load pays for each.
+import json { Json }
 import ./cargo { Kilograms }
 import ./money { Amount, Exchange, Money, Unrounded, part_is_worth_no_more }
 import ./rates { PerKm, Rates }
@@ -9,6 +10,8 @@ pub type Kilometres = Decimal(3) where it >= 0
 pub type Section = road(Road) | ferry(Ferry)
 pub data Road { country: Text, km: Kilometres, toll: Money? = none }
 pub data Ferry { name: Text, fare: Money }
+
+pub Section is Json { tag = :member("type") }
 
 // A section with its charges. `per_km` is in the rates' currency, and the amounts in the quote's.
 pub type Leg = road(RoadLeg) | ferry(FerryLeg)

@@ -50,9 +50,14 @@ pub fn arrange(pallets: [Pallet], trailer: Trailer) -> Plan {
 
   if obstacle(pallets, trailer) is some(refusal) { fail refusal }
 
-  first = form_rows(stack_up(pallets, trailer.height_cm, :restricted), trailer.width_cm)
-  second = form_rows(stack_up(pallets, trailer.height_cm, :large), trailer.width_cm)
-  rows = if floor_length(second) < floor_length(first) { second } else { first }
+  stacks = stack_up(pallets, trailer.height_cm, :restricted)
+  other_stacks = stack_up(pallets, trailer.height_cm, :large)
+  var rows = form_rows(stacks, trailer.width_cm)
+  if other_stacks != stacks {
+    other_rows = form_rows(other_stacks, trailer.width_cm)
+    if floor_length(other_rows) < floor_length(rows) { rows = other_rows }
+  }
+
   length_cm = floor_length(rows)
   if length_cm > trailer.length_cm { fail Refusal.too_long(length_cm - trailer.length_cm) }
 

@@ -14,6 +14,8 @@ fn fits_in_row(lots: [Lot], length_cm: Centimetres, width_cm: Centimetres) -> Bo
 
 // Returns none if the lots can't stand side by side, however they're turned.
 fn shortest_row(lots: [Lot], width_cm: Centimetres) -> Centimetres? {
+  if lots.sum(lot => i128(lot.count) * lot.footprint.short_cm) > width_cm { return none }
+
   present = lots.filter(lot => lot.count > 0)
   sides = present.map(lot => lot.footprint.short_cm) + present.map(lot => lot.footprint.long_cm)
   sides.filter(side => fits_in_row(present, side, width_cm)).min()

@@ -38,8 +38,9 @@ fn may_stand_on(upper: Pallet, lower: Pallet) -> Bool {
     and upper.footprint().short_cm <= lower.footprint().short_cm
 }
 
-fn can_bear(pallet: Pallet, load_kg: i128) -> Bool {
-  load_kg <= (pallet.max_load_kg else return true)
+fn can_bear(pallet: Pallet, above: [Pallet], extra_kg: Int = 0) -> Bool {
+  limit = pallet.max_load_kg else return true
+  total_weight(above) + extra_kg <= limit
 }
 
 // Whether the pallet may go in at this level, lifting those that are there and above.
@@ -48,9 +49,9 @@ fn Stack.admits_at(self, level: Size, pallet: Pallet) -> Bool {
 
   (level == 0 or may_stand_on(pallet, @pallets[level - 1]))
     and (level == @pallets.size or may_stand_on(@pallets[level], pallet))
-    and can_bear(pallet, total_weight(@pallets[level..]))
+    and can_bear(pallet, @pallets[level..])
     and every below in 0..level {
-      can_bear(@pallets[below], total_weight(@pallets[below + 1..]) + pallet.weight_kg)
+      can_bear(@pallets[below], @pallets[below + 1..], pallet.weight_kg)
     }
 }
 

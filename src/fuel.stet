@@ -20,7 +20,7 @@ pub spec fn Diesel.is_adjustment(self, amount: Amount, freight_units: Int) -> Bo
   amount.units == if moved >= 0 { nearest(moved, divisor) } else { -nearest(-moved, divisor) }
 }
 
-pub fn Diesel.adjustment(self, freight: Amount) -> Amount {
+pub fn Diesel.adjustment(self, freight: Amount) -> Amount fails Refusal {
   require freight >= 0
   claim if succeeds { @is_adjustment(result, freight.units) }
 

@@ -34,7 +34,7 @@ pub spec fn Rates.is_rate(self, per_km: PerKm, country: Str, chargeable_kg: Int)
   }
 }
 
-pub fn Rates.per_km(self, country: Str, chargeable_kg: Int) -> PerKm {
+pub fn Rates.per_km(self, country: Str, chargeable_kg: Int) -> PerKm fails Refusal {
   claim if succeeds { @is_rate(result, country, chargeable_kg) }
 
   bands = @countries.get(country) else fail Refusal.unknown_country(country)

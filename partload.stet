@@ -1,0 +1,62 @@
+// Quotes for carrying part of a truck's load. This is all that another program needs to import.
+
+pub module
+
+import ./src/cargo
+import ./src/fuel
+import ./src/loading
+import ./src/money
+import ./src/quotes
+import ./src/rates
+import ./src/refusals
+import ./src/route
+import ./src/rows
+import ./src/stacks
+import ./src/weights
+
+// What the dispatcher supplies.
+pub type Job = quotes.Job
+pub type Pallet = cargo.Pallet
+pub type Trailer = cargo.Trailer
+pub type Section = route.Section
+pub type Road = route.Road
+pub type Ferry = route.Ferry
+pub type Money = money.Money
+pub type Currency = money.Currency
+pub type Rates = rates.Rates
+pub type RateTable = rates.RateTable
+pub type Band = rates.Band
+pub type Equivalents = weights.Equivalents
+pub type Diesel = fuel.Diesel
+
+// What comes back.
+pub type Quote = quotes.Quote
+pub type Refusal = refusals.Refusal
+pub type Plan = loading.Plan
+pub type Row = rows.Row
+pub type Stack = stacks.Stack
+pub type Footprint = cargo.Footprint
+pub type Weights = weights.Weights
+pub type Share = route.Share
+pub type Leg = route.Leg
+pub type RoadLeg = route.RoadLeg
+pub type FerryLeg = route.FerryLeg
+
+// The numbers in those.
+pub type Centimetres = cargo.Centimetres
+pub type Kilograms = cargo.Kilograms
+pub type Kilometres = route.Kilometres
+pub type Amount = money.Amount
+pub type Price = money.Price
+pub type ExchangeRate = money.ExchangeRate
+pub type PerKm = rates.PerKm
+pub type DieselPrice = fuel.DieselPrice
+pub type Percent = fuel.Percent
+
+// Arranges the job's pallets and prices its route.
+pub fn quote(job: Job, prices: Rates) -> Quote fails Refusal { quotes.quote(job, prices) }
+
+// Arranges a load without pricing it.
+pub fn arrange(pallets: [Pallet], trailer: Trailer) -> Plan fails Refusal {
+  loading.arrange(pallets, trailer)
+}

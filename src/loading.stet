@@ -25,10 +25,18 @@ pub spec fn Plan.is_within(self, trailer: Trailer) -> Bool {
 
 // Finds what no arrangement could mend.
 fn obstacle(pallets: [Pallet], trailer: Trailer) -> Refusal? {
+  claim if result is none {
+    every pallet in pallets { pallets.count_of(pallet) == 1 }
+  }
+
   if pallets.is_empty() { return :no_pallets }
 
   var seen = Set<Text>()
-  for pallet in pallets {
+  for at, pallet in pallets {
+    invariant every earlier in pallets[..at] {
+      seen.has(earlier.id) and pallets[..at].count_of(earlier) == 1
+    }
+
     if seen.has(pallet.id) { return :repeated_id(pallet.id) }
     if pallet.height_cm > trailer.height_cm { return :too_tall(pallet.id) }
     if pallet.footprint().short_cm > trailer.width_cm { return :too_wide(pallet.id) }

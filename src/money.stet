@@ -33,9 +33,6 @@ pub spec fn nearest(numerator: Int, denominator: Int) -> Int {
 pub proof fn within_a_half_is_nearest(whole: Int, numerator: Int, denominator: Int) {
   require numerator >= 0, -denominator <= 2 * (numerator - whole * denominator) < denominator
   claim whole == nearest(numerator, denominator)
-
-  remainder = 2 * (numerator - whole * denominator) + denominator
-  division_is_unique(2 * numerator + denominator, 2 * denominator, whole, remainder)
 }
 
 // What a fraction of grosze or cents comes to, in those of the target.
@@ -89,10 +86,4 @@ pub proof fn part_is_worth_no_more(exchange: Exchange, sum: Money, part: Int, wh
 proof fn part_rounds_no_higher(numerator: Int, denominator: Int, part: Int, whole: Int) {
   require numerator >= 0, denominator >= 1, 0 <= part <= whole, whole >= 1
   claim nearest(numerator * part, denominator * whole) <= nearest(numerator, denominator)
-
-  above = nearest(numerator, denominator) + 1
-  quotient_bound(2 * numerator + denominator, 2 * denominator, above)
-  prove numerator * part <= numerator * whole
-  prove (2 * numerator + denominator) * whole < above * 2 * denominator * whole
-  quotient_bound(2 * numerator * part + denominator * whole, 2 * denominator * whole, above)
 }

@@ -1,13 +1,5 @@
 # Notes
 
-## Open questions about the spec
-- **Is a part-filled row charged in full?** Taken as yes, since the spec charges for the occupied floor length. So one euro pallet takes 0.8 loading metres, where hauliers who go by area would say 0.4.
-- **May an unstackable pallet ride on top of another?** Taken as yes, since the spec only forbids putting things on it. A separate mark, `floor_only`, keeps a pallet on the floor.
-- **May a heavy pallet go on a light one?** Taken as yes if the light one is stackable, unless the dispatcher gives it a `max_load_kg`.
-- **What is a load's share of tolls and ferries?** Taken as its chargeable weight over the trailer's payload, and at most the whole. Loads are quoted one at a time, so the shares of a dense load and a bulky one on the same trailer can add up to more than the whole.
-- **What does the rate table look like?** Taken as a price per kilometre for each country and weight band.
-- **Does cheap diesel lower the price?** Taken as yes.
-
 ## Rules that must always hold
 1. Every pallet is placed exactly once.
 2. Nothing is stacked on a pallet that's marked unstackable.
@@ -18,7 +10,13 @@
 
 ## Other rules that a user would notice
 - Any pallet may be turned a quarter turn. No clearance is added, so give the trailer's usable sizes.
+- An unstackable pallet may ride on top of another. Only `floor_only` keeps a pallet on the floor.
+- A heavy pallet may go on a light stackable one, within any load limit.
 - Where either order is permitted, the heavier pallet goes lower.
+- A part-filled row is charged in full, so one euro pallet takes 0.8 loading metres.
+- Tolls and fares are shared by chargeable weight over payload, up to the whole. Loads are quoted one at a time, so the shares of several on one trailer can add up to more than the whole.
+- Rates are per kilometre, by country and weight band.
+- Cheap diesel lowers the price.
 - The volume and floor equivalents are each rounded up to a kilogram, for the whole load.
 - Each charge is converted and then rounded once, with halves away from zero. The fuel adjustment is worked out on the rounded freight.
 - Prices are net: there's no VAT and no minimum charge.

@@ -1,8 +1,9 @@
+import json
 import ./fuel { Diesel }
 import ./money { ExchangeRate, Money }
 import ./rates { Band, PerKm }
 import ./route { Ferry, Road }
-import ./samples { euro, usual_rates }
+import ./samples { euro, unstackable, usual_rates }
 import ./weights { Equivalents }
 
 // Five pallets make three stacks, which stand in one row of 120 cm.
@@ -63,4 +64,63 @@ test "any prices give a quote, unless it's too large to hold" (
   }
 
   expect quoted.total >= quoted.legs.sum(leg => leg.shared_cost())
+}
+
+const demo_rates: Str = embed "../demo/rates.json"
+
+// Quotes for 500 km in Poland. A test that calls this runs once for each order of the pallets.
+fn quote_in_each_order(pallets: [Pallet]) -> Quote {
+  var listed = List<Pallet>()
+  for at, pallet in pallets { listed.insert(each(0..at + 1), pallet) }
+  job = Job { currency: :pln, pallets: listed, route: [:road(Road { country: "PL", km: 500 })] }
+  quote(job, json.decode_strict<Rates>(demo_rates))
+}
+
+// Shows each stack from the floor upward, as in "a/b c".
+fn Quote.stacked(self) -> Text {
+  @plan.rows
+    .flat_map(row => row.stacks.map(stack => stack.pallets.map(pallet => pallet.id).join("/")))
+    .join(" ")
+}
+
+const foam = euro("foam", 90, 100)
+const paper = euro("paper", 80, 500)
+const pump = unstackable(euro("pump", 80, 600))
+
+test "the heavier pallet goes lower, under a top that's at least as heavy" {
+  quoted = quote_in_each_order([foam, paper, Pallet { ..pump, weight_kg: each(600, 500) }])
+  expect quoted.stacked() == "paper/foam/pump"
+  expect quoted.plan.floor_length_cm == 80 and quoted.weights.chargeable_kg == 1400
+  expect quoted.total == 566.5
+}
+
+test "the heavier pallet goes lower if it can just bear the load" {
+  quoted = quote_in_each_order([foam, Pallet { ..paper, max_load_kg: 700 }, pump])
+  expect quoted.stacked() == "paper/foam/pump"
+  expect quoted.total == 566.5
+}
+
+test "the heavier pallet stays up if it couldn't bear the load" {
+  quoted = quote_in_each_order([foam, Pallet { ..paper, max_load_kg: 699 }, pump])
+  expect quoted.stacked() == "foam/paper/pump"
+  expect quoted.total == 566.5
+}
+
+test "a light floor-only pallet stays on the floor" {
+  quoted = quote_in_each_order([Pallet { ..foam, floor_only: true }, paper, pump])
+  expect quoted.stacked() == "foam/paper/pump"
+  expect quoted.total == 566.5
+}
+
+test "a light pallet stays under one that it would overhang" {
+  quoted = quote_in_each_order([Pallet { ..foam, width_cm: 100 }, paper, pump])
+  expect quoted.stacked() == "foam/paper/pump"
+  expect quoted.plan.floor_length_cm == 100 and quoted.weights.chargeable_kg == 1750
+  expect quoted.total == 824
+}
+
+test "several pallets under a heavy top go in order of weight" {
+  quoted = quote_in_each_order([euro("a", 70, 100), euro("b", 60, 200), euro("c", 50, 300), pump])
+  expect quoted.stacked() == "c/b/a/pump"
+  expect quoted.total == 566.5
 }

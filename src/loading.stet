@@ -23,6 +23,12 @@ pub spec fn Plan.is_within(self, trailer: Trailer) -> Bool {
     }
 }
 
+pub spec fn Plan.has_weight_low(self) -> Bool {
+  every row in @rows {
+    every stack in row.stacks { stack.has_weight_low() }
+  }
+}
+
 // Finds what no arrangement could mend.
 fn obstacle(pallets: [Pallet], trailer: Trailer) -> Refusal? {
   claim if result is none {
@@ -52,6 +58,7 @@ fn floor_length(rows: [Row]) -> i128 { rows.sum(row => i128(row.length_cm)) }
 pub fn arrange(pallets: [Pallet], trailer: Trailer) -> Plan {
   claim if succeeds { result.places_once(pallets) }
   claim if succeeds { result.is_within(trailer) }
+  claim if succeeds { result.has_weight_low() }
   claim if succeeds {
     pallets.sum(pallet => pallet.weight_kg) <= trailer.payload_kg
   }

@@ -40,6 +40,7 @@ pub fn quote(job: Job, rates: Rates) -> Quote {
   claim if succeeds {
     result.plan.places_once(job.pallets)
       and result.plan.is_within(job.trailer)
+      and result.plan.has_weight_low()
       and result.weights.are_for(job.pallets, result.plan.floor_length_cm, rates.equivalents)
       and result.weights.actual_kg <= job.trailer.payload_kg
   }

@@ -3,18 +3,30 @@ import ./cargo { Centimetres, Footprint, Pallet, total_height, total_weight }
 
 // Pallets from the floor upward, with their long sides parallel. A lone pallet is a stack too.
 pub type Stack { pub readonly pallets: List<Pallet> } where pallets.size >= 1
-  // Nothing stands on an unstackable pallet, and a floor-only pallet stands on nothing.
-  claim every level in 1..@pallets.size {
-    @pallets[level - 1].stackable and not @pallets[level].floor_only
+  claim keeps_stacking_rules(@pallets)
+
+spec fn keeps_stacking_rules(pallets: [Pallet]) -> Bool {
+  keeps_marks(pallets) and has_no_overhang(pallets) and keeps_load_limits(pallets)
+}
+
+// Nothing stands on an unstackable pallet, and a floor-only pallet stands on nothing.
+spec fn keeps_marks(pallets: [Pallet]) -> Bool {
+  every level in 1..pallets.size {
+    pallets[level - 1].stackable and not pallets[level].floor_only
   }
-  // No pallet overhangs the one below it.
-  claim every level in 1..@pallets.size { lies_within(@pallets[level], @pallets[level - 1]) }
-  // No pallet bears more than its limit.
-  claim every level in 0..@pallets.size {
-    if @pallets[level].max_load_kg is some(limit) {
-      @pallets[level + 1..].sum(above => above.weight_kg) <= limit
+}
+
+spec fn has_no_overhang(pallets: [Pallet]) -> Bool {
+  every level in 1..pallets.size { lies_within(pallets[level], pallets[level - 1]) }
+}
+
+spec fn keeps_load_limits(pallets: [Pallet]) -> Bool {
+  every level in 0..pallets.size {
+    if pallets[level].max_load_kg is some(limit) {
+      pallets[level + 1..].sum(above => above.weight_kg) <= limit
     }
   }
+}
 
 spec fn lies_within(upper: Pallet, lower: Pallet) -> Bool {
   (upper.length_cm <= lower.length_cm and upper.width_cm <= lower.width_cm)
@@ -22,6 +34,17 @@ spec fn lies_within(upper: Pallet, lower: Pallet) -> Bool {
 }
 
 pub spec fn Stack.height(self) -> Int { @pallets.sum(pallet => pallet.height_cm) }
+
+// No pallet is above a lighter one with which it could change places.
+pub spec fn Stack.has_weight_low(self) -> Bool {
+  every lower in 0..@pallets.size {
+    every upper in lower + 1..@pallets.size {
+      if @pallets[upper].weight_kg > @pallets[lower].weight_kg {
+        not keeps_stacking_rules(@pallets.swapped(lower, upper))
+      }
+    }
+  }
+}
 
 pub spec fn times_stacked(stacks: [Stack], pallet: Pallet) -> Int {
   stacks.sum(stack => stack.pallets.count_of(pallet))

@@ -8,11 +8,13 @@
 5. I never pay more of a toll or a ferry fare than the whole truck does.
 6. The total is the sum of the quote's lines, and is never below zero, however cheap diesel gets.
 7. No pallet is above a lighter one, directly or higher up, with which it could change places with every stacking rule kept: unstackable, floor-only, no overhang, and each load limit.
+8. Putting the weight low never breaks a stacking rule, and never changes my price.
 
 ## Other rules that a user would notice
 - Any pallet may be turned a quarter turn. No clearance is added, so give the trailer's usable sizes.
 - An unstackable pallet may ride on top of another. Only `floor_only` keeps a pallet on the floor.
 - A heavy pallet may go on a light stackable one, within any load limit.
+- Where several orders of a stack keep rule 7, any will do, but it doesn't depend on the order in which the job lists its pallets.
 - A part-filled row is charged in full, so one euro pallet takes 0.8 loading metres.
 - Tolls and fares are shared by chargeable weight over payload, up to the whole. Loads are quoted one at a time, so the shares of several on one trailer can add up to more than the whole.
 - Rates are per kilometre, by country and weight band.

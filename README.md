@@ -1,6 +1,6 @@
 # partload
 
-A library that quotes for part of a truck, in złoty or euros, with a small command that drives it. It stacks the pallets that it may, arranges them in rows across the trailer, and charges for the greatest of the actual weight and the equivalents for volume and floor length.
+A library that quotes for part of a truck, in złoty or euros, with a small command that drives it. It stacks the pallets that it may, with the weight low, arranges them in rows across the trailer, and charges for the greatest of the actual weight and the equivalents for volume and floor length.
 
 ## The command
 
@@ -56,6 +56,8 @@ Stacking is greedy, so a person may sometimes find a tighter load. For the stack
 For every quote that's given:
 - Every pallet is in the plan exactly once.
 - Nothing stands on an unstackable pallet, and a floor-only pallet is on the floor. No pallet overhangs the one below, or bears more than its limit.
+- No pallet is above a lighter one, directly or higher up, if the two could change places within those rules.
+- The last step of planning, which puts the weight low, changes only the order within stacks. It leaves alone which pallets share a stack, the rows, and the floor length that's priced.
 - The rows add up to no more than the trailer's length, each stack is within its height, and the load is within its payload.
 - The chargeable weight is the greatest of the three weights, each worked out from the job's pallets or the plan's rows.
 - Each section is charged once, and the charges follow the three rules above, to the grosz or cent.
@@ -63,4 +65,4 @@ For every quote that's given:
 
 That each row's stacks fit within its length and the trailer's width is checked on every call.
 
-These are only tested: that a load which fits and has rates does get a quote, that the rows are the shortest (against brute force, for up to seven stacks), that no stack could have gone on another, that the order of the pallets doesn't matter, and reading the files and printing the quote.
+These are only tested: that a load which fits and has rates does get a quote, that the rows are the shortest (against brute force, for up to seven stacks), that no stack could have gone on another, that a stack whose weight is already low isn't reordered, that the order of the job's pallets doesn't matter, and reading the files and printing the quote.

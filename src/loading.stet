@@ -35,6 +35,10 @@ fn obstacle(pallets: [Pallet], trailer: Trailer) -> Refusal? {
     every pallet in pallets { pallets.count_of(pallet) == 1 }
   }
 
+  claim if result is none {
+    pallets.sum(pallet => pallet.weight_kg) <= trailer.payload_kg
+  }
+
   if pallets.is_empty() { return :no_pallets }
 
   var seen = Set<Text>()
@@ -54,6 +58,24 @@ fn obstacle(pallets: [Pallet], trailer: Trailer) -> Refusal? {
 }
 
 fn floor_length(rows: [Row]) -> i128 { rows.sum(row => i128(row.length_cm)) }
+
+fn Plan.put_weight_low(edit self) {
+  claim @has_weight_low()
+  claim every pallet: Pallet {
+    times_placed(@rows, pallet) == times_placed(old @rows, pallet)
+  }
+
+  claim every trailer: Trailer {
+    if (old self).is_within(trailer) { @is_within(trailer) }
+  }
+
+  // Only the order within stacks changes. The floor length is all that a price takes from a plan.
+  claim @floor_length_cm == old @floor_length_cm
+  claim @rows.size == (old @rows).size
+    and every at, row in @rows { row.is_reordering_of((old @rows)[at]) }
+
+  for edit row in @rows { row.put_weight_low() }
+}
 
 pub fn arrange(pallets: [Pallet], trailer: Trailer) -> Plan {
   claim if succeeds { result.places_once(pallets) }
@@ -76,5 +98,8 @@ pub fn arrange(pallets: [Pallet], trailer: Trailer) -> Plan {
   length_cm = floor_length(rows)
   if length_cm > trailer.length_cm { fail Refusal.too_long(length_cm - trailer.length_cm) }
 
-  Plan { floor_length_cm: Int(length_cm), rows }
+  // This comes last, so that it can't change which pallets share a stack, or the price.
+  var plan = Plan { floor_length_cm: Int(length_cm), rows }
+  plan.put_weight_low()
+  plan
 }

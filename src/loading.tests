@@ -1,4 +1,4 @@
-import ./samples { Sketch, euro, pallets_from, unstackable }
+import ./samples { Sketch, alike_pallets_from, euro, pallets_from, unstackable }
 
 fn euros(count: Size) -> List<Pallet> { List.filled_by(count, at => euro("P{at}")) }
 
@@ -44,6 +44,11 @@ test "a load is refused just when its rows are too long" (first: Sketch, rest: L
     ..endless,
     length_cm: plan.floor_length_cm - 1,
   }) fails :too_long(1)
+}
+
+test "the order within stacks doesn't depend on the job's" (first: Sketch, rest: List<Sketch>) {
+  pallets = alike_pallets_from([first] + rest)
+  expect arrange(pallets.reversed(), endless) == arrange(pallets, endless)
 }
 
 type OneBatch = List<Sketch> where 1 <= it.size <= 14

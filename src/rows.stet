@@ -58,3 +58,17 @@ pub fn form_rows(stacks: [Stack], width_cm: Centimetres) -> List<Row> {
   if not rows.all(row => row.fits(width_cm)) { panic("the search only proposes rows that fit") }
   rows
 }
+
+// It's as long, and each of its stacks has the same pallets and takes the same space.
+pub spec fn Row.is_reordering_of(self, other: Row) -> Bool {
+  @length_cm == other.length_cm
+    and @stacks.size == other.stacks.size
+    and every at, stack in @stacks { stack.is_reordering_of(other.stacks[at]) }
+}
+
+pub fn Row.put_weight_low(edit self) {
+  claim every stack in @stacks { stack.has_weight_low() }
+  claim @is_reordering_of(old self)
+
+  for edit stack in @stacks { stack.put_weight_low() }
+}

@@ -39,6 +39,16 @@ pub fn pallets_from(sketches: [Sketch]) -> List<Pallet> {
   })
 }
 
+// Low pallets of just two footprints, which make tall stacks with many permitted orders.
+pub fn alike_pallets_from(sketches: [Sketch]) -> List<Pallet> {
+  pallets_from(sketches).map(pallet => {
+    short_cm = if pallet.width_cm > 140 { 100 } else { 80 }
+    (length_cm, width_cm) = if pallet.length_cm > 100 { (120, short_cm) } else { (short_cm, 120) }
+    max_load_kg = pallet.max_load_kg.map(limit => Kilograms(3 * limit))
+    Pallet { ..pallet, length_cm, width_cm, height_cm: pallet.height_cm / 3, max_load_kg }
+  })
+}
+
 pub fn usual_rates() -> Rates {
   var countries = Map<Text, RateTable>()
   countries["PL"] = [

@@ -46,6 +46,14 @@ pub spec fn Stack.has_weight_low(self) -> Bool {
   }
 }
 
+// It has the same pallets, and takes the same space.
+pub spec fn Stack.is_reordering_of(self, other: Stack) -> Bool {
+  @pallets.size == other.pallets.size
+    and is_permutation(@pallets, other.pallets)
+    and @footprint() == other.footprint()
+    and @height() == other.height()
+}
+
 pub spec fn times_stacked(stacks: [Stack], pallet: Pallet) -> Int {
   stacks.sum(stack => stack.pallets.count_of(pallet))
 }
@@ -79,7 +87,8 @@ fn Stack.admits_at(self, level: Size, pallet: Pallet) -> Bool {
 }
 
 // Returns the lowest permitted level that has only lighter pallets above it, or failing that the
-// highest permitted one, so that weight stays low.
+// highest permitted one. This affects which later pallets fit, and so the price. It can leave a
+// light pallet under a heavy one, which `put_weight_low` mends once the stack is complete.
 fn Stack.level_for(self, pallet: Pallet) -> Size? {
   claim if result is some(level) { level <= @pallets.size and @admits_at(level, pallet) }
 
@@ -151,4 +160,143 @@ pub fn stack_up(pallets: [Pallet], roof_cm: Centimetres, priority: Priority) -> 
   }
 
   stacks
+}
+
+spec fn weight_from(pallets: [Pallet], level: Int) -> Int {
+  require 0 <= level <= pallets.size
+
+  pallets[level..].sum(pallet => pallet.weight_kg)
+}
+
+// Whether `upper` is the heavier of two pallets in a stack, and they may change places. `total_kg`
+// is the weight of `lower` and all above it. Only the one that goes down would bear more than now.
+fn should_swap(lower: Pallet, upper: Pallet, total_kg: i128) -> Bool {
+  if upper.max_load_kg is some(limit) and total_kg > i128(limit) + upper.weight_kg { return false }
+
+  upper.weight_kg > lower.weight_kg
+    and upper.stackable
+    and not lower.floor_only
+    and upper.footprint() == lower.footprint()
+}
+
+spec fn Stack.is_settled_at(self, level: Int) -> Bool {
+  require 0 <= level < @pallets.size
+
+  every pallet in @pallets[level..] {
+    not should_swap(@pallets[level], pallet, total_weight(@pallets[level..]))
+  }
+}
+
+// Brings down the heaviest pallet that may change places with the one at this level.
+fn Stack.settle(edit self, level: Size) {
+  require level < @pallets.size
+  claim @is_settled_at(level) and @is_reordering_of(old self)
+  claim every below in 0..level { @pallets[below] == (old @pallets)[below] }
+  claim every below in 0..=level { is_permutation(@pallets[below..], (old @pallets)[below..]) }
+
+  total_kg = total_weight(@pallets[level..])
+  for upper in level + 1..@pallets.size {
+    invariant keeps_stacking_rules(@pallets) and @is_reordering_of(old self)
+    invariant every below in 0..level { @pallets[below] == (old @pallets)[below] }
+    invariant every below in 0..=level {
+      is_permutation(@pallets[below..], (old @pallets)[below..])
+    }
+
+    invariant total_kg == weight_from(@pallets, level)
+    invariant every tried in level..upper {
+      not should_swap(@pallets[level], @pallets[tried], total_kg)
+    }
+
+    if should_swap(@pallets[level], @pallets[upper], total_kg) {
+      proof when_swap_is_permitted(@pallets, level, upper, total_kg)
+      @pallets.swap(level, upper)
+    }
+  }
+}
+
+// One pass from the floor is enough, since reordering the pallets above a level doesn't change
+// which of them may stand there.
+pub fn Stack.put_weight_low(edit self) {
+  claim @has_weight_low()
+  claim @is_reordering_of(old self)
+
+  for level in 0..@pallets.size {
+    invariant @is_reordering_of(old self)
+    invariant every below in 0..level { @is_settled_at(below) }
+
+    spec before = @pallets
+    @settle(level)
+    prove every below in 0..level { @is_settled_at(below) } by {
+      prove is_permutation(@pallets[below..], before[below..])
+      prove total_weight(@pallets[below..]) == total_weight(before[below..])
+    }
+  }
+
+  proof settled_has_weight_low(self)
+}
+
+proof fn settled_has_weight_low(stack: Stack) {
+  require every level in 0..stack.pallets.size { stack.is_settled_at(level) }
+  claim stack.has_weight_low()
+
+  pallets = stack.pallets
+  prove every lower in 0..pallets.size {
+    every upper in lower + 1..pallets.size {
+      if pallets[upper].weight_kg > pallets[lower].weight_kg {
+        not keeps_stacking_rules(pallets.swapped(lower, upper))
+      }
+    }
+  } by {
+    when_swap_is_permitted(pallets, lower, upper, total_weight(pallets[lower..]))
+  }
+}
+
+proof fn footprints_shrink(pallets: [Pallet], lower: Int, upper: Int) {
+  require 0 <= lower <= upper < pallets.size
+  claim if has_no_overhang(pallets) { lies_within(pallets[upper], pallets[lower]) }
+  decreases upper
+
+  if lower < upper { footprints_shrink(pallets, lower, upper - 1) }
+}
+
+proof fn weight_after_swap(pallets: [Pallet], lower: Int, upper: Int, level: Int) {
+  require 0 <= lower < upper < pallets.size, 0 <= level <= pallets.size
+  claim weight_from(pallets.swapped(lower, upper), level)
+    == weight_from(pallets, level)
+      + if lower < level <= upper { pallets[lower].weight_kg - pallets[upper].weight_kg } else { 0 }
+  decreases pallets.size - level
+
+  if level < pallets.size { weight_after_swap(pallets, lower, upper, level + 1) }
+}
+
+// `should_swap` looks at just two pallets, and still agrees with the rules for the whole stack.
+proof fn when_swap_is_permitted(pallets: [Pallet], lower: Int, upper: Int, total_kg: i128) {
+  require 0 <= lower < upper < pallets.size, keeps_stacking_rules(pallets)
+  require total_kg == weight_from(pallets, lower)
+  require pallets[upper].weight_kg > pallets[lower].weight_kg
+  claim keeps_stacking_rules(pallets.swapped(lower, upper))
+    == should_swap(pallets[lower], pallets[upper], total_kg)
+
+  (light, heavy) = (pallets[lower], pallets[upper])
+  swapped = pallets.swapped(lower, upper)
+  prove keeps_marks(swapped) == (heavy.stackable and not light.floor_only)
+  prove has_no_overhang(swapped) == (heavy.footprint() == light.footprint()) by {
+    footprints_shrink(pallets, lower, upper)
+    footprints_shrink(swapped, lower, upper)
+  }
+
+  prove if keeps_load_limits(swapped) and heavy.max_load_kg is some(limit) {
+    weight_from(pallets, lower) - heavy.weight_kg <= limit
+  } by {
+    weight_after_swap(pallets, lower, upper, lower + 1)
+  }
+
+  if should_swap(light, heavy, total_kg) {
+    prove every level in 0..swapped.size {
+      if swapped[level].max_load_kg is some(limit) { weight_from(swapped, level + 1) <= limit }
+    } by {
+      weight_after_swap(pallets, lower, upper, level + 1)
+      prove weight_from(pallets, upper + 1) <= weight_from(pallets, lower + 1)
+    }
+  }
 }

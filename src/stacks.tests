@@ -1,4 +1,4 @@
-import ./samples { Sketch, euro, pallets_from, unstackable }
+import ./samples { Sketch, alike_pallets_from, euro, pallets_from, unstackable }
 
 // Shows each stack from the floor upward, as in "a/b c".
 fn stacked(pallets: [Pallet]) -> Text {
@@ -72,5 +72,32 @@ test "each stack is permitted, and none could go on another" (
   for lower in stacks {
     expect is_permitted(lower.pallets)
     expect stacks.all(upper => upper == lower or not is_permitted(lower.pallets + upper.pallets))
+  }
+}
+
+// Tries every swap that would take a heavier pallet down.
+fn could_be_lowered(pallets: [Pallet]) -> Bool {
+  for lower in 0..pallets.size {
+    for upper in lower + 1..pallets.size {
+      var swapped = copy pallets
+      swapped.swap(lower, upper)
+      if swapped[lower].weight_kg > swapped[upper].weight_kg and is_permitted(swapped) {
+        return true
+      }
+    }
+  }
+
+  false
+}
+
+test "a stack is reordered just when its weight could be lower" (
+  sketches: List<Sketch>,
+  priority: Priority,
+) {
+  for stack in stack_up(alike_pallets_from(sketches), 270, priority) {
+    var lowered = copy stack
+    lowered.put_weight_low()
+    expect is_permitted(lowered.pallets) and not could_be_lowered(lowered.pallets)
+    expect (lowered != stack) == could_be_lowered(stack.pallets)
   }
 }

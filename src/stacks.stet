@@ -222,13 +222,14 @@ pub fn Stack.put_weight_low(edit self) {
 
   for level in 0..@pallets.size {
     invariant @is_reordering_of(old self)
+
+    // Settling a level never unsettles one below it.
     invariant every below in 0..level { @is_settled_at(below) }
 
     spec before = @pallets
     @settle(level)
     prove every below in 0..level { @is_settled_at(below) } by {
       prove is_permutation(@pallets[below..], before[below..])
-      prove total_weight(@pallets[below..]) == total_weight(before[below..])
     }
   }
 
@@ -285,18 +286,11 @@ proof fn when_swap_is_permitted(pallets: [Pallet], lower: Int, upper: Int, total
     footprints_shrink(swapped, lower, upper)
   }
 
-  prove if keeps_load_limits(swapped) and heavy.max_load_kg is some(limit) {
-    weight_from(pallets, lower) - heavy.weight_kg <= limit
-  } by {
-    weight_after_swap(pallets, lower, upper, lower + 1)
-  }
-
   if should_swap(light, heavy, total_kg) {
     prove every level in 0..swapped.size {
       if swapped[level].max_load_kg is some(limit) { weight_from(swapped, level + 1) <= limit }
     } by {
       weight_after_swap(pallets, lower, upper, level + 1)
-      prove weight_from(pallets, upper + 1) <= weight_from(pallets, lower + 1)
     }
   }
 }

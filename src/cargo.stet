@@ -32,6 +32,11 @@ pub fn Footprint.area(self) -> i128 { i128(@long_cm) * @short_cm }
 // How much of the trailer's length and width it takes in a row of a given length. It stands
 // lengthwise if the row is long enough, since that leaves the most room beside it.
 pub fn Footprint.along(self, row_cm: Centimetres) -> Centimetres {
+  // It's the longest side that the row has room for.
+  claim every side in [@long_cm, @short_cm] {
+    if side <= row_cm { side <= result <= row_cm }
+  }
+
   if @long_cm <= row_cm { @long_cm } else { @short_cm }
 }
 
@@ -42,7 +47,26 @@ pub fn Footprint.across(self, row_cm: Centimetres) -> Centimetres {
   if @long_cm <= row_cm { @short_cm } else { @long_cm }
 }
 
+pub spec fn Pallet.has_sides(self, one_cm: Int, other_cm: Int) -> Bool {
+  (@length_cm == one_cm and @width_cm == other_cm)
+    or (@length_cm == other_cm and @width_cm == one_cm)
+}
+
+// Whether it goes into a gap, turned one way or the other.
+pub spec fn Pallet.goes_into(self, gap_cm: Int) -> Bool {
+  @length_cm <= gap_cm or @width_cm <= gap_cm
+}
+
+// The least width that it can take in a row that it goes into.
+pub spec fn Pallet.width_in_row(self, row_cm: Int) -> Int {
+  if @width_cm > row_cm { return @width_cm }
+  if @length_cm > row_cm { return @length_cm }
+  min(@length_cm, @width_cm)
+}
+
 pub fn Pallet.footprint(self) -> Footprint {
+  claim @has_sides(result.long_cm, result.short_cm)
+
   Footprint { long_cm: max(@length_cm, @width_cm), short_cm: min(@length_cm, @width_cm) }
 }
 

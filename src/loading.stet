@@ -18,7 +18,7 @@ pub spec fn Plan.is_within(self, trailer: Trailer) -> Bool {
   @floor_length_cm == @rows.sum(row => row.length_cm)
     and @floor_length_cm <= trailer.length_cm
     and every row in @rows {
-      row.fits(trailer.width_cm)
+      row.is_within(trailer.width_cm)
         and every stack in row.stacks { stack.height() <= trailer.height_cm }
     }
 }

@@ -10,7 +10,16 @@ pub spec fn times_placed(rows: [Row], pallet: Pallet) -> Int {
   rows.sum(row => times_stacked(row.stacks, pallet))
 }
 
+// The pallets on the floor stay within the row's length, and between the walls. This goes by their
+// own sizes, and not by footprints, so that it shares nothing with the code that it judges.
+pub spec fn Row.is_within(self, width_cm: Int) -> Bool {
+  @stacks.sum(stack => stack.pallets[0].width_in_row(@length_cm)) <= width_cm
+    and every stack in @stacks { stack.pallets[0].goes_into(@length_cm) }
+}
+
 pub fn Row.fits(self, width_cm: Centimetres) -> Bool {
+  claim result == @is_within(width_cm)
+
   @stacks.all(stack => stack.footprint().along(@length_cm) <= @length_cm)
     and @stacks.sum(stack => i128(stack.footprint().across(@length_cm))) <= width_cm
 }
@@ -37,7 +46,7 @@ pub fn form_rows(stacks: [Stack], width_cm: Centimetres) -> List<Row> {
     every stack in row.stacks { stacks.has(stack) }
   }
 
-  claim every row in result { row.fits(width_cm) }
+  claim every row in result { row.is_within(width_cm) }
 
   patterns = find_patterns(stacks.map(stack => stack.footprint()), width_cm)
   var places = free_places(patterns)

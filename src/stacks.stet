@@ -50,7 +50,7 @@ pub spec fn Stack.has_weight_low(self) -> Bool {
 pub spec fn Stack.is_reordering_of(self, other: Stack) -> Bool {
   @pallets.size == other.pallets.size
     and is_permutation(@pallets, other.pallets)
-    and @footprint() == other.footprint()
+    and @pallets[0].has_sides(other.pallets[0].length_cm, other.pallets[0].width_cm)
     and @height() == other.height()
 }
 
@@ -60,7 +60,11 @@ pub spec fn times_stacked(stacks: [Stack], pallet: Pallet) -> Int {
 
 pub fn Stack.new(take pallet: Pallet) -> Stack { Stack { pallets: [pallet] } }
 
-pub fn Stack.footprint(self) -> Footprint { @pallets[0].footprint() }
+pub fn Stack.footprint(self) -> Footprint {
+  claim @pallets[0].has_sides(result.long_cm, result.short_cm)
+
+  @pallets[0].footprint()
+}
 
 fn may_stand_on(upper: Pallet, lower: Pallet) -> Bool {
   lower.stackable

@@ -59,8 +59,8 @@ pub fn quote(job: Job, rates: Rates) -> Quote {
 
   // Diesel moves only the freight, and the total is the sum of the lines.
   claim if succeeds {
-    freight = result.legs.sum(leg => leg.freight().units)
-    shared_costs = result.legs.sum(leg => leg.shared_cost().units)
+    freight = result.legs.sum(leg => leg.freight_line())
+    shared_costs = result.legs.sum(leg => leg.shared_line())
     rates.diesel.is_adjustment(result.fuel_adjustment, freight)
       and result.total.units == freight + shared_costs + result.fuel_adjustment.units
   }

@@ -18,7 +18,21 @@ pub type Leg = road(RoadLeg) | ferry(FerryLeg)
 pub data RoadLeg { road: Road, per_km: PerKm, freight: Amount, toll_share: Amount }
 pub data FerryLeg { ferry: Ferry, fare_share: Amount }
 
+// Claims add up a quote's lines with these two, and never with the code's own methods below.
+pub spec fn Leg.freight_line(self) -> Int {
+  if self is :road(road) { road.freight.units } else { 0 }
+}
+
+pub spec fn Leg.shared_line(self) -> Int {
+  match self {
+    :road(road) => road.toll_share.units
+    :ferry(ferry) => ferry.fare_share.units
+  }
+}
+
 pub fn Leg.freight(self) -> Amount {
+  claim result.units == @freight_line()
+
   match self {
     :road(road) => road.freight
     :ferry(_) => 0
@@ -27,6 +41,8 @@ pub fn Leg.freight(self) -> Amount {
 
 // The load's share of the toll or the fare.
 pub fn Leg.shared_cost(self) -> Amount {
+  claim result.units == @shared_line()
+
   match self {
     :road(road) => road.toll_share
     :ferry(ferry) => ferry.fare_share

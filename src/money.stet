@@ -35,12 +35,14 @@ pub proof fn within_a_half_is_nearest(whole: Int, numerator: Int, denominator: I
   claim whole == nearest(numerator, denominator)
 }
 
-// What a fraction of grosze or cents comes to, in those of the target.
-pub spec fn Exchange.worth(self, numerator: Int, denominator: Int, currency: Currency) -> Int {
+// What a fraction of grosze or cents comes to, in those of the target. Without an exchange rate, a
+// sum in the other currency has no worth that could be charged.
+pub spec fn Exchange.worth(self, numerator: Int, denominator: Int, currency: Currency) -> Int? {
   match (currency, @target, @pln_per_eur) {
+    (:pln, :pln, _) | (:eur, :eur, _) => nearest(numerator, denominator)
     (:eur, :pln, some(rate)) => nearest(numerator * rate.units, denominator * 10_000)
     (:pln, :eur, some(rate)) => nearest(numerator * 10_000, denominator * rate.units)
-    else => nearest(numerator, denominator)
+    else => none
   }
 }
 
@@ -73,8 +75,9 @@ pub fn Exchange.convert(self, sum: Unrounded) -> Amount {
 // Rounding never makes a part of a sum worth more than all of it.
 pub proof fn part_is_worth_no_more(exchange: Exchange, sum: Money, part: Int, whole: Int) {
   require 0 <= part <= whole, whole >= 1
-  claim exchange.worth(sum.amount.units * part, whole, sum.currency)
-    <= exchange.worth(sum.amount.units, 1, sum.currency)
+  claim if exchange.worth(sum.amount.units * part, whole, sum.currency) is some(of_part) {
+    exchange.worth(sum.amount.units, 1, sum.currency) is some(of_all) and of_part <= of_all
+  }
 
   part_rounds_no_higher(sum.amount.units, 1, part, whole)
   if exchange.pln_per_eur is some(rate) {

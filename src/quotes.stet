@@ -67,6 +67,11 @@ pub fn quote(job: Job, rates: Rates) -> Quote {
 
   claim if succeeds { result.total >= 0 }
 
+  // A euro is never charged as a złoty, or a złoty as a euro, for want of a rate.
+  claim if succeeds and rates.pln_per_eur is none {
+    every section in job.route { section.is_priced_in(job.currency, rates) }
+  }
+
   if job.route.is_empty() { fail Refusal.no_route }
   plan = arrange(job.pallets, job.trailer)
   weights = weigh(job.pallets, plan.floor_length_cm, rates.equivalents)

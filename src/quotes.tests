@@ -46,6 +46,23 @@ test "there's no quote without a route, or for a load that doesn't fit" {
   expect quote(short, usual_rates()) fails :too_long(1)
 }
 
+test "without an exchange rate, a quote is given just when nothing needs converting" {
+  currency = each(Currency.all)
+  rates = Rates { ..usual_rates(), currency: each(Currency.all), pln_per_eur: none }
+  toll = Money { amount: 160, currency: each(Currency.all) }
+  fare = Money { amount: 400, currency: each(Currency.all) }
+  job = Job {
+    ..to_sweden(currency),
+    route: [:road(Road { country: "PL", km: 300, toll }), :ferry(Ferry { name: "Ystad", fare })],
+  }
+
+  if [rates.currency, toll.currency, fare.currency] == [currency; 3] {
+    expect quote(job, rates).total == 728.8
+  } else {
+    expect quote(job, rates) fails :no_exchange_rate
+  }
+}
+
 test "any prices give a quote, unless it's too large to hold" (
   currency: Currency,
   road: Road,

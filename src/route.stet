@@ -1,7 +1,7 @@
 // The sections of a route, and what a load pays for each.
 import json { Json }
 import ./cargo { Kilograms }
-import ./money { Amount, Exchange, Money, Unrounded, part_is_worth_no_more }
+import ./money { Amount, Currency, Exchange, Money, Unrounded, part_is_worth_no_more }
 import ./rates { PerKm, Rates }
 
 pub type Kilometres = Decimal(3) where it >= 0
@@ -12,6 +12,15 @@ pub data Road { country: Text, km: Kilometres, toll: Money? = none }
 pub data Ferry { name: Text, fare: Money }
 
 pub Section is Json { tag = :member("type") }
+
+// Whether all its prices are in one currency.
+pub spec fn Section.is_priced_in(self, currency: Currency, rates: Rates) -> Bool {
+  match self {
+    :road(road) => rates.currency == currency
+      and if road.toll is some(toll) { toll.currency == currency }
+    :ferry(ferry) => ferry.fare.currency == currency
+  }
+}
 
 // A section with its charges. `per_km` is in the rates' currency, and the amounts in the quote's.
 pub type Leg = road(RoadLeg) | ferry(FerryLeg)
@@ -58,7 +67,8 @@ pub data Tariff { rates: read Rates, chargeable_kg: Int, share: Share, exchange:
 spec fn Tariff.is_share(self, amount: Amount, cost: Money) -> Bool {
   amount.units == @exchange.worth(cost.amount.units * @share.kg, @share.of_kg, cost.currency)
     // Nobody pays more than the whole truck does.
-    and 0 <= amount.units <= @exchange.worth(cost.amount.units, 1, cost.currency)
+    and @exchange.worth(cost.amount.units, 1, cost.currency) is some(whole)
+    and 0 <= amount.units <= whole
 }
 
 spec fn Tariff.is_charged_right(self, leg: RoadLeg) -> Bool {

@@ -1,5 +1,5 @@
 // Plans how a load goes on the trailer, or refuses it.
-import ./cargo { Pallet, Trailer, total_weight }
+import ./cargo { Centimetres, Pallet, Trailer, total_weight }
 import ./refusals { Refusal }
 import ./rows { Row, form_rows, times_placed }
 import ./stacks { stack_up }
@@ -29,8 +29,42 @@ pub spec fn Plan.has_weight_low(self) -> Bool {
   }
 }
 
-// Finds what no arrangement could mend.
+// Whether this is true of the load, and is something that no arrangement could mend.
+pub spec fn is_obstacle(refusal: Refusal, pallets: [Pallet], trailer: Trailer) -> Bool {
+  match refusal {
+    :no_pallets => pallets.is_empty()
+    :repeated_id(id) => pallets.count(pallet => pallet.id == id) > 1
+    :too_tall(id) => any pallet in pallets {
+      pallet.id == id and pallet.height_cm > trailer.height_cm
+    }
+    :too_wide(id) => any pallet in pallets {
+      pallet.id == id and not pallet.goes_into(trailer.width_cm)
+    }
+    :too_heavy(excess_kg) =>
+      excess_kg > 0 and pallets.sum(pallet => pallet.weight_kg) == trailer.payload_kg + excess_kg
+    else => false
+  }
+}
+
+// The length of the rows that we find for a load, however long the trailer is. There are none if a
+// pallet can't get in, and asking for them would panic, which would make any claim true.
+pub spec fn floor_needed(pallets: [Pallet], trailer: Trailer) -> Int {
+  if any pallet in pallets { pallet.height_cm > trailer.height_cm } { return 0 }
+  if any pallet in pallets { not pallet.goes_into(trailer.width_cm) } { return 0 }
+  best_rows(pallets, trailer.width_cm, trailer.height_cm).sum(row => row.length_cm)
+}
+
+pub spec fn is_true_of_load(refusal: Refusal, pallets: [Pallet], trailer: Trailer) -> Bool {
+  :too_long(excess_cm) = refusal else return is_obstacle(refusal, pallets, trailer)
+  excess_cm > 0 and floor_needed(pallets, trailer) == trailer.length_cm + excess_cm
+}
+
 fn obstacle(pallets: [Pallet], trailer: Trailer) -> Refusal? {
+  claim if result is some(refusal) { is_obstacle(refusal, pallets, trailer) }
+  claim if result is none {
+    every refusal: Refusal { not is_obstacle(refusal, pallets, trailer) }
+  }
+
   claim if result is none {
     every pallet in pallets { pallets.count_of(pallet) == 1 }
   }
@@ -47,6 +81,10 @@ fn obstacle(pallets: [Pallet], trailer: Trailer) -> Refusal? {
       seen.has(earlier.id) and pallets[..at].count_of(earlier) == 1
     }
 
+    invariant every id: Text {
+      pallets[..at].count(earlier => earlier.id == id) == if seen.has(id) { 1 } else { 0 }
+    }
+
     if seen.has(pallet.id) { return :repeated_id(pallet.id) }
     if pallet.height_cm > trailer.height_cm { return :too_tall(pallet.id) }
     if pallet.footprint().short_cm > trailer.width_cm { return :too_wide(pallet.id) }
@@ -58,6 +96,22 @@ fn obstacle(pallets: [Pallet], trailer: Trailer) -> Refusal? {
 }
 
 fn floor_length(rows: [Row]) -> i128 { rows.sum(row => i128(row.length_cm)) }
+
+// Stacks the pallets in two ways, and returns the rows of the one that takes less floor.
+fn best_rows(pallets: [Pallet], width_cm: Centimetres, roof_cm: Centimetres) -> List<Row> {
+  claim every pallet: Pallet { times_placed(result, pallet) == pallets.count_of(pallet) }
+  claim every row in result {
+    row.is_within(width_cm) and every stack in row.stacks { stack.height() <= roof_cm }
+  }
+
+  stacks = stack_up(pallets, roof_cm, :restricted)
+  other_stacks = stack_up(pallets, roof_cm, :large)
+  rows = form_rows(stacks, width_cm)
+  if other_stacks == stacks { return rows }
+
+  other_rows = form_rows(other_stacks, width_cm)
+  if floor_length(other_rows) < floor_length(rows) { other_rows } else { rows }
+}
 
 fn Plan.put_weight_low(edit self) {
   claim @has_weight_low()
@@ -85,16 +139,17 @@ pub fn arrange(pallets: [Pallet], trailer: Trailer) -> Plan {
     pallets.sum(pallet => pallet.weight_kg) <= trailer.payload_kg
   }
 
-  if obstacle(pallets, trailer) is some(refusal) { fail refusal }
+  claim if succeeds { result.floor_length_cm == floor_needed(pallets, trailer) }
 
-  stacks = stack_up(pallets, trailer.height_cm, :restricted)
-  other_stacks = stack_up(pallets, trailer.height_cm, :large)
-  var rows = form_rows(stacks, trailer.width_cm)
-  if other_stacks != stacks {
-    other_rows = form_rows(other_stacks, trailer.width_cm)
-    if floor_length(other_rows) < floor_length(rows) { rows = other_rows }
+  // It's refused just when there's a reason, and the reason that's given is true.
+  claim if fails Refusal(refusal) { is_true_of_load(refusal, pallets, trailer) }
+  claim if succeeds {
+    every refusal: Refusal { not is_true_of_load(refusal, pallets, trailer) }
   }
 
+  if obstacle(pallets, trailer) is some(refusal) { fail refusal }
+
+  rows = best_rows(pallets, trailer.width_cm, trailer.height_cm)
   length_cm = floor_length(rows)
   if length_cm > trailer.length_cm { fail Refusal.too_long(length_cm - trailer.length_cm) }
 
@@ -102,4 +157,13 @@ pub fn arrange(pallets: [Pallet], trailer: Trailer) -> Plan {
   var plan = Plan { floor_length_cm: Int(length_cm), rows }
   plan.put_weight_low()
   plan
+}
+
+// A dispatcher who's told that a load is too long can load it on a trailer that's longer by that
+// much, and on none that's shorter.
+pub proof fn excess_length_is_exact(pallets: [Pallet], trailer: Trailer, length_cm: Centimetres) {
+  claim if arrange(pallets, trailer) fails :too_long(excess_cm) {
+    (arrange(pallets, Trailer { ..trailer, length_cm }) succeeds)
+      == (length_cm >= trailer.length_cm + excess_cm)
+  }
 }

@@ -1,6 +1,6 @@
 // Moves the freight with the price of diesel.
 import ./money { Amount, nearest, within_a_half_is_nearest }
-import ./refusals { Refusal }
+import ./refusals { Refusal, is_too_large }
 
 pub type DieselPrice = Decimal(4) where it > 0
 pub type Percent = Decimal(2) where 0 <= it <= 100
@@ -13,16 +13,20 @@ pub data Diesel {
 }
 
 // Diesel's part of the freight moves in proportion to its price. A half rounds away from zero.
-pub spec fn Diesel.is_adjustment(self, amount: Amount, freight_units: Int) -> Bool {
+pub spec fn Diesel.adjustment_due(self, freight_units: Int) -> Int {
   rise = @current_price.units - @base_price.units
   moved = freight_units * (@percent_of_freight.units * rise)
   divisor = @base_price.units * 10_000
-  amount.units == if moved >= 0 { nearest(moved, divisor) } else { -nearest(-moved, divisor) }
+  if moved >= 0 { nearest(moved, divisor) } else { -nearest(-moved, divisor) }
 }
 
 pub fn Diesel.adjustment(self, freight: Amount) -> Amount fails Refusal {
   require freight >= 0
-  claim if succeeds { @is_adjustment(result, freight.units) }
+  claim if is_too_large(@adjustment_due(freight.units)) {
+    fails :number_too_large
+  } else {
+    succeeds and result.units == @adjustment_due(freight.units)
+  }
 
   // The haulier never pays to carry a load, and the price never moves against diesel's.
   claim if succeeds { result >= -freight }
@@ -31,7 +35,11 @@ pub fn Diesel.adjustment(self, freight: Amount) -> Amount fails Refusal {
 
   change = i128(@percent_of_freight.units) * (@current_price.units - @base_price.units)
   divisor = i128(@base_price.units) * Percent(100).units
-  units = i128(freight.units).mul_div(change, divisor, :half_up) else fail Refusal.number_too_large
-  proof within_a_half_is_nearest(units.abs(), freight.units * change.abs(), divisor)
-  Amount.units(Int.of(units) else fail Refusal.number_too_large)
+
+  // The sign is put back afterward, since a proof can't tell when `mul_div` of a negative is none.
+  units =
+    i128(freight.units).mul_div(change.abs(), divisor, :half_up) else fail Refusal.number_too_large
+  proof within_a_half_is_nearest(units, freight.units * change.abs(), divisor)
+  amount = Amount.units(Int.of(units) else fail Refusal.number_too_large)
+  if change < 0 { -amount } else { amount }
 }

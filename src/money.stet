@@ -1,6 +1,6 @@
 // Amounts in złoty and euros. This is the only place where money is converted or rounded.
 import json { Json }
-import ./refusals { Refusal }
+import ./refusals { Refusal, is_too_large }
 
 pub table Currency | code: Str {
   pln              | "PLN"
@@ -64,6 +64,12 @@ pub fn Exchange.convert(self, sum: Unrounded) -> Amount {
   }
 
   claim if sum.currency != @target and @pln_per_eur is none { fails }
+  claim if fails Refusal(refusal) {
+    match @worth(sum.numerator, sum.denominator, sum.currency) {
+      none => refusal is :no_exchange_rate
+      some(units) => refusal is :number_too_large and is_too_large(units)
+    }
+  }
 
   (times, over) = @ratio(sum.currency)
   divisor = i128(sum.denominator) * over

@@ -61,7 +61,7 @@ pub fn quote(job: Job, rates: Rates) -> Quote {
   claim if succeeds {
     freight = result.legs.sum(leg => leg.freight_line())
     shared_costs = result.legs.sum(leg => leg.shared_line())
-    rates.diesel.is_adjustment(result.fuel_adjustment, freight)
+    result.fuel_adjustment.units == rates.diesel.adjustment_due(freight)
       and result.total.units == freight + shared_costs + result.fuel_adjustment.units
   }
 

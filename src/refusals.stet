@@ -13,6 +13,9 @@ pub type Refusal =
   | no_exchange_rate
   | number_too_large
 
+// Whether a number of kilograms, grosze or cents is more than a quote can hold.
+pub spec fn is_too_large(number: Int) -> Bool { number > Int.max_value() }
+
 pub Refusal is Shown {
   fn text(self) -> Text {
     match self {

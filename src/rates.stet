@@ -34,8 +34,28 @@ pub spec fn Rates.is_rate(self, per_km: PerKm, country: Str, chargeable_kg: Int)
   }
 }
 
+// The same rate in ten-thousandths, or 0 if there's none.
+pub spec fn Rates.rate_due(self, country: Str, chargeable_kg: Int) -> Int {
+  bands = @countries.get(country) else return 0
+  at = bands.find_where(band => chargeable_kg <= band.up_to_kg) else return 0
+  bands[at].per_km.units
+}
+
+// Whether this is a true reason why there's no rate.
+pub spec fn Rates.is_gap(self, refusal: Refusal, country: Str, chargeable_kg: Int) -> Bool {
+  match (refusal, @countries.get(country)) {
+    (:unknown_country(named), none) => named == country
+    (:above_rate_table(named, kg), some(bands)) => named == country
+      and kg == chargeable_kg
+      and every band in bands { band.up_to_kg < kg }
+    else => false
+  }
+}
+
 pub fn Rates.per_km(self, country: Str, chargeable_kg: Int) -> PerKm fails Refusal {
   claim if succeeds { @is_rate(result, country, chargeable_kg) }
+  claim if succeeds { result.units == @rate_due(country, chargeable_kg) }
+  claim if fails Refusal(refusal) { @is_gap(refusal, country, chargeable_kg) }
 
   bands = @countries.get(country) else fail Refusal.unknown_country(country)
   band = bands.first_where(each => chargeable_kg <= each.up_to_kg)

@@ -3,6 +3,7 @@ import json { Json }
 import ./cargo { Kilograms }
 import ./money { Amount, Currency, Exchange, Money, Unrounded, part_is_worth_no_more }
 import ./rates { PerKm, Rates }
+import ./refusals { Refusal, is_too_large }
 
 pub type Kilometres = Decimal(3) where it >= 0
 
@@ -92,6 +93,33 @@ pub spec fn Tariff.is_price(self, leg: Leg, section: Section) -> Bool {
   }
 }
 
+// What a section's two charges come to, however large. One that can't be worked out counts as 0.
+pub spec fn Tariff.freight_due(self, section: Section) -> Int {
+  :road(road) = section else return 0
+  rate = @rates.rate_due(road.country, @chargeable_kg)
+  @exchange.worth(rate * road.km.units, 100_000, @rates.currency) else 0
+}
+
+pub spec fn Tariff.share_due(self, section: Section) -> Int {
+  whole: Money? = match section {
+    :road(road) => road.toll
+    :ferry(ferry) => ferry.fare
+  }
+
+  cost = whole else return 0
+  @exchange.worth(cost.amount.units * @share.kg, @share.of_kg, cost.currency) else 0
+}
+
+// Whether this is a true reason why the section has no price.
+pub spec fn Tariff.is_true_of(self, refusal: Refusal, section: Section) -> Bool {
+  match refusal {
+    :no_exchange_rate =>
+      @exchange.pln_per_eur is none and not section.is_priced_in(@exchange.target, @rates)
+    :number_too_large => is_too_large(@freight_due(section)) or is_too_large(@share_due(section))
+    else => section is :road(road) and @rates.is_gap(refusal, road.country, @chargeable_kg)
+  }
+}
+
 fn Tariff.share_of(self, cost: Money) -> Amount {
   claim if succeeds { @is_share(result, cost) }
 
@@ -114,6 +142,14 @@ fn Tariff.price_road(self, road: Road) -> RoadLeg {
 
 pub fn Tariff.price(self, section: Section) -> Leg {
   claim if succeeds { @is_price(result, section) }
+  claim if succeeds {
+    result.freight_line() == @freight_due(section) and result.shared_line() == @share_due(section)
+  }
+
+  claim if fails Refusal(refusal) { @is_true_of(refusal, section) }
+  claim if succeeds {
+    every refusal: Refusal { not @is_true_of(refusal, section) }
+  }
 
   match section {
     :road(road) => :road(@price_road(road))

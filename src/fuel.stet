@@ -14,6 +14,8 @@ pub data Diesel {
 
 // Diesel's part of the freight moves in proportion to its price. A half rounds away from zero.
 pub spec fn Diesel.adjustment_due(self, freight_units: Int) -> Int {
+  claim if freight_units >= 0 { result >= -freight_units }
+
   rise = @current_price.units - @base_price.units
   moved = freight_units * (@percent_of_freight.units * rise)
   divisor = @base_price.units * 10_000

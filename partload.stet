@@ -54,9 +54,36 @@ pub type DieselPrice = fuel.DieselPrice
 pub type Percent = fuel.Percent
 
 // Arranges the job's pallets and prices its route.
-pub fn quote(job: Job, prices: Rates) -> Quote fails Refusal { quotes.quote(job, prices) }
+pub fn quote(job: Job, prices: Rates) -> Quote fails Refusal {
+  claim if succeeds { result.plan.is_for(job.pallets, job.trailer) }
+  claim if succeeds { result.plan == arrange(job.pallets, job.trailer) }
+  claim if succeeds {
+    result.weights.are_for(job.pallets, result.plan.floor_length_cm, prices.equivalents)
+  }
+
+  claim if succeeds { result.charges_each_section(job, prices) }
+  claim if succeeds { result.adds_up(prices) and result.total >= 0 }
+
+  // It's refused just when there's a reason, and the reason that's given is true.
+  claim if fails Refusal(refusal) { quotes.is_true_of_job(refusal, job, prices) }
+  claim if succeeds {
+    every refusal: Refusal { not quotes.is_true_of_job(refusal, job, prices) }
+  }
+
+  quotes.quote(job, prices)
+}
 
 // Arranges a load without pricing it.
 pub fn arrange(pallets: [Pallet], trailer: Trailer) -> Plan fails Refusal {
+  claim if succeeds { result.is_for(pallets, trailer) }
+  claim if succeeds {
+    result.floor_length_cm == loading.floor_needed(pallets, trailer)
+  }
+
+  claim if fails Refusal(refusal) { loading.is_true_of_load(refusal, pallets, trailer) }
+  claim if succeeds {
+    every refusal: Refusal { not loading.is_true_of_load(refusal, pallets, trailer) }
+  }
+
   loading.arrange(pallets, trailer)
 }

@@ -8,13 +8,13 @@ import ./stacks { stack_up }
 pub data Plan { floor_length_cm: Int, rows: List<Row> }
 
 // Every pallet is placed once, and nothing else is.
-pub spec fn Plan.places_once(self, pallets: [Pallet]) -> Bool {
+spec fn Plan.places_once(self, pallets: [Pallet]) -> Bool {
   every pallet: Pallet {
     times_placed(@rows, pallet) == if pallets.has(pallet) { 1 } else { 0 }
   }
 }
 
-pub spec fn Plan.is_within(self, trailer: Trailer) -> Bool {
+spec fn Plan.is_within(self, trailer: Trailer) -> Bool {
   @floor_length_cm == @rows.sum(row => row.length_cm)
     and @floor_length_cm <= trailer.length_cm
     and every row in @rows {
@@ -23,10 +23,18 @@ pub spec fn Plan.is_within(self, trailer: Trailer) -> Bool {
     }
 }
 
-pub spec fn Plan.has_weight_low(self) -> Bool {
+spec fn Plan.has_weight_low(self) -> Bool {
   every row in @rows {
     every stack in row.stacks { stack.has_weight_low() }
   }
+}
+
+// The stacking rules aren't listed here, since every Stack keeps those.
+pub spec fn Plan.is_for(self, pallets: [Pallet], trailer: Trailer) -> Bool {
+  @places_once(pallets)
+    and @is_within(trailer)
+    and @has_weight_low()
+    and pallets.sum(pallet => pallet.weight_kg) <= trailer.payload_kg
 }
 
 // Whether this is true of the load, and is something that no arrangement could mend.
@@ -132,13 +140,7 @@ fn Plan.put_weight_low(edit self) {
 }
 
 pub fn arrange(pallets: [Pallet], trailer: Trailer) -> Plan {
-  claim if succeeds { result.places_once(pallets) }
-  claim if succeeds { result.is_within(trailer) }
-  claim if succeeds { result.has_weight_low() }
-  claim if succeeds {
-    pallets.sum(pallet => pallet.weight_kg) <= trailer.payload_kg
-  }
-
+  claim if succeeds { result.is_for(pallets, trailer) }
   claim if succeeds { result.floor_length_cm == floor_needed(pallets, trailer) }
 
   // It's refused just when there's a reason, and the reason that's given is true.

@@ -28,6 +28,26 @@ pub data Quote {
   total: Amount,
 }
 
+// Each section is charged once, for the chargeable weight and in the job's currency.
+pub spec fn Quote.charges_each_section(self, job: Job, rates: Rates) -> Bool {
+  chargeable_kg = @weights.chargeable_kg
+  exchange = Exchange { target: job.currency, pln_per_eur: rates.pln_per_eur }
+  tariff = Tariff { rates, chargeable_kg, share: @share, exchange }
+  @currency == job.currency
+    and @share.kg == min(chargeable_kg, job.trailer.payload_kg)
+    and @share.of_kg == job.trailer.payload_kg
+    and @legs.size == job.route.size
+    and every at, leg in @legs { tariff.is_price(leg, job.route[at]) }
+}
+
+// Diesel moves only the freight, and the total is the sum of the lines.
+pub spec fn Quote.adds_up(self, rates: Rates) -> Bool {
+  freight = @legs.sum(leg => leg.freight_line())
+  shared_costs = @legs.sum(leg => leg.shared_line())
+  @fuel_adjustment.units == rates.diesel.adjustment_due(freight)
+    and @total.units == freight + shared_costs + @fuel_adjustment.units
+}
+
 // Whether all the freight, or the total, is too large to hold.
 spec fn has_too_large_a_sum(route: [Section], tariff: Tariff) -> Bool {
   freight = route.sum(section => tariff.freight_due(section))
@@ -68,34 +88,14 @@ fn add_up(amounts: [Amount]) -> Amount {
 }
 
 pub fn quote(job: Job, rates: Rates) -> Quote {
+  claim if succeeds { result.plan.is_for(job.pallets, job.trailer) }
+  claim if succeeds { result.plan == arrange(job.pallets, job.trailer) }
   claim if succeeds {
-    result.plan.places_once(job.pallets)
-      and result.plan.is_within(job.trailer)
-      and result.plan.has_weight_low()
-      and result.weights.are_for(job.pallets, result.plan.floor_length_cm, rates.equivalents)
-      and result.weights.actual_kg <= job.trailer.payload_kg
+    result.weights.are_for(job.pallets, result.plan.floor_length_cm, rates.equivalents)
   }
 
-  // Each section is charged once, for that weight and in the job's currency.
-  claim if succeeds {
-    chargeable_kg = result.weights.chargeable_kg
-    exchange = Exchange { target: job.currency, pln_per_eur: rates.pln_per_eur }
-    tariff = Tariff { rates, chargeable_kg, share: result.share, exchange }
-    result.currency == job.currency
-      and result.share.kg == min(chargeable_kg, job.trailer.payload_kg)
-      and result.share.of_kg == job.trailer.payload_kg
-      and result.legs.size == job.route.size
-      and every at, leg in result.legs { tariff.is_price(leg, job.route[at]) }
-  }
-
-  // Diesel moves only the freight, and the total is the sum of the lines.
-  claim if succeeds {
-    freight = result.legs.sum(leg => leg.freight_line())
-    shared_costs = result.legs.sum(leg => leg.shared_line())
-    result.fuel_adjustment.units == rates.diesel.adjustment_due(freight)
-      and result.total.units == freight + shared_costs + result.fuel_adjustment.units
-  }
-
+  claim if succeeds { result.charges_each_section(job, rates) }
+  claim if succeeds { result.adds_up(rates) }
   claim if succeeds { result.total >= 0 }
 
   // A euro is never charged as a złoty, or a złoty as a euro, for want of a rate.

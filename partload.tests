@@ -1,0 +1,34 @@
+// These tests call the library as another program would.
+import json
+
+const demo_job: Str = embed "demo/job.json"
+const demo_rates: Str = embed "demo/rates.json"
+
+// Shows a row's length, and each of its stacks from the floor upward, as in "80: a/b c".
+fn describe(row: Row) -> Text {
+  shown = row.stacks.map(stack => stack.pallets.map(pallet => pallet.id).join("/"))
+  "{row.length_cm}: {shown.join(" ")}"
+}
+
+test "a load is arranged without any rates, as it is in its quote" {
+  job = json.decode_strict<Job>(demo_job)
+  plan = arrange(job.pallets, job.trailer)
+  expect plan.rows.map(describe) == ["100: tiles/lamps paper/glass", "90: lathe"]
+  expect plan.floor_length_cm == 190
+
+  quoted = quote(job, json.decode_strict<Rates>(demo_rates))
+  expect quoted.plan == plan and quoted.total == 1290.69
+}
+
+test "both calls refuse a load that exceeds the caller's own trailer" {
+  (trailer, reason) = each(
+    (Trailer { length_cm: 189 }, Refusal.too_long(1)),
+    (Trailer { width_cm: 99 }, Refusal.too_wide("paper")),
+    (Trailer { height_cm: 159 }, Refusal.too_tall("lamps")),
+    (Trailer { payload_kg: 2500 }, Refusal.too_heavy(20)),
+  )
+
+  job = Job { ..json.decode_strict<Job>(demo_job), trailer }
+  expect arrange(job.pallets, trailer) fails refusal and refusal == reason
+  expect quote(job, json.decode_strict<Rates>(demo_rates)) fails refusal and refusal == reason
+}

@@ -20,6 +20,62 @@ test "the demo is quoted, from a file or from standard input" with scenarios {
   })
 }
 
+test "a quote in euros from rates in złoty, with cheap diesel, worked by hand" with scenarios {
+  with_tool(() => {
+    write_file("rates", demo_rates.replace("5.50", "4.50"))
+    write_file("job", demo_job.replace(`"PLN",`, `"EUR",`))
+    stdout = """
+      Row  Along × across  Pallets, from the floor up
+      1    80 × 120 cm     tiles, lamps
+      1    100 × 120 cm    paper, glass
+      2    90 × 200 cm     lathe
+
+      Actual weight            2520 kg
+      By volume                2626 kg
+      By floor length, 1.90 m  3325 kg
+      Chargeable weight        3325 kg
+
+      Charge                   Basis                        EUR
+      Road PL                  342.5 km at 2.2000 PLN    175.23
+      Toll PL                  3325/24000 of 140.00 PLN    4.51
+      Ferry Świnoujście–Ystad  3325/24000 of 520.00 EUR   72.04
+      Road SE                  60 km at 3.0000 PLN        41.86
+      Fuel adjustment                                     -6.51
+      Total                                              287.13
+
+      """
+    expect run_command("rates job") == CommandResult { stdout }
+  })
+}
+
+test "a quote in złoty from rates in euros, for a bulky load, worked by hand" with scenarios {
+  with_tool(() => {
+    write_file("rates", demo_rates.replace("PLN", "EUR").replace("333", "500"))
+    write_file("job", demo_job.replace("24000", "3000"))
+    stdout = """
+      Row  Along × across  Pallets, from the floor up
+      1    80 × 120 cm     tiles, lamps
+      1    100 × 120 cm    paper, glass
+      2    90 × 200 cm     lathe
+
+      Actual weight            2520 kg
+      By volume                3942 kg
+      By floor length, 1.90 m  3325 kg
+      Chargeable weight        3942 kg
+
+      Charge                   Basis                        PLN
+      Road PL                  342.5 km at 2.2000 EUR   3240.05
+      Toll PL                  3000/3000 of 140.00 PLN   140.00
+      Ferry Świnoujście–Ystad  3000/3000 of 520.00 EUR  2236.00
+      Road SE                  60 km at 3.0000 EUR       774.00
+      Fuel adjustment                                    120.42
+      Total                                             6510.47
+
+      """
+    expect run_command("rates job") == CommandResult { stdout }
+  })
+}
+
 test "a refused load exits with 1, and gets no price" with scenarios {
   with_tool(() => {
     expect run_command("rates", input: demo_job.replace("1360", "180"))

@@ -1,0 +1,15 @@
+fn words(refusal: Refusal) -> Text { refusal.text() }
+
+test words {
+  :no_pallets                => "the load has no pallets"
+  :repeated_id("a")          => "pallet a is listed more than once"
+  :too_tall("a")             => "pallet a is taller than the trailer"
+  :too_wide("a")             => "pallet a is wider than the trailer, whichever way it's turned"
+  :too_heavy(7)              => "the load is 7 kg over the trailer's payload"
+  :too_long(7)               => "the load's rows are 7 cm longer than the trailer"
+  :no_route                  => "the route has no sections"
+  :unknown_country("CZ")     => "the rates have no table for CZ"
+  :above_rate_table("CZ", 7) => "the table for CZ has no rate for 7 kg"
+  :no_exchange_rate          => "an amount has to be converted, and the rates have no pln_per_eur"
+  :number_too_large          => "a weight or a price is too large to work out"
+}

@@ -9,6 +9,13 @@ fn with_tool(scene: fn()) {
   scenarios.run(main, autostart: false, files: [("rates", demo_rates), ("job", demo_job)], scene)
 }
 
+// Quotes for the demo, with some text replaced in whichever of its files has it.
+fn run_edited(given: Str, edited: Str) -> CommandResult {
+  write_file("rates", demo_rates.replace(given, edited))
+  write_file("job", demo_job.replace(given, edited))
+  run_command("rates job")
+}
+
 fn stopped(exit_code: u8, message: Str) -> CommandResult {
   CommandResult { exit_code, stderr: "partload: {message}\n" }
 }
@@ -108,5 +115,48 @@ test "a rate table with tied or unsorted bands exits with 2" with scenarios {
     write_file("rates", demo_rates.replace("3000,", each("1500,", "1000,")))
     outcome = run_command("rates job")
     expect outcome.exit_code == 2 and outcome.stderr.contains("must be in rising order of up_to_kg")
+  })
+}
+
+test "a number with too many places exits with 2, and isn't rounded" with scenarios {
+  // A number in the demo's files, and the same with as many places as it may have.
+  (given, longest, places) = each(
+    ("342.5", "342.501", 3),
+    ("520", "520.01", 2),
+    (`freight": 30`, `freight": 30.01`, 2),
+    ("2.20", "2.2001", 4),
+    ("4.30", "4.3001", 4),
+    ("5.50", "5.5001", 4),
+  )
+
+  with_tool(() => {
+    expect run_edited(given, longest).exit_code == 0
+    outcome = run_edited(given, "{longest}1")
+    expect outcome.exit_code == 2 and outcome.stderr.contains("at most {places} digits after")
+  })
+}
+
+test "a mistake in the rates exits with 2" with scenarios {
+  with_tool(() => {
+    expect run_edited("4.30", "0") == stopped(2, `in the rates: "pln_per_eur": must be more than 0`)
+    expect run_edited(`freight": 30`, `freight": 100.01`)
+      == stopped(2, `in the rates: "diesel.percent_of_freight": must be 0 to 100`)
+
+    unknown = run_edited(`"diesel"`, `"minimum": 100, "diesel"`)
+    expect unknown.exit_code == 2 and unknown.stderr.contains("isn't allowed")
+  })
+}
+
+test "a country's name has to match exactly" with scenarios {
+  with_tool(() => {
+    expect run_command("rates", input: demo_job.replace("SE", "se"))
+      == stopped(1, "refused: the rates have no table for se")
+  })
+}
+
+test "an exchange rate that's left out isn't guessed" with scenarios {
+  with_tool(() => {
+    expect run_edited(`"pln_per_eur": 4.30,`, "")
+      == stopped(1, "refused: an amount has to be converted, and the rates have no pln_per_eur")
   })
 }

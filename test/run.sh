@@ -1,6 +1,7 @@
 #!/bin/sh
-# Runs the built program, $PROGRAM, on a full trailer and on a large, varied load.
+# Runs the built program, $PROGRAM, on a full trailer, on a large, varied load, and on a full disk.
 set -eu
+output=out
 
 cat > rates.json <<'END'
 { "currency": "PLN", "pln_per_eur": 4,
@@ -20,7 +21,7 @@ quote() {
       printf "\"height_cm\": 100, \"weight_kg\": %d, \"stackable\": false }%s\n",
         weight, (n < count ? "," : "] }")
     }
-  }' | "$PROGRAM" rates.json > out 2> err
+  }' | "$PROGRAM" rates.json > "$output" 2> err
 }
 
 expect_line() {
@@ -40,3 +41,11 @@ expect_line err '40 cm longer than the trailer'
 quote 2000 12 100 5 5
 expect_line out '^Chargeable weight +24000 kg$'
 [ "$(grep -cE ' P[0-9]+$' out)" = 2000 ]
+
+if [ -c /dev/full ]; then
+  code=0
+  output=/dev/full
+  quote 1 500 1 120 80 || code=$?
+  [ "$code" = 3 ]
+  expect_line err 'the output is incomplete'
+fi

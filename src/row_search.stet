@@ -102,13 +102,16 @@ fn Pattern.empty_area(self, width_cm: Centimetres) -> i128 {
   i128(@length_cm) * width_cm - @lots.sum(lot => lot.footprint.area() * lot.count)
 }
 
+// The work grows exponentially with a batch's variety. This covers 14 different footprints, or 40
+// stacks in any mix of four.
+const batch_limit = 1 << 14
+
 // Returns rows that have one place for each of the footprints. They're the shortest possible if the
-// footprints make one batch. The work grows exponentially with a batch's variety, and the default
-// limit covers 14 different footprints, or 40 stacks in any mix of four.
+// footprints make one batch.
 pub fn find_patterns(
   footprints: [Footprint],
   width_cm: Centimetres,
-  max_selections: Int = 1 << 14,
+  max_selections: Int = batch_limit,
 ) -> List<Pattern> {
   require every footprint in footprints { footprint.short_cm <= width_cm }
   require max_selections >= 2

@@ -1,3 +1,4 @@
+import random
 import ./samples { Sketch, pallets_from }
 
 const euro = Footprint { long_cm: 120, short_cm: 80 }
@@ -55,6 +56,67 @@ type Width = Int where 160 <= it <= 300
 test "no arrangement in rows is shorter" (sketches: Few, width_cm: Width) {
   footprints = pallets_from(sketches).map(pallet => pallet.footprint())
   expect floor_length(footprints, width_cm) == by_brute_force(footprints, [], width_cm)
+}
+
+// A second model, for loads that are too large for brute force. It fills one row at a time in every
+// way, and remembers the answer for each list of footprints that's left.
+type RowByRow { known: Map<List<Footprint>, Int> = Map() }
+
+fn RowByRow.shortest(edit self, left: [Footprint]) -> Int {
+  if left.is_empty() { return 0 }
+  if @known.get(left) is some(length) { return length }
+  length = @with_added(ModelRow {}, left, 0)
+  @known[left] = length
+  length
+}
+
+// The least length, if the footprint at this position joins the row, as later ones then may.
+fn RowByRow.with_added(edit self, row: ModelRow, left: [Footprint], at: Int) -> Int {
+  (next, rest) = (left[at], left[..at] + left[at + 1..])
+  var shortest = Int.max_value()
+  for (length, width) in [(next.long_cm, next.short_cm), (next.short_cm, next.long_cm)] {
+    grown = ModelRow { length: max(row.length, length), width: row.width + width }
+    if grown.width > 245 { continue }
+    shortest = min(shortest, grown.length + @shortest(rest))
+    for later in at..rest.size {
+      if later > at and rest[later] == rest[later - 1] { continue }
+      shortest = min(shortest, @with_added(grown, rest, later))
+    }
+  }
+
+  shortest
+}
+
+fn row_by_row(footprints: [Footprint]) -> Int {
+  var model = RowByRow {}
+  model.shortest(footprints)
+}
+
+// Some copies each of several different footprints, whose sides are from 60 to 160 cm.
+fn assorted(seed: u64, sizes: Size, copies: Size) -> List<Footprint> {
+  var rng = random.new(seed), drawn = List<Footprint>()
+  while drawn.size < sizes {
+    (one, other) = (60 + rng.below(101), 60 + rng.below(101))
+    drawn.push_unique(Footprint { long_cm: max(one, other), short_cm: min(one, other) })
+  }
+
+  drawn.flat_map(footprint => List.filled(copies, footprint))
+}
+
+test "14 different stacks, or 40 of four sizes, make one batch and get the shortest rows" {
+  (sizes, copies) = each((14, 1), (4, 10))
+  footprints = assorted(u64(each(0..5)), sizes, copies)
+  expect floor_length(footprints) == row_by_row(footprints)
+
+  var waiting = copy footprints
+  _ = take_batch(edit waiting, batch_limit)
+  expect waiting.is_empty()
+}
+
+// These loads take about 10 m each. Their customers pay for the excess, so it mustn't grow unseen.
+test "20 different stacks, which take two batches, come close to the shortest rows" {
+  loads = List.filled_by(5, seed => assorted(u64(seed), 20, 1))
+  expect loads.map(load => floor_length(load) - row_by_row(load)) == [15, 24, 36, 4, 22]
 }
 
 type BatchLimit = Int where 2 <= it <= 64

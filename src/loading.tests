@@ -59,6 +59,32 @@ test "a load never takes more floor than it would unstacked" (sketches: OneBatch
     <= arrange(on_the_floor(pallets), endless).floor_length_cm
 }
 
+type AnyPallets = List<Pallet> where 1 <= it.size <= 9
+
+// The claims say nothing about a call that panics, as one would if the row search went wrong.
+test "pallets of any size are arranged, and no row is longer than it needs to be" (
+  drawn: AnyPallets,
+  least: Trailer,
+) {
+  var trailer = Trailer { ..endless, width_cm: least.width_cm, height_cm: least.height_cm }
+  var pallets = List<Pallet>()
+  for at, pallet in drawn {
+    pallets.push(Pallet { ..pallet, id: "P{at}" })
+    trailer.width_cm = max(trailer.width_cm, min(pallet.length_cm, pallet.width_cm))
+    trailer.height_cm = max(trailer.height_cm, pallet.height_cm)
+  }
+
+  plan = arrange(pallets, trailer) catch refusal {
+    expect refusal is :too_heavy(_) | :too_long(_)
+    return
+  }
+
+  for row in plan.rows {
+    expect row.length_cm == 1
+      or not Row { ..row, length_cm: row.length_cm - 1 }.fits(trailer.width_cm)
+  }
+}
+
 test "the largest numbers don't overflow" {
   most = Int.max_value()
   trailer = Trailer { length_cm: most, width_cm: most, height_cm: most, payload_kg: most }

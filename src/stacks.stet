@@ -207,6 +207,8 @@ fn Stack.settle(edit self, level: Size) {
     }
 
     invariant total_kg == weight_from(@pallets, level)
+
+    // A pallet that was passed over can't displace the heavier one that has since come down.
     invariant every tried in level..upper {
       not should_swap(@pallets[level], @pallets[tried], total_kg)
     }
@@ -284,9 +286,10 @@ proof fn when_swap_is_permitted(pallets: [Pallet], lower: Int, upper: Int, total
 
   (light, heavy) = (pallets[lower], pallets[upper])
   swapped = pallets.swapped(lower, upper)
+
+  // Only these two marks can be broken by the swap.
   prove keeps_marks(swapped) == (heavy.stackable and not light.floor_only)
   prove has_no_overhang(swapped) == (heavy.footprint() == light.footprint()) by {
-    footprints_shrink(pallets, lower, upper)
     footprints_shrink(swapped, lower, upper)
   }
 

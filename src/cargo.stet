@@ -1,5 +1,7 @@
 // Pallets, and the trailer that carries them.
 
+must not panic
+
 pub type Centimetres = Int where it >= 1
 pub type Kilograms = Int where it >= 1
 

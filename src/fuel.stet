@@ -1,4 +1,7 @@
 // Moves the freight with the price of diesel.
+
+must not panic
+
 import ./money { Amount, nearest, within_a_half_is_nearest }
 import ./refusals { Refusal, is_too_large }
 

@@ -1,4 +1,7 @@
 // Plans how a load goes on the trailer, or refuses it.
+
+must only panic explicitly
+
 import ./cargo { Centimetres, Pallet, Trailer, total_weight }
 import ./refusals { Refusal }
 import ./rows { Row, form_rows, times_placed }
@@ -107,6 +110,10 @@ fn floor_length(rows: [Row]) -> i128 { rows.sum(row => i128(row.length_cm)) }
 
 // Stacks the pallets in two ways, and returns the rows of the one that takes less floor.
 fn best_rows(pallets: [Pallet], width_cm: Centimetres, roof_cm: Centimetres) -> List<Row> {
+  proved require every pallet in pallets {
+    pallet.height_cm <= roof_cm and pallet.goes_into(width_cm)
+  }
+
   claim every pallet: Pallet { times_placed(result, pallet) == pallets.count_of(pallet) }
   claim every row in result {
     row.is_within(width_cm) and every stack in row.stacks { stack.height() <= roof_cm }

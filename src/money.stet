@@ -1,4 +1,7 @@
 // Amounts in złoty and euros. This is the only place where money is converted or rounded.
+
+must not panic
+
 import json { Json }
 import ./refusals { Refusal, is_too_large }
 

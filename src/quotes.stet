@@ -1,4 +1,7 @@
 // The library's entry point, which quotes for carrying part of a truck's load.
+
+must only panic explicitly
+
 import json { Json }
 import ./cargo { Pallet, Trailer }
 import ./loading { Plan, arrange, floor_needed, is_true_of_load }

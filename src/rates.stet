@@ -1,4 +1,7 @@
 // The haulier's prices.
+
+must not panic
+
 import json { Json }
 import ./cargo { Kilograms }
 import ./fuel { Diesel }

@@ -1,4 +1,7 @@
 // The sections of a route, and what a load pays for each.
+
+must not panic
+
 import json { Json }
 import ./cargo { Kilograms }
 import ./money { Amount, Currency, Exchange, Money, Unrounded, part_is_worth_no_more }

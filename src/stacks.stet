@@ -1,4 +1,7 @@
 // Puts pallets on top of each other, where that's permitted.
+
+must not panic
+
 import ./cargo { Centimetres, Footprint, Pallet, total_height, total_weight }
 
 // Pallets from the floor upward, with their long sides parallel. A lone pallet is a stack too.
@@ -151,7 +154,7 @@ fn in_order(pallets: [Pallet], priority: Priority) -> List<Pallet> {
 }
 
 pub fn stack_up(pallets: [Pallet], roof_cm: Centimetres, priority: Priority) -> List<Stack> {
-  require every pallet in pallets { pallet.height_cm <= roof_cm }
+  proved require every pallet in pallets { pallet.height_cm <= roof_cm }
   claim every pallet: Pallet { times_stacked(result, pallet) == pallets.count_of(pallet) }
   claim every stack in result { stack.height() <= roof_cm }
 

@@ -1,4 +1,7 @@
 // Works out the weight that a load is charged for.
+
+must not panic
+
 import ./cargo { Kilograms, Pallet, total_weight }
 import ./refusals { Refusal, is_too_large }
 

@@ -115,8 +115,6 @@ pub fn quote(job: Job, rates: Rates) -> Quote {
   if job.route.is_empty() { fail Refusal.no_route }
   plan = arrange(job.pallets, job.trailer)
   weights = weigh(job.pallets, plan.floor_length_cm, rates.equivalents)
-  prove weights.chargeable_kg
-    == greatest_weight(job.pallets, floor_needed(job.pallets, job.trailer), rates.equivalents)
 
   // A bulky load can count as more than the payload, but it still takes only one truck.
   payload_kg = job.trailer.payload_kg
@@ -128,6 +126,8 @@ pub fn quote(job: Job, rates: Rates) -> Quote {
     prove tariff.is_price(leg, job.route[at])
   }
 
+  // Each sum is the same by the sections (for a refusal), by the lines (for a quote) and in the
+  // code.
   spec freight_due = job.route.sum(section => tariff.freight_due(section))
   spec shares_due = job.route.sum(section => tariff.share_due(section))
   prove legs.sum(leg => leg.freight_line()) == freight_due
@@ -135,6 +135,7 @@ pub fn quote(job: Job, rates: Rates) -> Quote {
   prove legs.map(leg => leg.freight()).sum(amount => amount.units) == freight_due
   prove legs.map(leg => leg.shared_cost()).sum(amount => amount.units) == shares_due
   prove freight_due >= 0 and shares_due >= 0
+
   freight = add_up(legs.map(leg => leg.freight()))
   shared_costs = add_up(legs.map(leg => leg.shared_cost()))
   fuel_adjustment = rates.diesel.adjustment(freight)

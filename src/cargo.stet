@@ -35,6 +35,7 @@ pub fn Footprint.area(self) -> i128 { i128(@long_cm) * @short_cm }
 // lengthwise if the row is long enough, since that leaves the most room beside it.
 pub fn Footprint.along(self, row_cm: Centimetres) -> Centimetres {
   // It's the longest side that the row has room for.
+  claim result == @long_cm or result == @short_cm
   claim every side in [@long_cm, @short_cm] {
     if side <= row_cm { side <= result <= row_cm }
   }

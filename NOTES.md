@@ -9,6 +9,8 @@
 6. The total is the sum of the quote's lines, and is never below zero, however cheap diesel gets.
 7. No pallet is above a lighter one, directly or higher up, with which it could change places with every stacking rule kept: unstackable, floor-only, no overhang, and each load limit.
 8. Putting the weight low never breaks a stacking rule, and never changes my price.
+9. I'm only refused for a reason that's true of my job, and the refusal names the right pallet, country or excess.
+10. I'm never charged a euro as a złoty, or a złoty as a euro, for want of an exchange rate.
 
 ## Other rules that a user would notice
 - Any pallet may be turned a quarter turn. No clearance is added, so give the trailer's usable sizes.
@@ -23,6 +25,8 @@
 - Each charge is converted and then rounded once, with halves away from zero. The fuel adjustment is worked out on the rounded freight.
 - Prices are net: there's no VAT and no minimum charge.
 - A job is refused if it has no pallets, no route or a repeated pallet id, or if a country has no table or no band for the weight. Countries' names have to match exactly.
+- If there are several reasons to refuse a job, only one is given.
+- A price in the other currency needs an exchange rate, even if it's zero. A route of ferries alone doesn't use the rate tables, so their currency doesn't matter.
 - Bands have to be in strictly rising order of weight. Their rates are taken as given, even if a heavier band is cheaper.
 - Amounts and percentages may have 2 decimal places, distances 3, and rates and diesel prices 4. More places, or an unknown field, is an error.
-- A weight or a price that doesn't fit in 64 bits is refused.
+- A weight or a price that doesn't fit in 64 bits is refused. That includes the sum of the freight, before the fuel adjustment.

@@ -49,20 +49,50 @@ Add it with `stet add DIR haulier/partload`, where DIR is this folder, and `impo
 - **Tolls and fares** are shared by chargeable weight over payload, up to the whole.
 - **The fuel adjustment** is all the freight × `percent_of_freight`% × (`current_price` − `base_price`) / `base_price`.
 
-Stacking is greedy, so a person may sometimes find a tighter load. For the stacks that it makes, the rows are the shortest possible when there are up to 14 stacks, or up to 40 of four sizes. Loads too varied for that are searched in batches, and came within about 3% of the shortest in trials with 20 sizes. Forty pallets take under 0.1 s, and 500 assorted boxes about 2 s.
+Stacking is greedy, so a person may sometimes find a tighter load. For the stacks that it makes, the rows are the shortest possible when there are up to 14 stacks, or up to 40 of four sizes. Loads too varied for that are searched in batches. On 100 loads of 20 different stacks, with sides from 60 to 160 cm, the rows were 1.7% longer than the shortest on average, and 5.1% at worst.
+
+## Speed
+
+Small, varied stacks take the longest, since so many sets of them fit in a row. These times are for loads with randomly drawn sides.
+
+| Load | Half or none stackable | All stackable |
+|-|-|-|
+| 40 pallets, 60 to 160 cm | up to 0.02 s | under 0.01 s |
+| 40 boxes, 20 to 60 cm | 0.3 to 1.1 s | under 0.01 s |
+| 500 boxes, 20 to 60 cm | 6 to 10 s | 1 to 2 s |
 
 ## What's proved
 
-For every quote that's given:
-- Every pallet is in the plan exactly once.
+The claims are on `quote` and `arrange` in [partload.stet](partload.stet), and on the code that the command calls.
+
+For every plan, alone or in a quote:
+- Every pallet is in it exactly once.
 - Nothing stands on an unstackable pallet, and a floor-only pallet is on the floor. No pallet overhangs the one below, or bears more than its limit.
 - No pallet is above a lighter one, directly or higher up, if the two could change places within those rules.
 - The last step of planning, which puts the weight low, changes only the order within stacks. It leaves alone which pallets share a stack, the rows, and the floor length that's priced.
 - The rows add up to no more than the trailer's length, each stack is within its height, and the load is within its payload.
+
+For every quote:
+- Its plan is the one that `arrange` gives.
 - The chargeable weight is the greatest of the three weights, each worked out from the job's pallets or the plan's rows.
 - Each section is charged once, and the charges follow the three rules above, to the grosz or cent.
+- A price in the other currency is converted at the given rate. Without a rate, it gets no quote.
 - No share of a toll or a fare is more than the whole. The total is the sum of the charges, and is never negative.
 
-That each row's stacks fit within its length and the trailer's width is checked on every call.
+For refusals:
+- A job is refused just when one of the reasons in [src/refusals.stet](src/refusals.stet) is true of it. The reason that's given is true, and so is the pallet, country or number that it names.
+- "Too long" is about the rows that this library finds, and doesn't mean that nobody could fit the load in. A trailer that's longer by the stated excess takes the load, and no shorter one does.
 
-These are only tested: that a load which fits and has rates does get a quote, that the rows are the shortest (against brute force, for up to seven stacks), that no stack could have gone on another, that a stack whose weight is already low isn't reordered, that the order of the job's pallets doesn't matter, and reading the files and printing the quote.
+Stacking, weighing and pricing never overflow or panic.
+
+### Where the proofs stop
+
+They cover calls that return. The search for rows isn't proved to finish, or not to panic. That each row's stacks fit within its length and the trailer's width is checked on every call, by a check that's proved against the pallets' own sizes. So a bug in the search could cause a panic, a hang or needlessly long rows, but not a plan that doesn't fit.
+
+These are only tested:
+- The search finishes without a panic, on pallets of any size, and on loads of up to 2,000.
+- No row is longer than its pallets need. The rows are the shortest, against brute force for up to seven stacks, and against a second model for 14 different stacks and for 40 of four sizes.
+- No stack could have gone on another, and a stack whose weight is already low isn't reordered.
+- The order of the job's pallets doesn't change the plan.
+- Reading the files, the exit codes, and the words of each refusal.
+- The printed quote. Three are compared whole, in złoty and euros. Generated ones are read back, to see that each pallet is there once, the rows fit and the charges add up.

@@ -34,6 +34,19 @@ test "the stacking that gives the shorter rows is chosen" {
   expect arrange(crates + tops, Trailer {}).floor_length_cm == 200
 }
 
+// Unstackable beams of one width, each a centimetre shorter than the last.
+fn beams(count: u8, length_cm: Centimetres, width_cm: Centimetres) -> List<Pallet> {
+  List.filled_by(count, at => {
+    Pallet { ..unstackable(euro("P{at}")), length_cm: length_cm - at, width_cm }
+  })
+}
+
+test "beams of many lengths lie side by side, as far as the wall" {
+  expect arrange(beams(15, 600, 15), Trailer {}).floor_length_cm == 600
+  expect arrange(beams(15, 700, 15), Trailer {}).floor_length_cm == 700
+  expect arrange(beams(48, 600, 10), Trailer {}).rows.size == 2
+}
+
 const endless = Trailer { length_cm: Int.max_value(), payload_kg: Int.max_value() }
 
 test "a load is refused just when its rows are too long" (first: Sketch, rest: List<Sketch>) {

@@ -1,5 +1,5 @@
 import random
-import ./samples { Sketch, pallets_from }
+import ./samples { Sketch, Step, pallets_from }
 
 const euro = Footprint { long_cm: 120, short_cm: 80 }
 const industrial = Footprint { long_cm: 120, short_cm: 100 }
@@ -134,4 +134,37 @@ test "batches give each footprint one place" (sketches: List<Sketch>, limit: Bat
 test "a batch's part-filled row is filled from the next batch" {
   in_threes = find_patterns(List.filled(26, industrial), 245, max_selections: 4)
   expect in_threes.sum(pattern => Int(pattern.length_cm)) == 1300
+}
+
+// Whether the lots could all stand in a row of this length, each turned whichever way suits.
+fn could_share_a_row(lots: [Lot], length_cm: Int) -> Bool {
+  var width_cm = 0
+  for lot in lots.filter(each => each.count > 0) {
+    (long, short) = (lot.footprint.long_cm, lot.footprint.short_cm)
+    if short > length_cm { return false }
+    width_cm += lot.count * if long <= length_cm { short } else { long }
+  }
+
+  width_cm <= 245
+}
+
+// From a small carton to a long beam or a wide crate.
+data Shape { length: Step, width: Step }
+
+fn Shape.footprint(self) -> Footprint {
+  (one, other) = (20 * @length * @length, 5 * @width * @width)
+  Footprint { long_cm: max(one, other), short_cm: min(one, other) }
+}
+
+test "no row is paid for whose stacks would all fit in another" (
+  shapes: List<Shape>,
+  limit: BatchLimit,
+) {
+  rows = find_patterns(shapes.map(shape => shape.footprint()), 245, limit)
+  for at, row in rows {
+    expect could_share_a_row(row.lots, row.length_cm)
+    for other in rows[..at] + rows[at + 1..] {
+      expect not could_share_a_row(row.lots + other.lots, row.length_cm)
+    }
+  }
 }

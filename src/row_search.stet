@@ -7,9 +7,12 @@ pub data Lot { footprint: Footprint, count: Size }
 // What stands in one row, and the floor length that the row takes.
 pub data Pattern { lots: List<Lot>, length_cm: Centimetres }
 
+fn width_taken(lots: [Lot], length_cm: Centimetres) -> i128 {
+  lots.sum(lot => i128(lot.count) * lot.footprint.across(length_cm))
+}
+
 fn fits_in_row(lots: [Lot], length_cm: Centimetres, width_cm: Centimetres) -> Bool {
-  lots.all(lot => lot.footprint.short_cm <= length_cm)
-    and lots.sum(lot => i128(lot.count) * lot.footprint.across(length_cm)) <= width_cm
+  lots.all(lot => lot.footprint.short_cm <= length_cm) and width_taken(lots, length_cm) <= width_cm
 }
 
 // Returns none if the lots can't stand side by side, however they're turned.
@@ -102,6 +105,42 @@ fn Pattern.empty_area(self, width_cm: Centimetres) -> i128 {
   i128(@length_cm) * width_cm - @lots.sum(lot => lot.footprint.area() * lot.count)
 }
 
+// Some stacks, and the position of the row that they go to.
+data Move { lot: Lot, row: Int }
+
+// Returns how one row's stacks could all go in the others' spare width, if it finds a way.
+fn moves_to_empty(rows: [Pattern], emptied: Int, width_cm: Centimetres) -> List<Move>? {
+  var left = rows[emptied].lots.filter(lot => lot.count > 0), moves = List<Move>()
+  for at, row in rows {
+    if at == emptied { continue }
+    var spare_cm = width_cm - Int(width_taken(row.lots, row.length_cm))
+    for edit lot in left {
+      across_cm = lot.footprint.across(row.length_cm)
+      count = min(lot.count, spare_cm / across_cm)
+      if count == 0 or lot.footprint.short_cm > row.length_cm { continue }
+      moves.push(Move { lot: Lot { ..lot, count }, row: at })
+      lot.count -= count
+      spare_cm -= count * across_cm
+    }
+  }
+
+  if left.all(lot => lot.count == 0) { moves } else { none }
+}
+
+// A batch knows nothing of the width that others left spare. No row gets longer here, and one pass
+// is enough, since those that stay only get fuller.
+fn drop_needless_rows(edit rows: List<Pattern>, width_cm: Centimetres) {
+  var at = 0
+  while at < rows.size {
+    if moves_to_empty(rows, at, width_cm) is some(moves) {
+      for move in moves { rows[move.row].lots.push(move.lot) }
+      _ = rows.remove(at)
+    } else {
+      at += 1
+    }
+  }
+}
+
 // The work grows exponentially with a batch's variety. This covers 14 different footprints, or 40
 // stacks in any mix of four.
 const batch_limit = 1 << 14
@@ -130,5 +169,6 @@ pub fn find_patterns(
     patterns.append(rows)
   }
 
+  drop_needless_rows(edit patterns, width_cm)
   patterns
 }

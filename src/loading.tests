@@ -34,6 +34,18 @@ test "the stacking that gives the shorter rows is chosen" {
   expect arrange(crates + tops, Trailer {}).floor_length_cm == 200
 }
 
+test "two pallets that differ only in their load limits take the same floor under either name" {
+  (one, other) = each(("a", "b"), ("b", "a"))
+  pallets = [
+    Pallet { ..euro(one, 160, 200), max_load_kg: 600 },
+    Pallet { ..euro(other, 160, 200), max_load_kg: 200 },
+    euro("light", 80, 200),
+    Pallet { ..euro("half", 80, 500), length_cm: 60 },
+  ]
+
+  expect arrange(pallets, Trailer {}).floor_length_cm == 80
+}
+
 // Unstackable beams of one width, each a centimetre shorter than the last.
 fn beams(count: u8, length_cm: Centimetres, width_cm: Centimetres) -> List<Pallet> {
   List.filled_by(count, at => {

@@ -76,6 +76,37 @@ test "the order within stacks doesn't depend on the job's" (first: Sketch, rest:
   expect arrange(pallets.reversed(), endless) == arrange(pallets, endless)
 }
 
+// Pallets that often have the same area, height and weight, and yet differ in how they stack.
+fn near_twins(sketches: [Sketch]) -> List<Pallet> {
+  pallets_from(sketches).map(pallet => {
+    length_cm = if pallet.length_cm > 120 { 160 } else { 120 }
+    width_cm = if pallet.width_cm > 100 { 9600 / length_cm } else { 60 }
+    height_cm = if pallet.height_cm > 90 { 160 } else { 80 }
+    Pallet { ..pallet, length_cm, width_cm, height_cm, weight_kg: 300 }
+  })
+}
+
+// All that a plan says, apart from which pallet is called what, and which side is its length.
+fn Plan.without_labels(self) -> List<List<List<Pallet>>> {
+  @rows.map(row => row.stacks.map(stack => stack.pallets.map(pallet => {
+    footprint = pallet.footprint()
+    Pallet { ..pallet, id: "", length_cm: footprint.long_cm, width_cm: footprint.short_cm }
+  })))
+}
+
+test "a load is planned alike however it's labelled" (first: Sketch, rest: List<Sketch>) {
+  pallets = near_twins([first] + rest)
+  relabelled = List.filled_by(pallets.size, at => {
+    pallet = pallets[at]
+    id = pallets[pallets.size - 1 - at].id
+    Pallet { ..pallet, id, length_cm: pallet.width_cm, width_cm: pallet.length_cm }
+  })
+
+  (plan, other) = (arrange(pallets, endless), arrange(relabelled, endless))
+  expect plan.floor_length_cm == other.floor_length_cm
+  expect plan.without_labels() == other.without_labels()
+}
+
 type OneBatch = List<Sketch> where 1 <= it.size <= 14
 
 test "a load never takes more floor than it would unstacked" (sketches: OneBatch) {

@@ -143,13 +143,17 @@ pub type Priority =
   | restricted  // Those that must be a top or a bottom, before the rest pair off with each other.
   | large       // Those that save the most floor by going on top.
 
-// The id only makes ties independent of the input's order.
+// All that affects stacking has to come before the id, or a pallet's name could change the price.
+// The id only makes the plan independent of the input's order.
 fn in_order(pallets: [Pallet], priority: Priority) -> List<Pallet> {
   claim is_permutation(result, pallets)
 
   pallets.sorted_by(pallet => {
     can_wait = priority is :restricted and pallet.stackable and not pallet.floor_only
-    (can_wait, -pallet.footprint().area(), -pallet.height_cm, -pallet.weight_kg, pallet.id[..])
+    footprint = pallet.footprint()
+    bulk = (-footprint.area(), -pallet.height_cm, -pallet.weight_kg, -footprint.long_cm)
+    freedom = (pallet.stackable, not pallet.floor_only, pallet.max_load_kg else Int.max_value())
+    (can_wait, bulk, freedom, pallet.id[..])
   })
 }
 

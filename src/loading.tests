@@ -46,6 +46,15 @@ test "two pallets that differ only in their load limits take the same floor unde
   expect arrange(pallets, Trailer {}).floor_length_cm == 80
 }
 
+test "a crate isn't left on the floor when the stack beside it can bear it" {
+  crates = [("a", 60, 300, 400), ("b", 50, 300, 1000), ("c", 40, 200, 1200), ("d", 30, 200, 300)]
+  pallets = crates.map(((id, height_cm, weight_kg, max_load_kg)) => {
+    Pallet { id, length_cm: 200, width_cm: 130, height_cm, weight_kg, stackable: true, max_load_kg }
+  })
+
+  expect arrange(pallets, Trailer {}).floor_length_cm == 130
+}
+
 // Unstackable beams of one width, each a centimetre shorter than the last.
 fn beams(count: u8, length_cm: Centimetres, width_cm: Centimetres) -> List<Pallet> {
   List.filled_by(count, at => {

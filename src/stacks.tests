@@ -75,6 +75,30 @@ test "each stack is permitted, and none could go on another" (
   }
 }
 
+// Tries every order in which the pallets that are left could go on those that are placed.
+fn has_a_permitted_order(left: [Pallet], placed: [Pallet]) -> Bool {
+  if not is_permitted(placed) { return false }
+  left.is_empty() or any at in 0..left.size {
+    has_a_permitted_order(left[..at] + left[at + 1..], placed + [left[at]])
+  }
+}
+
+type Few = List<Sketch> where 3 <= it.size <= 8
+
+test "no two stacks could be made into one, in any order" (sketches: Few, priority: Priority) {
+  // A stack's order matters most when every pallet has a load limit.
+  pallets = alike_pallets_from(sketches.map(sketch => {
+    Sketch { ..sketch, max_load: sketch.max_load else sketch.length }
+  }))
+
+  stacks = stack_up(pallets, 270, priority)
+  for at, stack in stacks {
+    for earlier in stacks[..at] {
+      expect not has_a_permitted_order(earlier.pallets + stack.pallets, [])
+    }
+  }
+}
+
 // Tries every swap that would take a heavier pallet down.
 fn could_be_lowered(pallets: [Pallet]) -> Bool {
   for lower in 0..pallets.size {

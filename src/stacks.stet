@@ -69,6 +69,8 @@ pub fn Stack.footprint(self) -> Footprint {
   @pallets[0].footprint()
 }
 
+fn Stack.top(self) -> read Pallet { @pallets[@pallets.size - 1] }
+
 fn may_stand_on(upper: Pallet, lower: Pallet) -> Bool {
   lower.stackable
     and not upper.floor_only
@@ -138,6 +140,62 @@ fn add_to_first_with_room(edit stacks: List<Stack>, pallet: Pallet, roof_cm: Cen
   stacks.push(Stack(pallet))
 }
 
+// If any order keeps the stacking rules, this one does. Sizes and marks leave no choice. Where they
+// tie, the one that can go lower is the one whose own weight and load limit add up to more.
+fn strongest_first(pallets: [Pallet]) -> List<Pallet> {
+  claim is_permutation(result, pallets)
+
+  pallets.sorted_by(pallet => {
+    footprint = pallet.footprint()
+    strength = i128(pallet.weight_kg) + (pallet.max_load_kg else Int.max_value())
+    (
+      -footprint.long_cm,
+      -footprint.short_cm,
+      not pallet.floor_only,
+      not pallet.stackable,
+      -strength,
+    )
+  })
+}
+
+// Returns none if no order lets all the pallets of the two make one stack.
+fn Stack.joined_with(self, other: Stack, roof_cm: Centimetres) -> Stack? {
+  claim if result is some(joined) {
+    joined.height() <= roof_cm and is_permutation(joined.pallets, @pallets + other.pallets)
+  }
+
+  // Most pairs are ruled out here, without the cost of a sort.
+  if @pallets[0].floor_only and other.pallets[0].floor_only { return none }
+  if not @top().stackable and not other.top().stackable { return none }
+  if total_height(@pallets) + total_height(other.pallets) > roof_cm { return none }
+
+  pallets = strongest_first(@pallets + other.pallets)
+  is_sound = every level in 1..pallets.size {
+    may_stand_on(pallets[level], pallets[level - 1])
+      and can_bear(pallets[level - 1], pallets[level..])
+  }
+
+  if is_sound { Stack { pallets } } else { none }
+}
+
+fn join_first_with_room(edit stacks: List<Stack>, stack: Stack, roof_cm: Centimetres) {
+  proved require stack.height() <= roof_cm, every each in stacks { each.height() <= roof_cm }
+  claim every each in stacks { each.height() <= roof_cm }
+  claim every pallet: Pallet {
+    times_stacked(stacks, pallet)
+      == times_stacked(old stacks, pallet) + stack.pallets.count_of(pallet)
+  }
+
+  for at in 0..stacks.size {
+    if stacks[at].joined_with(stack, roof_cm) is some(joined) {
+      stacks[at] = joined
+      return
+    }
+  }
+
+  stacks.push(stack)
+}
+
 // Which pallets get their places first. Neither choice is best for every load.
 pub type Priority =
   | restricted  // Those that must be a top or a bottom, before the rest pair off with each other.
@@ -170,7 +228,18 @@ pub fn stack_up(pallets: [Pallet], roof_cm: Centimetres, priority: Priority) -> 
     add_to_first_with_room(edit stacks, pallet, roof_cm)
   }
 
-  stacks
+  // Adding a pallet keeps a stack's order, and another order may bear more. Joining stacks only
+  // once they're complete means that it can only free floor.
+  var joined = List<Stack>()
+  for at, stack in stacks {
+    invariant every pallet: Pallet {
+      times_stacked(joined, pallet) == times_stacked(stacks[..at], pallet)
+    }
+
+    join_first_with_room(edit joined, stack, roof_cm)
+  }
+
+  joined
 }
 
 spec fn weight_from(pallets: [Pallet], level: Int) -> Int {

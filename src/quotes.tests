@@ -85,8 +85,11 @@ test "any prices give a quote, unless it's too large to hold" (
 
 const demo_rates: Str = embed "../demo/rates.json"
 
+// `stet test --coverage` generates calls of helpers too, and a long list has too many orders.
+type Few = List<Pallet> where it.size <= 4
+
 // Quotes for 500 km in Poland. A test that calls this runs once for each order of the pallets.
-fn quote_in_each_order(pallets: [Pallet]) -> Quote {
+fn quote_in_each_order(pallets: Few) -> Quote {
   var listed = List<Pallet>()
   for at, pallet in pallets { listed.insert(each(0..at + 1), pallet) }
   job = Job { currency: :pln, pallets: listed, route: [:road(Road { country: "PL", km: 500 })] }

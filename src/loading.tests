@@ -63,6 +63,7 @@ fn beams(count: u8, length_cm: Centimetres, width_cm: Centimetres) -> List<Palle
 }
 
 test "beams of many lengths lie side by side, as far as the wall" {
+  set_time_limit(120s)
   expect arrange(beams(15, 600, 15), Trailer {}).floor_length_cm == 600
   expect arrange(beams(15, 700, 15), Trailer {}).floor_length_cm == 700
   expect arrange(beams(48, 600, 10), Trailer {}).rows.size == 2

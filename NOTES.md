@@ -1,5 +1,10 @@
 # Notes
 
+## Open questions about the spec
+- **Should the stacking be the tightest possible?** Taken as no, so it's greedy. Two stackable pallets of 120 × 100 cm, 80 cm high, and two of 120 × 80 cm, 160 cm high, take 1.80 m. With a tall one on each low one they'd take 1.00 m, which is what they get if the tall ones are marked unstackable. So a stricter mark, or one more pallet, can lower a price. Of 2,000 drawn loads of 3 to 7 standard pallets, 8 had a tighter stacking. A fuller search would take longer, and lower those prices.
+- **Should a large, varied load get the shortest rows?** Taken as no, so it's searched in batches, longest stacks first. Thirteen unstackable crates of 100 × 160 to 172 cm, and thirteen of 100 × 73 to 85 cm, fit in pairs in 13.00 m, but our rows take 14.84 m and the load is refused. Twenty-four beams, 10 cm wide and 177 to 200 cm long, take 2.40 m and could take 2.00 m. A better search would take longer, and move prices.
+- **Should some pallet ids be refused?** Taken as no. An id may be empty or have a comma, so in the printed plan the pallet "a, b" looks like two.
+
 ## Rules that must always hold
 1. Every pallet is placed exactly once.
 2. Nothing is stacked on a pallet that's marked unstackable.
@@ -11,6 +16,9 @@
 8. Putting the weight low never breaks a stacking rule, and never changes my price.
 9. I'm only refused for a reason that's true of my job, and the refusal names the right pallet, country or excess.
 10. I'm never charged a euro as a złoty, or a złoty as a euro, for want of an exchange rate.
+11. My price doesn't depend on what my pallets are called, or the order in which they're listed.
+12. No two stacks are left on the floor whose pallets could make one.
+13. I never pay for a row whose stacks would all fit in another row's spare width.
 
 ## Other rules that a user would notice
 - Any pallet may be turned a quarter turn. No clearance is added, so give the trailer's usable sizes.

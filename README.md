@@ -49,7 +49,7 @@ Add it with `stet add DIR haulier/partload`, where DIR is this folder, and `impo
 - **Tolls and fares** are shared by chargeable weight over payload, up to the whole.
 - **The fuel adjustment** is all the freight × `percent_of_freight`% × (`current_price` − `base_price`) / `base_price`.
 
-Stacking is greedy, so a person may sometimes find a tighter load. For the stacks that it makes, the rows are the shortest possible when there are up to 14 stacks, or up to 40 of four sizes. Loads too varied for that are searched in batches. On 100 loads of 20 different stacks, with sides from 60 to 160 cm, the rows were 1.7% longer than the shortest on average, and 5.1% at worst.
+Stacking is greedy, so a person may sometimes find a tighter load. That's rare with a few standard pallets, but it can then take 80% more floor than it needs. For the stacks that it makes, the rows are the shortest possible when there are up to 14 stacks, or up to 40 of four sizes. Loads too varied for that are searched in batches. On 100 loads of 20 different stacks, with sides from 60 to 160 cm, the rows were 1.7% longer than the shortest on average, and 5.1% at worst. That isn't a limit, and some loads are 20% longer. [NOTES.md](NOTES.md) has examples of both.
 
 ## Speed
 
@@ -87,12 +87,13 @@ Stacking, weighing and pricing never overflow or panic.
 
 ### Where the proofs stop
 
-They cover calls that return. The search for rows isn't proved to finish, or not to panic. That each row's stacks fit within its length and the trailer's width is checked on every call, by a check that's proved against the pallets' own sizes. So a bug in the search could cause a panic, a hang or needlessly long rows, but not a plan that doesn't fit.
+They cover calls that return. They don't say that a plan is a short one, so one that stacked nothing, or had needless rows, would satisfy them. The search for rows isn't proved to finish, or not to panic. That each row's stacks fit within its length and the trailer's width is checked on every call, by a check that's proved against the pallets' own sizes. So a bug in the search could cause a panic, a hang or needlessly long rows, but not a plan that doesn't fit.
 
 These are only tested:
 - The search finishes without a panic, on pallets of any size, and on loads of up to 2,000.
-- No row is longer than its pallets need. The rows are the shortest, against brute force for up to seven stacks, and against a second model for 14 different stacks and for 40 of four sizes.
-- No stack could have gone on another, and a stack whose weight is already low isn't reordered.
-- The order of the job's pallets doesn't change the plan.
+- No row is longer than its pallets need, or has stacks that would all fit in another's spare width.
+- The rows are the shortest, against brute force for up to seven stacks, and against a second model for 14 different stacks and for 40 of four sizes.
+- No two stacks could be made into one, in any order of their pallets. A stack whose weight is already low isn't reordered.
+- The order of the job's pallets doesn't change the plan. Their ids only decide which of two identical pallets goes where.
 - Reading the files, the exit codes, and the words of each refusal.
 - The printed quote. Three are compared whole, in złoty and euros. Generated ones are read back, to see that each pallet is there once, the rows fit and the charges add up.

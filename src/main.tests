@@ -1,5 +1,7 @@
 // These tests run the real main on a simulated machine.
 import server/scenarios { CommandResult, run_command, write_file }
+import ./route { Road }
+import ./samples { euro }
 
 const demo_rates: Str = embed "../demo/rates.json"
 const demo_job: Str = embed "../demo/job.json"
@@ -158,5 +160,41 @@ test "an exchange rate that's left out isn't guessed" with scenarios {
   with_tool(() => {
     expect run_edited(`"pln_per_eur": 4.30,`, "")
       == stopped(1, "refused: an amount has to be converted, and the rates have no pln_per_eur")
+  })
+}
+
+// Quotes for 500 km in Poland, for two pallets, of which the first is called "a".
+fn run_with_second_id(second_id: Str) -> CommandResult {
+  pallets = [euro("a", 100, 200), euro(second_id, 100, 200)]
+  job = Job { currency: :pln, pallets, route: [:road(Road { country: "PL", km: 500 })] }
+  run_command("rates", input: json.encode(job))
+}
+
+test "an id that's blank, or reads as two, exits with 1" with scenarios {
+  with_tool(() => {
+    expect run_with_second_id("") == stopped(1, "refused: pallet number 2 has no id")
+    expect run_with_second_id("  ") == stopped(1, "refused: pallet number 2 has no id")
+    expect run_with_second_id("b, c") == stopped(1, `refused: the id "b, c" reads as two pallets`)
+  })
+}
+
+test "an id may have a decimal comma" with scenarios {
+  with_tool(() => {
+    stdout = """
+      Row  Along × across  Pallets, from the floor up
+      1    80 × 120 cm     a, rura 2,5 m
+
+      Actual weight             400 kg
+      By volume                 640 kg
+      By floor length, 0.80 m  1400 kg
+      Chargeable weight        1400 kg
+
+      Charge           Basis                    PLN
+      Road PL          500 km at 1.1000 PLN  550.00
+      Fuel adjustment                         16.50
+      Total                                  566.50
+
+      """
+    expect run_with_second_id("rura 2,5 m") == CommandResult { stdout }
   })
 }

@@ -32,9 +32,13 @@ spec fn Plan.has_weight_low(self) -> Bool {
   }
 }
 
+// A loader counts a stack's pallets by their ids, which are printed with ", " between them.
+spec fn reads_as_one_pallet(id: Str) -> Bool { not id.is_blank() and not id.contains(", ") }
+
 // The stacking rules aren't listed here, since every Stack keeps those.
 pub spec fn Plan.is_for(self, pallets: [Pallet], trailer: Trailer) -> Bool {
   @places_once(pallets)
+    and pallets.all(pallet => reads_as_one_pallet(pallet.id))
     and @is_within(trailer)
     and @has_weight_low()
     and pallets.sum(pallet => pallet.weight_kg) <= trailer.payload_kg

@@ -3,7 +3,6 @@
 ## Open questions about the spec
 - **Should the stacking be the tightest possible?** Taken as no, so it's greedy. Two stackable pallets of 120 × 100 cm, 80 cm high, and two of 120 × 80 cm, 160 cm high, take 1.80 m. With a tall one on each low one they'd take 1.00 m, which is what they get if the tall ones are marked unstackable. So a stricter mark, or one more pallet, can lower a price. Of 2,000 drawn loads of 3 to 7 standard pallets, 8 had a tighter stacking. A fuller search would take longer, and lower those prices.
 - **Should a large, varied load get the shortest rows?** Taken as no, so it's searched in batches, longest stacks first. Thirteen unstackable crates of 100 × 160 to 172 cm, and thirteen of 100 × 73 to 85 cm, fit in pairs in 13.00 m, but our rows take 14.84 m and the load is refused. Twenty-four beams, 10 cm wide and 177 to 200 cm long, take 2.40 m and could take 2.00 m. A better search would take longer, and move prices.
-- **Should some pallet ids be refused?** Taken as no. An id may be empty or have a comma, so in the printed plan the pallet "a, b" looks like two.
 
 ## Rules that must always hold
 1. Every pallet is placed exactly once.
@@ -19,6 +18,7 @@
 11. My price doesn't depend on what my pallets are called, or the order in which they're listed.
 12. No two stacks are left on the floor whose pallets could make one.
 13. I never pay for a row whose stacks would all fit in another row's spare width.
+14. No plan has a pallet whose id is blank or reads as two.
 
 ## Other rules that a user would notice
 - Any pallet may be turned a quarter turn. No clearance is added, so give the trailer's usable sizes.
@@ -33,6 +33,8 @@
 - Each charge is converted and then rounded once, with halves away from zero. The fuel adjustment is worked out on the rounded freight.
 - Prices are net: there's no VAT and no minimum charge.
 - A job is refused if it has no pallets, no route or a repeated pallet id, or if a country has no table or no band for the weight. Countries' names have to match exactly.
+- A job is refused if a pallet's id is empty or only white space, which includes no-break and zero-width spaces. The refusal counts the job's pallets from 1.
+- A job is refused if an id has a comma followed by a space. Other commas are allowed, as in "rura 2,5 m".
 - If there are several reasons to refuse a job, only one is given.
 - A price in the other currency needs an exchange rate, even if it's zero. A route of ferries alone doesn't use the rate tables, so their currency doesn't matter.
 - Bands have to be in strictly rising order of weight. Their rates are taken as given, even if a heavier band is cheaper.

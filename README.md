@@ -66,7 +66,7 @@ Small, varied stacks take the longest, since so many sets of them fit in a row. 
 The claims are on `quote` and `arrange` in [partload.stet](partload.stet), and on the code that the command calls.
 
 For every plan, alone or in a quote:
-- Every pallet is in it exactly once.
+- Every pallet is in it exactly once. None has an id that's blank, or that has a comma followed by a space.
 - Nothing stands on an unstackable pallet, and a floor-only pallet is on the floor. No pallet overhangs the one below, or bears more than its limit.
 - No pallet is above a lighter one, directly or higher up, if the two could change places within those rules.
 - The last step of planning, which puts the weight low, changes only the order within stacks. It leaves alone which pallets share a stack, the rows, and the floor length that's priced.

@@ -48,6 +48,8 @@ pub spec fn Plan.is_for(self, pallets: [Pallet], trailer: Trailer) -> Bool {
 pub spec fn is_obstacle(refusal: Refusal, pallets: [Pallet], trailer: Trailer) -> Bool {
   match refusal {
     :no_pallets => pallets.is_empty()
+    :blank_id(number) => 1 <= number <= pallets.size and pallets[number - 1].id.is_blank()
+    :id_reads_as_two(id) => id.contains(", ") and pallets.any(pallet => pallet.id == id)
     :repeated_id(id) => pallets.count(pallet => pallet.id == id) > 1
     :too_tall(id) => any pallet in pallets {
       pallet.id == id and pallet.height_cm > trailer.height_cm
@@ -81,7 +83,9 @@ fn obstacle(pallets: [Pallet], trailer: Trailer) -> Refusal? {
   }
 
   claim if result is none {
-    every pallet in pallets { pallets.count_of(pallet) == 1 }
+    every pallet in pallets {
+      pallets.count_of(pallet) == 1 and reads_as_one_pallet(pallet.id)
+    }
   }
 
   claim if result is none {
@@ -100,6 +104,8 @@ fn obstacle(pallets: [Pallet], trailer: Trailer) -> Refusal? {
       pallets[..at].count(earlier => earlier.id == id) == if seen.has(id) { 1 } else { 0 }
     }
 
+    if pallet.id.is_blank() { return :blank_id(at + 1) }
+    if pallet.id.contains(", ") { return :id_reads_as_two(pallet.id) }
     if seen.has(pallet.id) { return :repeated_id(pallet.id) }
     if pallet.height_cm > trailer.height_cm { return :too_tall(pallet.id) }
     if pallet.footprint().short_cm > trailer.width_cm { return :too_wide(pallet.id) }

@@ -25,6 +25,22 @@ test "an empty load and a repeated id are refused" {
   expect arrange([euro("a"), euro("b"), euro("a", 50)], Trailer {}) fails :repeated_id("a")
 }
 
+test "a blank id is refused, by its place in the job" {
+  blank = euro(each("", " ", "\t\r\n", "\u{a0}", "\u{2003}\u{200b}"))
+  expect arrange([blank, euro("a")], Trailer {}) fails :blank_id(1)
+  expect arrange([euro("z"), euro("a"), blank], Trailer {}) fails :blank_id(3)
+}
+
+test "an id is refused if it has a comma and then a space, anywhere" {
+  id = each("b, c", ", b", "b, ", ", ", "2,5 m,  b")
+  expect arrange([euro("a"), euro(id)], Trailer {}) fails :id_reads_as_two(named) and named == id
+}
+
+test "an id may have other commas and spaces" {
+  id = each("rura 2,5 m", ",", "b,", "b ,c", " b ")
+  expect arrange([euro("a"), euro(id)], Trailer {}).floor_length_cm == 80
+}
+
 test "the stacking that gives the shorter rows is chosen" {
   tops = on_the_floor([euro("x"), euro("y")])
   expect arrange(euros(2) + tops, Trailer {}).floor_length_cm == 80

@@ -2,6 +2,8 @@
 
 pub type Refusal =
   | no_pallets
+  | blank_id(number: Int)  // The job's pallets are numbered from 1.
+  | id_reads_as_two(id: Text)
   | repeated_id(id: Text)
   | too_tall(id: Text)
   | too_wide(id: Text)
@@ -20,6 +22,8 @@ pub Refusal is Shown {
   fn text(self) -> Text {
     match self {
       :no_pallets => "the load has no pallets"
+      :blank_id(number) => "pallet number {number} has no id"
+      :id_reads_as_two(id) => "the id \"{id}\" reads as two pallets"
       :repeated_id(id) => "pallet {id} is listed more than once"
       :too_tall(id) => "pallet {id} is taller than the trailer"
       :too_wide(id) => "pallet {id} is wider than the trailer, whichever way it's turned"

@@ -2,6 +2,8 @@ fn words(refusal: Refusal) -> Text { refusal.text() }
 
 test words {
   :no_pallets                => "the load has no pallets"
+  :blank_id(2)               => "pallet number 2 has no id"
+  :id_reads_as_two("b, c")   => `the id "b, c" reads as two pallets`
   :repeated_id("a")          => "pallet a is listed more than once"
   :too_tall("a")             => "pallet a is taller than the trailer"
   :too_wide("a")             => "pallet a is wider than the trailer, whichever way it's turned"

@@ -85,15 +85,19 @@ test "any prices give a quote, unless it's too large to hold" (
 
 const demo_rates: Str = embed "../demo/rates.json"
 
+fn quote_for_500_km(pallets: [Pallet], trailer: Trailer = Trailer {}) -> Quote {
+  job = Job { currency: :pln, pallets, route: [:road(Road { country: "PL", km: 500 })], trailer }
+  quote(job, json.decode_strict<Rates>(demo_rates))
+}
+
 // `stet test --coverage` generates calls of helpers too, and a long list has too many orders.
 type Few = List<Pallet> where it.size <= 4
 
-// Quotes for 500 km in Poland. A test that calls this runs once for each order of the pallets.
+// A test that calls this runs once for each order of the pallets.
 fn quote_in_each_order(pallets: Few) -> Quote {
   var listed = List<Pallet>()
   for at, pallet in pallets { listed.insert(each(0..at + 1), pallet) }
-  job = Job { currency: :pln, pallets: listed, route: [:road(Road { country: "PL", km: 500 })] }
-  quote(job, json.decode_strict<Rates>(demo_rates))
+  quote_for_500_km(listed)
 }
 
 // Shows each stack from the floor upward, as in "a/b c".
@@ -143,4 +147,50 @@ test "several pallets under a heavy top go in order of weight" {
   quoted = quote_in_each_order([euro("a", 70, 100), euro("b", 60, 200), euro("c", 50, 300), pump])
   expect quoted.stacked() == "c/b/a/pump"
   expect quoted.total == 566.5
+}
+
+// Copies of a pallet, each with its own id.
+fn copies(count: u8, pallet: Pallet) -> List<Pallet> {
+  List.filled_by(count, at => Pallet { ..pallet, id: "{pallet.id}{at}" })
+}
+
+// The floor length, the chargeable weight and the total.
+fn Quote.charged(self) -> (Int, Int, Amount) {
+  (@plan.floor_length_cm, @weights.chargeable_kg, @total)
+}
+
+const low = Pallet { ..euro("low", 80, 200), width_cm: 100 }
+const tall = euro("tall", 160, 200)
+
+test "tall pallets ride on low ones, whether or not they're stackable themselves" {
+  pallets = copies(2, low) + copies(2, Pallet { ..tall, stackable: each(true, false) })
+  expect quote_for_500_km(pallets).charged() == (100, 1750, 824)
+}
+
+test "two taller pallets go in different stacks, if that saves a stack" {
+  pallets = copies(2, euro("a", 110, 200)) + copies(4, euro("b", 80, 200))
+  expect quote_for_500_km(pallets).charged() == (80, 1727, 824)
+}
+
+test "a pallet with a load limit gets the top that it can bear" {
+  quoted = quote_in_each_order([
+    Pallet { ..unstackable(euro("a", 60, 550)), width_cm: 100 },
+    Pallet { ..euro("b", 70, 1050), width_cm: 120, max_load_kg: 600 },
+    Pallet { ..euro("c", 145, 1100), width_cm: 120 },
+    Pallet { ..euro("d", 70, 650), max_load_kg: 100 },
+  ])
+
+  expect quoted.charged() == (120, 3350, 1133)
+  expect quoted.stacked().words().list().sorted() == ["b/a", "c/d"]
+}
+
+test "twelve pallets that all differ get the least floor" {
+  pallets = List.filled_by(12, at => euro("P{at}", if at < 4 { 110 } else { 80 }, 201 + at))
+  expect quote_for_500_km(pallets).charged() == (160, 3453, 1133)
+}
+
+test "forty pallets of two kinds are only refused if their least floor is too long" {
+  pallets = copies(20, low) + copies(20, tall)
+  expect quote_for_500_km(pallets, Trailer { length_cm: 1000 }).charged() == (1000, 17_500, 2266)
+  expect quote_for_500_km(pallets, Trailer { length_cm: 999 }) fails :too_long(1)
 }

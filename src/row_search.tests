@@ -1,4 +1,5 @@
 import random
+import ./models { by_brute_force, row_by_row }
 import ./samples { Sketch, Step, pallets_from }
 
 const euro = Footprint { long_cm: 120, short_cm: 80 }
@@ -31,65 +32,12 @@ test "wide stacks are paired with narrow ones" {
   expect floor_length([wide, wide, narrow, narrow]) == 200
 }
 
-data ModelRow { length: Int = 0, width: Int = 0 }
-
-// Tries each footprint, turned each way, in each row so far and in a new one.
-fn by_brute_force(left: [Footprint], rows: [ModelRow], width_cm: Int) -> Int {
-  next = left.first() else return rows.sum(row => row.length)
-  var shortest = Int.max_value()
-  for at in 0..=rows.size {
-    for (length, width) in [(next.long_cm, next.short_cm), (next.short_cm, next.long_cm)] {
-      var tried = copy rows
-      if at == rows.size { tried.push(ModelRow {}) }
-      tried[at] = ModelRow { length: max(tried[at].length, length), width: tried[at].width + width }
-      if tried[at].width > width_cm { continue }
-      shortest = min(shortest, by_brute_force(left[1..], tried, width_cm))
-    }
-  }
-
-  shortest
-}
-
 type Few = List<Sketch> where it.size <= 7
 type Width = Int where 160 <= it <= 300
 
 test "no arrangement in rows is shorter" (sketches: Few, width_cm: Width) {
   footprints = pallets_from(sketches).map(pallet => pallet.footprint())
   expect floor_length(footprints, width_cm) == by_brute_force(footprints, [], width_cm)
-}
-
-// A second model, for loads that are too large for brute force. It fills one row at a time in every
-// way, and remembers the answer for each list of footprints that's left.
-type RowByRow { known: Map<List<Footprint>, Int> = Map() }
-
-fn RowByRow.shortest(edit self, left: [Footprint]) -> Int {
-  if left.is_empty() { return 0 }
-  if @known.get(left) is some(length) { return length }
-  length = @with_added(ModelRow {}, left, 0)
-  @known[left] = length
-  length
-}
-
-// The least length, if the footprint at this position joins the row, as later ones then may.
-fn RowByRow.with_added(edit self, row: ModelRow, left: [Footprint], at: Int) -> Int {
-  (next, rest) = (left[at], left[..at] + left[at + 1..])
-  var shortest = Int.max_value()
-  for (length, width) in [(next.long_cm, next.short_cm), (next.short_cm, next.long_cm)] {
-    grown = ModelRow { length: max(row.length, length), width: row.width + width }
-    if grown.width > 245 { continue }
-    shortest = min(shortest, grown.length + @shortest(rest))
-    for later in at..rest.size {
-      if later > at and rest[later] == rest[later - 1] { continue }
-      shortest = min(shortest, @with_added(grown, rest, later))
-    }
-  }
-
-  shortest
-}
-
-fn row_by_row(footprints: [Footprint]) -> Int {
-  var model = RowByRow {}
-  model.shortest(footprints)
 }
 
 // Some copies each of several different footprints, whose sides are from 60 to 160 cm.

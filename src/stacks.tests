@@ -1,3 +1,4 @@
+import ./models { is_permitted }
 import ./samples { Sketch, alike_pallets_from, euro, pallets_from, unstackable }
 
 // Shows each stack from the floor upward, as in "a/b c".
@@ -47,21 +48,6 @@ test "a load limit counts everything above the pallet" {
 test "the order of the pallets makes no difference" (sketches: List<Sketch>) {
   pallets = pallets_from(sketches)
   expect stacked(pallets) == stacked(pallets.reversed())
-}
-
-// Whether these may stand on each other from the floor upward, under a roof of 270 cm.
-fn is_permitted(pallets: [Pallet]) -> Bool {
-  for level in 1..pallets.size {
-    (lower, upper) = (pallets[level - 1], pallets[level])
-    fits = [(upper.length_cm, upper.width_cm), (upper.width_cm, upper.length_cm)].any(
-      ((length, width)) => length <= lower.length_cm and width <= lower.width_cm
-    )
-    load_kg = pallets[level..].sum(pallet => Int(pallet.weight_kg))
-    if not fits or not lower.stackable or upper.floor_only { return false }
-    if lower.max_load_kg is some(limit) and load_kg > limit { return false }
-  }
-
-  pallets.sum(pallet => Int(pallet.height_cm)) <= 270
 }
 
 test "each stack is permitted, and none could go on another" (

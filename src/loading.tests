@@ -1,3 +1,6 @@
+import random
+import ./cargo { Kilograms }
+import ./models { stack_by_stack }
 import ./samples { Sketch, alike_pallets_from, euro, pallets_from, unstackable }
 
 fn euros(count: Size) -> List<Pallet> { List.filled_by(count, at => euro("P{at}")) }
@@ -87,6 +90,8 @@ test "beams of many lengths lie side by side, as far as the wall" {
 
 const endless = Trailer { length_cm: Int.max_value(), payload_kg: Int.max_value() }
 
+fn floor_of(pallets: [Pallet]) -> Int { arrange(pallets, endless).floor_length_cm }
+
 test "a load is refused just when its rows are too long" (first: Sketch, rest: List<Sketch>) {
   pallets = pallets_from([first] + rest)
   plan = arrange(pallets, endless)
@@ -139,6 +144,96 @@ test "a load never takes more floor than it would unstacked" (sketches: OneBatch
   pallets = pallets_from(sketches)
   expect arrange(pallets, endless).floor_length_cm
     <= arrange(on_the_floor(pallets), endless).floor_length_cm
+}
+
+type Few = List<Sketch> where 1 <= it.size <= 8
+
+test "no stacking and rows of a few pallets are shorter" (sketches: Few) {
+  for pallets in [pallets_from(sketches), near_twins(sketches)] {
+    expect floor_of(pallets) == stack_by_stack(pallets)
+  }
+}
+
+const standard_sizes = [(120, 80), (120, 100), (120, 120), (80, 60)]
+
+// Pallets of standard sizes, with any heights, weights and marks, and so many of each kind.
+fn standard_load(seed: u64, counts: [u8]) -> List<Pallet> {
+  var rng = random.new(seed), pallets = List<Pallet>()
+  for count in counts {
+    (long_cm, short_cm) = standard_sizes[rng.below(standard_sizes.size)]
+    kind = Pallet {
+      ..euro("", 60 + rng.below(101), 100 + rng.below(500)),
+      stackable: rng.below(5) > 0,
+      max_load_kg: if rng.below(3) == 0 { Kilograms(100 + rng.below(800)) } else { none },
+      floor_only: rng.below(8) == 0,
+    }
+
+    for _ in 0..count {
+      (length_cm, width_cm) = if rng.below(2) == 0 {
+        (long_cm, short_cm)
+      } else {
+        (short_cm, long_cm)
+      }
+
+      pallets.push(Pallet { ..kind, id: "P{pallets.size}", length_cm, width_cm })
+    }
+  }
+
+  pallets
+}
+
+test "no stacking and rows of 12 different pallets are shorter" {
+  pallets = standard_load(u64(each(0..10)), [1; 12])
+  expect floor_of(pallets) == stack_by_stack(pallets)
+}
+
+test "no stacking and rows of 40 pallets of three kinds are shorter" {
+  pallets = standard_load(u64(each(0..10)), each([13, 13, 14], [5, 27, 8]))
+  expect floor_of(pallets) == stack_by_stack(pallets)
+}
+
+type Dozen = List<Sketch> where 2 <= it.size <= 12
+type Copies = Int where 1 <= it <= 13
+type OrdinaryLoad = varied(Dozen) | three_kinds([(Sketch, Copies); 3])
+
+fn OrdinaryLoad.sketches(self) -> List<Sketch> {
+  match self {
+    :varied(sketches) => sketches
+    :three_kinds(kinds) => kinds.flat_map(((sketch, count)) => List.filled(count, sketch))
+  }
+}
+
+test "one more pallet never shortens an ordinary load" (load: OrdinaryLoad, choice: u8) {
+  pallets = pallets_from(load.sketches())
+  at = Int(choice) % pallets.size
+  expect floor_of(pallets) >= floor_of(pallets[..at] + pallets[at + 1..])
+}
+
+type Mark = unstackable | floor_only | lower_limit
+
+fn Pallet.marked(self, mark: Mark) -> Pallet {
+  match mark {
+    :unstackable => unstackable(self)
+    :floor_only => Pallet { ..self, floor_only: true }
+    :lower_limit => Pallet { ..self, max_load_kg: Kilograms((@max_load_kg else 900).ceil_div(2)) }
+  }
+}
+
+test "a stricter mark never shortens an ordinary load" (
+  load: OrdinaryLoad,
+  choice: u8,
+  mark: Mark,
+) {
+  sketches = load.sketches()
+  pallets = pallets_from(sketches)
+
+  // A whole kind is marked, so that there's never a fourth.
+  chosen = sketches[Int(choice) % sketches.size]
+  stricter = List.filled_by(pallets.size, at => {
+    if sketches[at] == chosen { pallets[at].marked(mark) } else { pallets[at] }
+  })
+
+  expect floor_of(stricter) >= floor_of(pallets)
 }
 
 type AnyPallets = List<Pallet> where 1 <= it.size <= 9

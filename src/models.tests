@@ -68,3 +68,55 @@ pub fn row_by_row(footprints: [Footprint]) -> Int {
   var model = RowByRow {}
   model.shortest(footprints)
 }
+
+// Makes one stack at a time in every way. Another stack never shortens the rows, so it turns back
+// once they're as long as the best so far.
+type StackByStack {
+  rows: RowByRow = RowByRow {},
+  tried: Set<(List<Footprint>, List<Pallet>)> = Set(),
+  shortest: Int = Int.max_value(),
+}
+
+fn StackByStack.start_stack(edit self, floor: [Footprint], left: [Pallet]) {
+  length = @rows.shortest(floor)
+  if length >= @shortest or @tried.has((copy floor, copy left)) { return }
+  @tried.add((copy floor, copy left))
+  if left.is_empty() { @shortest = length } else { @grow_stack(floor, [left[0]], left[1..], 0) }
+}
+
+// Each pallet from position `first` on may join the stack, at any level.
+fn StackByStack.grow_stack(
+  edit self,
+  floor: [Footprint],
+  stack: [Pallet],
+  left: [Pallet],
+  first: Int,
+) {
+  if not is_permitted(stack) { return }
+  for at in first..left.size {
+    if at > first and left[at] == left[at - 1] { continue }
+    rest = left[..at] + left[at + 1..]
+    for level in 0..=stack.size {
+      if level > 0 and stack[level - 1] == left[at] { continue }
+      @grow_stack(floor, stack[..level] + [left[at]] + stack[level..], rest, at)
+    }
+  }
+
+  grown = floor + [stack[0].footprint()]
+  @start_stack(grown.sorted_by(footprint => (footprint.long_cm, footprint.short_cm)), left)
+}
+
+// The least floor length of any stacking and any rows, in a trailer of the usual width and height.
+pub fn stack_by_stack(pallets: [Pallet]) -> Int {
+  // It would get the same answer without these two steps, but much more slowly.
+  nameless = pallets.map(pallet => {
+    footprint = pallet.footprint()
+    Pallet { ..pallet, id: "", length_cm: footprint.long_cm, width_cm: footprint.short_cm }
+  })
+
+  largest_first = nameless.sorted_by(pallet => (-pallet.length_cm, -pallet.width_cm))
+
+  var model = StackByStack {}
+  model.start_stack([], largest_first)
+  model.shortest
+}

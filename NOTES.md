@@ -1,8 +1,7 @@
 # Notes
 
 ## Open questions about the spec
-- **Should the stacking be the tightest possible?** Taken as no, so it's greedy. Two stackable pallets of 120 × 100 cm, 80 cm high, and two of 120 × 80 cm, 160 cm high, take 1.80 m. With a tall one on each low one they'd take 1.00 m, which is what they get if the tall ones are marked unstackable. So a stricter mark, or one more pallet, can lower a price. Of 2,000 drawn loads of 3 to 7 standard pallets, 8 had a tighter stacking. A fuller search would take longer, and lower those prices.
-- **Should a large, varied load get the shortest rows?** Taken as no, so it's searched in batches, longest stacks first. Thirteen unstackable crates of 100 × 160 to 172 cm, and thirteen of 100 × 73 to 85 cm, fit in pairs in 13.00 m, but our rows take 14.84 m and the load is refused. Twenty-four beams, 10 cm wide and 177 to 200 cm long, take 2.40 m and could take 2.00 m. A better search would take longer, and move prices.
+- **Should an id be refused if it only looks blank, or only looks like two?** Taken as no, since the rule names white space, and a comma followed by a space. So a comma followed by a no-break space is allowed. So is an invisible character that isn't white space, such as the direction mark U+200E, whether it's the whole id or stands between a comma and a space.
 
 ## Rules that must always hold
 1. Every pallet is placed exactly once.
@@ -19,8 +18,14 @@
 12. No two stacks are left on the floor whose pallets could make one.
 13. I never pay for a row whose stacks would all fit in another row's spare width.
 14. No plan has a pallet whose id is blank or reads as two.
+15. No permitted stacking and rows of an ordinary load take less floor than I'm charged for. A load is ordinary if it has up to 12 pallets, or up to 40 of at most three kinds. Pallets are of one kind if they differ only in their ids, or in which side is called the length.
+16. An ordinary load is refused as too long only if that least length exceeds the trailer, and the excess is counted from it.
+17. Neither a stricter mark nor one more pallet ever shortens my load, if it's ordinary both before and after.
+18. An ordinary load is answered within two seconds, however small its pallets are.
 
 ## Other rules that a user would notice
+- If several plans for an ordinary load are equally short, any will do that keeps the rules above.
+- A load that isn't ordinary needn't get the least length. It's stacked greedily, and if it's large and varied, its rows are searched in batches. No change may make such a load longer, or noticeably slower.
 - Any pallet may be turned a quarter turn. No clearance is added, so give the trailer's usable sizes.
 - An unstackable pallet may ride on top of another. Only `floor_only` keeps a pallet on the floor.
 - A heavy pallet may go on a light stackable one, within any load limit.

@@ -49,7 +49,14 @@ Add it with `stet add DIR haulier/partload`, where DIR is this folder, and `impo
 - **Tolls and fares** are shared by chargeable weight over payload, up to the whole.
 - **The fuel adjustment** is all the freight × `percent_of_freight`% × (`current_price` − `base_price`) / `base_price`.
 
-Stacking is greedy, so a person may sometimes find a tighter load. That's rare with a few standard pallets, but it can then take 80% more floor than it needs. For the stacks that it makes, the rows are the shortest possible when there are up to 14 stacks, or up to 40 of four sizes. Loads too varied for that are searched in batches. On 100 loads of 20 different stacks, with sides from 60 to 160 cm, the rows were 1.7% longer than the shortest on average, and 5.1% at worst. That isn't a limit, and some loads are 20% longer. [NOTES.md](NOTES.md) has examples of both.
+## How short the plan is
+
+An *ordinary* load gets the least floor length of any permitted stacking and rows. That's every load of:
+
+- up to 12 pallets, or
+- up to 40 pallets of at most three kinds. Pallets are of one kind if they differ only in their ids, or in which side is called the length. So two that differ by a kilogram are of two kinds.
+
+Other loads are stacked greedily, so a person may find a tighter plan, and a stricter mark or one more pallet can lower the price. For the stacks that are made, the rows are the shortest possible when there are up to 14 stacks, or up to 40 of four sizes. Loads too varied for that are searched in batches. On 100 loads of 20 different stacks, with sides from 60 to 160 cm, the rows were 1.7% longer than the shortest on average, and 5.1% at worst. That isn't a limit, and some loads are 20% longer. Thirteen unstackable crates of 100 × 160 to 172 cm, and thirteen of 100 × 73 to 85 cm, fit in pairs in 13.00 m, but are refused at 14.84 m.
 
 ## Speed
 

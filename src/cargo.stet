@@ -73,6 +73,12 @@ pub fn Pallet.footprint(self) -> Footprint {
   Footprint { long_cm: max(@length_cm, @width_cm), short_cm: min(@length_cm, @width_cm) }
 }
 
+// What's left without its id, and with its long side as its length. That's its kind.
+pub fn Pallet.unlabelled(self) -> Pallet {
+  footprint = @footprint()
+  Pallet { ..self, id: "", length_cm: footprint.long_cm, width_cm: footprint.short_cm }
+}
+
 // Totals are i128s, so that no input can overflow them.
 pub fn total_weight(pallets: [Pallet]) -> i128 {
   claim result == pallets.sum(pallet => pallet.weight_kg)

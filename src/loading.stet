@@ -5,6 +5,7 @@ must only panic explicitly
 import ./cargo { Centimetres, Pallet, Trailer, total_weight }
 import ./refusals { Refusal }
 import ./rows { Row, form_rows, times_placed }
+import ./stack_search { can_search, tightest_stacking }
 import ./stacks { stack_up }
 
 // The rows run from the front wall, with no gaps.
@@ -119,6 +120,29 @@ fn obstacle(pallets: [Pallet], trailer: Trailer) -> Refusal? {
 fn floor_length(rows: [Row]) -> i128 { rows.sum(row => i128(row.length_cm)) }
 
 // Stacks the pallets in two ways, and returns the rows of the one that takes less floor.
+fn greedy_rows(pallets: [Pallet], width_cm: Centimetres, roof_cm: Centimetres) -> List<Row> {
+  proved require every pallet in pallets {
+    pallet.height_cm <= roof_cm and pallet.goes_into(width_cm)
+  }
+
+  stacks = stack_up(pallets, roof_cm, :restricted)
+  other_stacks = stack_up(pallets, roof_cm, :large)
+  rows = form_rows(stacks, width_cm)
+  if other_stacks == stacks { return rows }
+
+  other_rows = form_rows(other_stacks, width_cm)
+  if floor_length(other_rows) < floor_length(rows) { other_rows } else { rows }
+}
+
+fn tightest_rows(pallets: [Pallet], width_cm: Centimetres, roof_cm: Centimetres) -> List<Row> {
+  stacking = tightest_stacking(pallets, width_cm, roof_cm)
+
+  // So few stacks, or stacks of so few sizes, make one batch and get their shortest rows.
+  rows = form_rows(stacking.stack_up(pallets, roof_cm), width_cm)
+  if floor_length(rows) != stacking.floor_length_cm { panic("the two searches agree on a length") }
+  rows
+}
+
 fn best_rows(pallets: [Pallet], width_cm: Centimetres, roof_cm: Centimetres) -> List<Row> {
   proved require every pallet in pallets {
     pallet.height_cm <= roof_cm and pallet.goes_into(width_cm)
@@ -129,13 +153,11 @@ fn best_rows(pallets: [Pallet], width_cm: Centimetres, roof_cm: Centimetres) -> 
     row.is_within(width_cm) and every stack in row.stacks { stack.height() <= roof_cm }
   }
 
-  stacks = stack_up(pallets, roof_cm, :restricted)
-  other_stacks = stack_up(pallets, roof_cm, :large)
-  rows = form_rows(stacks, width_cm)
-  if other_stacks == stacks { return rows }
-
-  other_rows = form_rows(other_stacks, width_cm)
-  if floor_length(other_rows) < floor_length(rows) { other_rows } else { rows }
+  if can_search(pallets) {
+    tightest_rows(pallets, width_cm, roof_cm)
+  } else {
+    greedy_rows(pallets, width_cm, roof_cm)
+  }
 }
 
 fn Plan.put_weight_low(edit self) {

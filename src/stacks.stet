@@ -158,6 +158,23 @@ fn strongest_first(pallets: [Pallet]) -> List<Pallet> {
   })
 }
 
+// Returns none if no order lets the pallets make one stack under the roof.
+pub fn Stack.of_all(group: [Pallet], roof_cm: Centimetres) -> Stack? {
+  claim if result is some(stack) {
+    stack.height() <= roof_cm and is_permutation(stack.pallets, group)
+  }
+
+  if group.is_empty() or total_height(group) > roof_cm { return none }
+
+  pallets = strongest_first(group)
+  is_sound = every level in 1..pallets.size {
+    may_stand_on(pallets[level], pallets[level - 1])
+      and can_bear(pallets[level - 1], pallets[level..])
+  }
+
+  if is_sound { Stack { pallets } } else { none }
+}
+
 // Returns none if no order lets all the pallets of the two make one stack.
 fn Stack.joined_with(self, other: Stack, roof_cm: Centimetres) -> Stack? {
   claim if result is some(joined) {
@@ -169,16 +186,10 @@ fn Stack.joined_with(self, other: Stack, roof_cm: Centimetres) -> Stack? {
   if not @top().stackable and not other.top().stackable { return none }
   if total_height(@pallets) + total_height(other.pallets) > roof_cm { return none }
 
-  pallets = strongest_first(@pallets + other.pallets)
-  is_sound = every level in 1..pallets.size {
-    may_stand_on(pallets[level], pallets[level - 1])
-      and can_bear(pallets[level - 1], pallets[level..])
-  }
-
-  if is_sound { Stack { pallets } } else { none }
+  Stack.of_all(@pallets + other.pallets, roof_cm)
 }
 
-fn join_first_with_room(edit stacks: List<Stack>, stack: Stack, roof_cm: Centimetres) {
+pub fn join_first_with_room(edit stacks: List<Stack>, stack: Stack, roof_cm: Centimetres) {
   proved require stack.height() <= roof_cm, every each in stacks { each.height() <= roof_cm }
   claim every each in stacks { each.height() <= roof_cm }
   claim every pallet: Pallet {
@@ -203,7 +214,7 @@ pub type Priority =
 
 // All that affects stacking has to come before the id, or a pallet's name could change the price.
 // The id only makes the plan independent of the input's order.
-fn in_order(pallets: [Pallet], priority: Priority) -> List<Pallet> {
+pub fn in_order(pallets: [Pallet], priority: Priority) -> List<Pallet> {
   claim is_permutation(result, pallets)
 
   pallets.sorted_by(pallet => {

@@ -1,6 +1,6 @@
 import random
 import ./cargo { Kilograms }
-import ./models { stack_by_stack }
+import ./models { has_a_permitted_order, stack_by_stack }
 import ./samples { Sketch, alike_pallets_from, euro, pallets_from, unstackable }
 
 fn euros(count: Size) -> List<Pallet> { List.filled_by(count, at => euro("P{at}")) }
@@ -44,13 +44,23 @@ test "an id may have other commas and spaces" {
   expect arrange([euro("a"), euro(id)], Trailer {}).floor_length_cm == 80
 }
 
+// The plan that a small load would get if it were stacked as a large one is.
+fn greedy_plan(pallets: [Pallet]) -> Plan {
+  rows = greedy_rows(pallets, 245, 270)
+  Plan { floor_length_cm: Int(floor_length(rows)), rows }
+}
+
+fn floor_both_ways(pallets: [Pallet]) -> (Int, Int) {
+  (arrange(pallets, Trailer {}).floor_length_cm, greedy_plan(pallets).floor_length_cm)
+}
+
 test "the stacking that gives the shorter rows is chosen" {
   tops = on_the_floor([euro("x"), euro("y")])
-  expect arrange(euros(2) + tops, Trailer {}).floor_length_cm == 80
+  expect floor_both_ways(euros(2) + tops) == (80, 80)
 
   // With a top on each crate, this would take 240 cm.
   crates = euros(2).map(pallet => Pallet { ..pallet, width_cm: 240 })
-  expect arrange(crates + tops, Trailer {}).floor_length_cm == 200
+  expect floor_both_ways(crates + tops) == (200, 200)
 }
 
 test "two pallets that differ only in their load limits take the same floor under either name" {
@@ -62,7 +72,7 @@ test "two pallets that differ only in their load limits take the same floor unde
     Pallet { ..euro("half", 80, 500), length_cm: 60 },
   ]
 
-  expect arrange(pallets, Trailer {}).floor_length_cm == 80
+  expect floor_both_ways(pallets) == (80, 80)
 }
 
 test "a crate isn't left on the floor when the stack beside it can bear it" {
@@ -71,7 +81,7 @@ test "a crate isn't left on the floor when the stack beside it can bear it" {
     Pallet { id, length_cm: 200, width_cm: 130, height_cm, weight_kg, stackable: true, max_load_kg }
   })
 
-  expect arrange(pallets, Trailer {}).floor_length_cm == 130
+  expect floor_both_ways(pallets) == (130, 130)
 }
 
 // Unstackable beams of one width, each a centimetre shorter than the last.
@@ -136,6 +146,7 @@ test "a load is planned alike however it's labelled" (first: Sketch, rest: List<
   (plan, other) = (arrange(pallets, endless), arrange(relabelled, endless))
   expect plan.floor_length_cm == other.floor_length_cm
   expect plan.without_labels() == other.without_labels()
+  expect greedy_plan(pallets).without_labels() == greedy_plan(relabelled).without_labels()
 }
 
 type OneBatch = List<Sketch> where 1 <= it.size <= 14
@@ -192,6 +203,17 @@ test "no stacking and rows of 40 pallets of three kinds are shorter" {
   expect floor_of(pallets) == stack_by_stack(pallets)
 }
 
+// These are stacked greedily. Their customers pay for any excess, so it mustn't grow unseen.
+test "loads just past the limits take no more floor than they used to" {
+  seeds: List<u64> = [0, 1, 2, 3, 4, 5, 6, 7]
+  expect seeds.map(seed => floor_of(standard_load(seed, [1; 13])))
+    == [420, 360, 300, 280, 360, 280, 260, 420]
+  expect seeds.map(seed => floor_of(standard_load(seed, [10; 4])))
+    == [1600, 1100, 1000, 1080, 1220, 900, 1000, 1020]
+  expect seeds.map(seed => floor_of(standard_load(seed, [13, 14, 14])))
+    == [1120, 920, 1540, 1240, 860, 1240, 1240, 840]
+}
+
 type Dozen = List<Sketch> where 2 <= it.size <= 12
 type Copies = Int where 1 <= it <= 13
 type OrdinaryLoad = varied(Dozen) | three_kinds([(Sketch, Copies); 3])
@@ -207,6 +229,14 @@ test "one more pallet never shortens an ordinary load" (load: OrdinaryLoad, choi
   pallets = pallets_from(load.sketches())
   at = Int(choice) % pallets.size
   expect floor_of(pallets) >= floor_of(pallets[..at] + pallets[at + 1..])
+}
+
+test "an ordinary load has no two stacks that could make one" (load: OrdinaryLoad) {
+  plan = arrange(pallets_from(load.sketches()), endless)
+  groups = plan.rows.flat_map(row => row.stacks.map(stack => stack.pallets))
+  for at, group in groups {
+    expect groups[..at].all(earlier => not has_a_permitted_order(earlier + group, []))
+  }
 }
 
 type Mark = unstackable | floor_only | lower_limit

@@ -16,6 +16,17 @@ pub fn is_permitted(pallets: [Pallet]) -> Bool {
   pallets.sum(pallet => Int(pallet.height_cm)) <= 270
 }
 
+// Tries every order in which the pallets that are left could go on those that are placed.
+pub fn has_a_permitted_order(left: [Pallet], placed: [Pallet]) -> Bool {
+  if not is_permitted(placed) or (placed + left).sum(pallet => Int(pallet.height_cm)) > 270 {
+    return false
+  }
+
+  left.is_empty() or any at in 0..left.size {
+    has_a_permitted_order(left[..at] + left[at + 1..], placed + [left[at]])
+  }
+}
+
 pub data ModelRow { length: Int = 0, width: Int = 0 }
 
 // Tries each footprint, turned each way, in each row so far and in a new one.

@@ -1,4 +1,4 @@
-import ./models { is_permitted }
+import ./models { has_a_permitted_order, is_permitted }
 import ./samples { Sketch, alike_pallets_from, euro, pallets_from, unstackable }
 
 // Shows each stack from the floor upward, as in "a/b c".
@@ -58,14 +58,6 @@ test "each stack is permitted, and none could go on another" (
   for lower in stacks {
     expect is_permitted(lower.pallets)
     expect stacks.all(upper => upper == lower or not is_permitted(lower.pallets + upper.pallets))
-  }
-}
-
-// Tries every order in which the pallets that are left could go on those that are placed.
-fn has_a_permitted_order(left: [Pallet], placed: [Pallet]) -> Bool {
-  if not is_permitted(placed) { return false }
-  left.is_empty() or any at in 0..left.size {
-    has_a_permitted_order(left[..at] + left[at + 1..], placed + [left[at]])
   }
 }
 

@@ -2,13 +2,15 @@
 
 must not panic
 
+part proofs/stacks
+
 import ./cargo { Centimetres, Footprint, Pallet, total_height, total_weight }
 
 // Pallets from the floor upward, with their long sides parallel. A lone pallet is a stack too.
 pub type Stack { pub readonly pallets: List<Pallet> } where pallets.size >= 1
   claim keeps_stacking_rules(@pallets)
 
-spec fn keeps_stacking_rules(pallets: [Pallet]) -> Bool {
+pub spec fn keeps_stacking_rules(pallets: [Pallet]) -> Bool {
   keeps_marks(pallets) and has_no_overhang(pallets) and keeps_load_limits(pallets)
 }
 
@@ -140,22 +142,39 @@ fn add_to_first_with_room(edit stacks: List<Stack>, pallet: Pallet, roof_cm: Cen
   stacks.push(Stack(pallet))
 }
 
-// If any order keeps the stacking rules, this one does. Sizes and marks leave no choice. Where they
-// tie, the one that can go lower is the one whose own weight and load limit add up to more.
-fn strongest_first(pallets: [Pallet]) -> List<Pallet> {
-  claim is_permutation(result, pallets)
+// How high a pallet has to go. Sizes and marks leave no choice. Where they tie, the one that can go
+// lower is the one with no load limit, or else the one whose own weight and limit add up to more.
+fn rank(pallet: Pallet) -> (Int, Int, Bool, Bool, Bool, i128) {
+  footprint = pallet.footprint()
+  strength = i128(pallet.weight_kg) + (pallet.max_load_kg else 0)
+  (
+    -footprint.long_cm,
+    -footprint.short_cm,
+    not pallet.floor_only,
+    not pallet.stackable,
+    pallet.max_load_kg is not none,
+    -strength,
+  )
+}
 
-  pallets.sorted_by(pallet => {
-    footprint = pallet.footprint()
-    strength = i128(pallet.weight_kg) + (pallet.max_load_kg else Int.max_value())
-    (
-      -footprint.long_cm,
-      -footprint.short_cm,
-      not pallet.floor_only,
-      not pallet.stackable,
-      -strength,
-    )
-  })
+spec fn is_strongest_first(pallets: [Pallet]) -> Bool {
+  every lower in 0..pallets.size {
+    every upper in lower..pallets.size { rank(pallets[lower]) <= rank(pallets[upper]) }
+  }
+}
+
+// If any order keeps the stacking rules, this one does.
+fn strongest_first(pallets: [Pallet]) -> List<Pallet> {
+  claim is_permutation(result, pallets) and is_strongest_first(result)
+
+  pallets.sorted_by(pallet => rank(pallet))
+}
+
+pub spec fn is_permitted_order(order: [Pallet], group: [Pallet], roof_cm: Int) -> Bool {
+  order.size >= 1
+    and is_permutation(order, group)
+    and keeps_stacking_rules(order)
+    and order.sum(pallet => pallet.height_cm) <= roof_cm
 }
 
 // Returns none if no order lets the pallets make one stack under the roof.
@@ -164,9 +183,23 @@ pub fn Stack.of_all(group: [Pallet], roof_cm: Centimetres) -> Stack? {
     stack.height() <= roof_cm and is_permutation(stack.pallets, group)
   }
 
+  claim every order: List<Pallet> {
+    if is_permitted_order(order, group, roof_cm) {
+      result is some(stack) and stack.footprint() == order[0].footprint()
+    }
+  }
+
   if group.is_empty() or total_height(group) > roof_cm { return none }
 
   pallets = strongest_first(group)
+  prove every order: List<Pallet> {
+    if is_permitted_order(order, group, roof_cm) {
+      keeps_stacking_rules(pallets) and pallets[0].footprint() == order[0].footprint()
+    }
+  } by {
+    strongest_order_keeps_rules(pallets, order)
+  }
+
   is_sound = every level in 1..pallets.size {
     may_stand_on(pallets[level], pallets[level - 1])
       and can_bear(pallets[level - 1], pallets[level..])

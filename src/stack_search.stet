@@ -15,7 +15,7 @@ fn stack_footprints(kinds: [Kind], roof_cm: Centimetres) -> List<Footprint?> {
   })
 }
 
-fn width_in_row(footprint: Footprint?, row_cm: Centimetres) -> Int? {
+fn width_in_row(footprint: Footprint?, row_cm: Centimetres) -> Centimetres? {
   base = try footprint
   if base.short_cm <= row_cm { base.across(row_cm) } else { none }
 }
@@ -62,7 +62,7 @@ pub fn tightest_stacking(
 ) -> Stacking {
   kinds = kinds_of(pallets)
   layouts = shortest_layouts(kinds, width_cm, roof_cm)
-  splits = cheapest_splits(kinds, layouts.map(layout => layout.map(row => Int(row.length_cm))))
+  splits = cheapest_splits(kinds, layouts.map(layout => layout?.length_cm))
   load = splits.size - 1
   shortest = splits[load] else panic("each pallet fits in a row of its own")
 

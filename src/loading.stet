@@ -4,8 +4,8 @@ must only panic explicitly
 
 import ./cargo { Centimetres, Pallet, Trailer, total_weight }
 import ./refusals { Refusal }
-import ./rows { Row, form_rows, times_placed }
-import ./stack_search { can_search, tightest_stacking }
+import ./rows { Row, form_rows, needs_at_least, times_placed }
+import ./stack_search { can_search, is_ordinary, tightest_stacking }
 import ./stacks { stack_up }
 
 // The rows run from the front wall, with no gaps.
@@ -70,6 +70,11 @@ pub spec fn floor_needed(pallets: [Pallet], trailer: Trailer) -> Int {
   if any pallet in pallets { pallet.height_cm > trailer.height_cm } { return 0 }
   if any pallet in pallets { not pallet.goes_into(trailer.width_cm) } { return 0 }
   best_rows(pallets, trailer.width_cm, trailer.height_cm).sum(row => row.length_cm)
+}
+
+pub spec fn is_least_if_ordinary(length_cm: Int, pallets: [Pallet], trailer: Trailer) -> Bool {
+  not is_ordinary(pallets)
+    or needs_at_least(length_cm, pallets, trailer.width_cm, trailer.height_cm)
 }
 
 pub spec fn is_true_of_load(refusal: Refusal, pallets: [Pallet], trailer: Trailer) -> Bool {
@@ -153,6 +158,10 @@ fn best_rows(pallets: [Pallet], width_cm: Centimetres, roof_cm: Centimetres) -> 
     row.is_within(width_cm) and every stack in row.stacks { stack.height() <= roof_cm }
   }
 
+  claim if is_ordinary(pallets) {
+    needs_at_least(result.sum(row => row.length_cm), pallets, width_cm, roof_cm)
+  }
+
   if can_search(pallets) {
     tightest_rows(pallets, width_cm, roof_cm)
   } else {
@@ -186,6 +195,15 @@ pub fn arrange(pallets: [Pallet], trailer: Trailer) -> Plan {
   claim if fails Refusal(refusal) { is_true_of_load(refusal, pallets, trailer) }
   claim if succeeds {
     every refusal: Refusal { not is_true_of_load(refusal, pallets, trailer) }
+  }
+
+  // An ordinary load is charged for, or refused for, no more floor than it needs.
+  claim if succeeds {
+    is_least_if_ordinary(result.floor_length_cm, pallets, trailer)
+  }
+
+  claim if fails :too_long(excess_cm) {
+    is_least_if_ordinary(trailer.length_cm + excess_cm, pallets, trailer)
   }
 
   if obstacle(pallets, trailer) is some(refusal) { fail refusal }

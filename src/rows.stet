@@ -17,6 +17,23 @@ pub spec fn Row.is_within(self, width_cm: Int) -> Bool {
     and every stack in @stacks { stack.pallets[0].goes_into(@length_cm) }
 }
 
+pub spec fn Row.is_inside(self, width_cm: Int, roof_cm: Int) -> Bool {
+  @is_within(width_cm) and every stack in @stacks { stack.height() <= roof_cm }
+}
+
+// Whether the rules permit these rows for this load. Every Stack keeps the stacking rules.
+pub spec fn can_carry(rows: [Row], pallets: [Pallet], width_cm: Int, roof_cm: Int) -> Bool {
+  (every pallet: Pallet { times_placed(rows, pallet) == pallets.count_of(pallet) })
+    and every row in rows { row.is_inside(width_cm, roof_cm) }
+}
+
+// No permitted stacking and rows of the load are shorter than this.
+pub spec fn needs_at_least(length_cm: Int, pallets: [Pallet], width_cm: Int, roof_cm: Int) -> Bool {
+  every rows: List<Row> {
+    if can_carry(rows, pallets, width_cm, roof_cm) { length_cm <= rows.sum(row => row.length_cm) }
+  }
+}
+
 pub fn Row.fits(self, width_cm: Centimetres) -> Bool {
   claim result == @is_within(width_cm)
 

@@ -1,18 +1,84 @@
 // Finds which pallets to stack together, so that their rows take the least floor length.
+
+part proofs/stack_search
+
 import ./cargo { Centimetres, Footprint, Pallet }
-import ./selections { Kind, cheapest_splits, kinds_of, pieces_of, selection, selection_count }
-import ./stacks { Stack, in_order, join_first_with_room, times_stacked }
+import ./rows { Row, can_carry, needs_at_least, times_placed }
+import ./selections {
+  Kind, Split, are_cheapest, are_distinct, cheapest_splits, costs_at_most, count_in, is_selection,
+  kinds_of, last_number, number_of, pieces_of, selection, selection_count,
+}
+import ./stacks {
+  Stack, in_order, is_permitted_order, join_first_with_room, keeps_stacking_rules, times_stacked,
+}
+
+// They differ only in their ids, or in which side is called the length.
+spec fn are_of_one_kind(one: Pallet, other: Pallet) -> Bool {
+  one.has_sides(other.length_cm, other.width_cm)
+    and one == Pallet { ..other, id: one.id, length_cm: one.length_cm, width_cm: one.width_cm }
+}
+
+// The loads that are promised the least floor: up to 12 pallets, or up to 40 of three kinds.
+pub spec fn is_ordinary(pallets: [Pallet]) -> Bool {
+  if pallets.size <= 12 { return true }
+  pallets.size <= 40 and any first in pallets {
+    any second in pallets {
+      any third in pallets {
+        every pallet in pallets {
+          are_of_one_kind(pallet, first)
+            or are_of_one_kind(pallet, second)
+            or are_of_one_kind(pallet, third)
+        }
+      }
+    }
+  }
+}
 
 // The work grows exponentially with a load's variety. These have at most 4,096 selections.
 pub fn can_search(pallets: [Pallet]) -> Bool {
-  pallets.size <= 12 or (pallets.size <= 40 and kinds_of(pallets).size <= 3)
+  claim if is_ordinary(pallets) { result }
+
+  if pallets.size <= 12 { return true }
+  if pallets.size > 40 { return false }
+
+  kinds = kinds_of(pallets)
+  proof no_fourth_kind(kinds, pallets)
+  kinds.size <= 3
 }
 
-// The floor that each selection covers as one stack, or none if it can't make one.
-fn stack_footprints(kinds: [Kind], roof_cm: Centimetres) -> List<Footprint?> {
-  List.filled_by(selection_count(kinds), number => {
-    Stack.of_all(selection(kinds, number), roof_cm)?.footprint()
-  })
+spec fn could_stack(stack: Stack, kinds: [Kind], roof_cm: Int) -> Bool {
+  is_selection(kinds, stack.pallets) and stack.height() <= roof_cm
+}
+
+spec fn has_every_stack(footprints: [Footprint?], kinds: [Kind], roof_cm: Int) -> Bool {
+  footprints.size == last_number(kinds) + 1 and every stack: Stack {
+    if could_stack(stack, kinds, roof_cm)
+        and footprints.get(number_of(kinds, stack.pallets)) is some(footprint) {
+      footprint == stack.footprint()
+    }
+  }
+}
+
+// The floor that a selection covers as one stack, or none if it can't make one.
+fn stack_footprint(kinds: [Kind], number: Size, roof_cm: Centimetres) -> Footprint? {
+  proved require are_distinct(kinds)
+  claim every stack: Stack {
+    if could_stack(stack, kinds, roof_cm) and number_of(kinds, stack.pallets) == number {
+      result == stack.footprint()
+    }
+  }
+
+  group = selection(kinds, number)
+  found = Stack.of_all(group, roof_cm)
+  prove every stack: Stack {
+    if could_stack(stack, kinds, roof_cm) and number_of(kinds, stack.pallets) == number {
+      found?.footprint() == stack.footprint()
+    }
+  } by {
+    stack_is_an_order(kinds, stack, group, roof_cm)
+  }
+
+  found?.footprint()
 }
 
 fn width_in_row(footprint: Footprint?, row_cm: Centimetres) -> Centimetres? {
@@ -22,6 +88,10 @@ fn width_in_row(footprint: Footprint?, row_cm: Centimetres) -> Centimetres? {
 
 // A row is as long as a side of one of its pallets, or it could be shorter.
 fn row_lengths(kinds: [Kind]) -> List<Centimetres> {
+  claim every kind in kinds {
+    result.has(kind.pallet.length_cm) and result.has(kind.pallet.width_cm)
+  }
+
   var sides = List<Centimetres>()
   for kind in kinds {
     sides.push_unique(kind.pallet.length_cm)
@@ -34,19 +104,90 @@ fn row_lengths(kinds: [Kind]) -> List<Centimetres> {
 // A row, with each of its stacks as a selection.
 data Layout { length_cm: Centimetres, stacks: List<Size> }
 
+spec fn in_stacks(stacks: [Stack]) -> [Pallet] { stacks.flat_map(stack => stack.pallets) }
+spec fn in_rows(rows: [Row]) -> [Pallet] { rows.flat_map(row => in_stacks(row.stacks)) }
+
+spec fn could_load(row: Row, kinds: [Kind], width_cm: Int, roof_cm: Int) -> Bool {
+  row.stacks.size >= 1
+    and is_selection(kinds, in_stacks(row.stacks))
+    and row.is_inside(width_cm, roof_cm)
+}
+
+// The layout of the row's pallets is no longer than the row.
+spec fn is_matched(row: Row, kinds: [Kind], layouts: [Layout?]) -> Bool {
+  layouts.get(number_of(kinds, in_stacks(row.stacks))) is some(some(layout))
+    and layout.length_cm <= row.length_cm
+}
+
+spec fn has_every_row(layouts: [Layout?], kinds: [Kind], width_cm: Int, roof_cm: Int) -> Bool {
+  layouts.size == last_number(kinds) + 1 and every row: Row {
+    if could_load(row, kinds, width_cm, roof_cm) { is_matched(row, kinds, layouts) }
+  }
+}
+
+// Gives a row of this length to each selection whose stacks fit across it, unless it has a shorter.
+fn offer_row(
+  edit layouts: List<Layout?>,
+  splits: [Split?],
+  length_cm: Centimetres,
+  width_cm: Centimetres,
+) {
+  require layouts.size == splits.size
+  claim layouts.size == splits.size
+  claim every number, layout in layouts {
+    if costs_at_most(splits, number, width_cm) {
+      layout is some(row) and row.length_cm <= length_cm
+    }
+  }
+
+  claim every number, layout in layouts {
+    if (old layouts)[number] is some(was) { layout is some(row) and row.length_cm <= was.length_cm }
+  }
+
+  for number, split in splits {
+    if layouts[number] is some(known) and known.length_cm <= length_cm { continue }
+    if split is some(narrowest) and narrowest.cost <= width_cm {
+      layouts[number] = Layout { length_cm, stacks: pieces_of(splits, number) }
+    }
+  }
+}
+
 // The shortest row that holds each selection, or none if no row does. A row of a given length holds
 // it if its narrowest split into stacks fits between the walls.
 fn shortest_layouts(kinds: [Kind], width_cm: Centimetres, roof_cm: Centimetres) -> List<Layout?> {
-  footprints = stack_footprints(kinds, roof_cm)
+  proved require are_distinct(kinds)
+  claim has_every_row(result, kinds, width_cm, roof_cm)
+
+  footprints =
+    List.filled_by(selection_count(kinds), number => stack_footprint(kinds, number, roof_cm))
+  prove has_every_stack(footprints, kinds, roof_cm)
+  sides = row_lengths(kinds)
   var layouts = List<Layout?>.filled(footprints.size, none)
-  for length_cm in row_lengths(kinds) {
-    splits = cheapest_splits(kinds, footprints.map(footprint => width_in_row(footprint, length_cm)))
-    for number, split in splits {
-      if layouts[number] is some(known) and known.length_cm <= length_cm { continue }
-      if split is some(narrowest) and narrowest.cost <= width_cm {
-        layouts[number] = Layout { length_cm, stacks: pieces_of(splits, number) }
+  for at, length_cm in sides {
+    invariant layouts.size == footprints.size
+    invariant every row: Row {
+      if could_load(row, kinds, width_cm, roof_cm) and sides[..at].has(row.length_cm) {
+        is_matched(row, kinds, layouts)
       }
     }
+
+    widths = footprints.map(footprint => width_in_row(footprint, length_cm))
+    splits = cheapest_splits(kinds, widths)
+    offer_row(edit layouts, splits, length_cm, width_cm)
+    prove every row: Row {
+      if could_load(row, kinds, width_cm, roof_cm) and row.length_cm == length_cm {
+        is_matched(row, kinds, layouts)
+      }
+    } by {
+      no_stacks_are_narrower(kinds, footprints, widths, splits, row.stacks, length_cm, roof_cm)
+    }
+  }
+
+  prove every row: Row {
+    if could_load(row, kinds, width_cm, roof_cm) { is_matched(row, kinds, layouts) }
+  } by {
+    trimmed_row_fits(kinds, sides, row, width_cm, roof_cm)
+    prove is_matched(trimmed(row, sides), kinds, layouts)
   }
 
   layouts
@@ -60,11 +201,22 @@ pub fn tightest_stacking(
   width_cm: Centimetres,
   roof_cm: Centimetres,
 ) -> Stacking {
+  claim needs_at_least(result.floor_length_cm, pallets, width_cm, roof_cm)
+
   kinds = kinds_of(pallets)
   layouts = shortest_layouts(kinds, width_cm, roof_cm)
-  splits = cheapest_splits(kinds, layouts.map(layout => layout?.length_cm))
+  lengths = layouts.map(layout => layout?.length_cm)
+  splits = cheapest_splits(kinds, lengths)
   load = splits.size - 1
   shortest = splits[load] else panic("each pallet fits in a row of its own")
+  prove every rows: List<Row> {
+    if can_carry(rows, pallets, width_cm, roof_cm) {
+      shortest.cost <= rows.sum(row => row.length_cm)
+    }
+  } by {
+    plan_is_last_selection(kinds, pallets, rows)
+    no_rows_are_shorter(kinds, layouts, lengths, splits, rows, width_cm, roof_cm)
+  }
 
   var groups = List<List<Pallet>>()
   for row in pieces_of(splits, load) {

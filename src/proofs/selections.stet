@@ -9,6 +9,11 @@ pub proof fn number_is_in_range(kinds: [Kind], pallets: [Pallet]) {
   if kinds.size > 0 { number_is_in_range(kinds[1..], pallets) }
 }
 
+pub proof fn nothing_is_zero(kinds: [Kind], pallets: [Pallet]) {
+  require pallets.is_empty()
+  claim number_of(kinds, pallets) == 0
+}
+
 pub proof fn whole_load_is_last(kinds: [Kind], pallets: [Pallet]) {
   require every kind in kinds { kind.count == count_of_kind(pallets, kind.pallet) }
   claim number_of(kinds, pallets) == last_number(kinds)

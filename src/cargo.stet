@@ -67,6 +67,22 @@ pub spec fn Pallet.width_in_row(self, row_cm: Int) -> Int {
   min(@length_cm, @width_cm)
 }
 
+// It's the same pallet, and its marks and load limit permit all that the other's do.
+pub spec fn Pallet.is_no_stricter_than(self, other: Pallet) -> Bool {
+  if @max_load_kg is some(limit) and not (other.max_load_kg is some(kg) and kg <= limit) {
+    return false
+  }
+
+  self == Pallet {
+    ..other,
+    stackable: @stackable,
+    floor_only: @floor_only,
+    max_load_kg: @max_load_kg,
+  }
+    and (@stackable or not other.stackable)
+    and (other.floor_only or not @floor_only)
+}
+
 pub fn Pallet.footprint(self) -> Footprint {
   claim @has_sides(result.long_cm, result.short_cm)
 

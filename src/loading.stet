@@ -2,11 +2,13 @@
 
 must only panic explicitly
 
+part proofs/fairness
+
 import ./cargo { Centimetres, Pallet, Trailer, total_weight }
 import ./refusals { Refusal }
-import ./rows { Row, form_rows, needs_at_least, times_placed }
+import ./rows { Row, can_carry, form_rows, needs_at_least, times_placed }
 import ./stack_search { can_search, is_ordinary, tightest_stacking }
-import ./stacks { stack_up }
+import ./stacks { stack_up, times_stacked }
 
 // The rows run from the front wall, with no gaps.
 pub data Plan { floor_length_cm: Int, rows: List<Row> }

@@ -1,7 +1,8 @@
-// Why `strongest_first` is the only order that has to be tried.
+// Why `strongest_first` is the only order that has to be tried, and which changes keep a stack
+// sound.
 part of stacks
 
-pub proof fn rules_survive_removal(pallets: [Pallet], at: Int) {
+proof fn rules_survive_removal(pallets: [Pallet], at: Int) {
   require 0 <= at < pallets.size, keeps_stacking_rules(pallets)
   claim keeps_stacking_rules(pallets.without(at))
 
@@ -67,4 +68,24 @@ proof fn strongest_order_keeps_rules(sorted: [Pallet], order: [Pallet]) {
     prove sorted[0].weight_kg + weight_from(sorted, 1) == order[0].weight_kg + weight_from(order, 1)
     rules_survive_new_base(sorted)
   }
+}
+
+// Taking a pallet out leaves a stack that's permitted, and no larger.
+pub spec fn Stack.without(self, level: Int) -> Stack {
+  require @pallets.size >= 2, 0 <= level < @pallets.size
+  claim result.pallets == @pallets.without(level) and lies_within(result.pallets[0], @pallets[0])
+
+  proof rules_survive_removal(@pallets, level)
+
+  Stack { pallets: @pallets.without(level) }
+}
+
+// So does easing a pallet's marks.
+pub spec fn Stack.loosened(self, level: Int, pallet: Pallet) -> Stack {
+  require 0 <= level < @pallets.size, pallet.is_no_stricter_than(@pallets[level])
+  claim result.pallets == @pallets.with_item_at(level, pallet)
+
+  pallets = @pallets.with_item_at(level, pallet)
+  prove every from in 0..=pallets.size { weight_from(pallets, from) == weight_from(@pallets, from) }
+  Stack { pallets }
 }

@@ -1,0 +1,114 @@
+// A customer can't shorten an ordinary load by adding a pallet, or by permitting less. In each case
+// the harder load's plan can be turned into one for the easier load, whose own is no longer.
+part of loading
+
+proof fn plan_is_no_longer(pallets: [Pallet], trailer: Trailer, rows: List<Row>) {
+  require is_ordinary(pallets), can_carry(rows, pallets, trailer.width_cm, trailer.height_cm)
+  require rows.size <= 1 << 48
+  claim if arrange(pallets, trailer) returns plan {
+    plan.floor_length_cm <= rows.sum(row => row.length_cm)
+  }
+}
+
+pub proof fn one_more_pallet_never_shortens(pallets: [Pallet], extra: Size, trailer: Trailer) {
+  require extra < pallets.size, is_ordinary(pallets.without(extra))
+  claim if arrange(pallets, trailer) returns plan {
+    if arrange(pallets.without(extra), trailer) returns fewer {
+      fewer.floor_length_cm <= plan.floor_length_cm
+    }
+  }
+
+  if arrange(pallets, trailer) returns plan {
+    (width_cm, roof_cm) = (trailer.width_cm, trailer.height_cm)
+    prove can_carry(plan.rows, pallets, width_cm, roof_cm)
+    rest = rows_without(plan.rows, pallets[extra], width_cm, roof_cm)
+    plan_is_no_longer(pallets.without(extra), trailer, rest)
+  }
+}
+
+spec fn rows_without(rows: List<Row>, pallet: Pallet, width_cm: Int, roof_cm: Int) -> List<Row> {
+  require times_placed(rows, pallet) >= 1, every row in rows { row.is_inside(width_cm, roof_cm) }
+  claim result.size == rows.size
+  claim result.sum(row => row.length_cm) == rows.sum(row => row.length_cm)
+  claim every row in result { row.is_inside(width_cm, roof_cm) }
+  claim every other: Pallet {
+    times_placed(result, other) == times_placed(rows, other) - [pallet].count_of(other)
+  }
+
+  at = rows.find_where(row => times_stacked(row.stacks, pallet) >= 1) else never
+  rows.with_item_at(at, row_without(rows[at], pallet, width_cm, roof_cm))
+}
+
+spec fn row_without(row: Row, pallet: Pallet, width_cm: Int, roof_cm: Int) -> Row {
+  require times_stacked(row.stacks, pallet) >= 1, row.is_inside(width_cm, roof_cm)
+  claim result.length_cm == row.length_cm and result.is_inside(width_cm, roof_cm)
+  claim every other: Pallet {
+    times_stacked(result.stacks, other)
+      == times_stacked(row.stacks, other) - [pallet].count_of(other)
+  }
+
+  at = row.stacks.find_where(stack => stack.pallets.count_of(pallet) >= 1) else never
+  stack = row.stacks[at]
+  if stack.pallets.size == 1 { return Row { ..row, stacks: row.stacks.without(at) } }
+  level = stack.pallets.find(pallet) else never
+  Row { ..row, stacks: row.stacks.with_item_at(at, stack.without(level)) }
+}
+
+// Any number of the pallets may have stricter marks.
+pub proof fn stricter_marks_never_shorten(loose: [Pallet], strict: [Pallet], trailer: Trailer) {
+  require is_ordinary(loose), are_loosened(loose, strict)
+  claim if arrange(strict, trailer) returns plan {
+    if arrange(loose, trailer) returns freer { freer.floor_length_cm <= plan.floor_length_cm }
+  }
+
+  if arrange(strict, trailer) returns plan {
+    (width_cm, roof_cm) = (trailer.width_cm, trailer.height_cm)
+    prove can_carry(plan.rows, strict, width_cm, roof_cm)
+    rows = all_loosened(plan.rows, loose, strict, strict.size, width_cm, roof_cm)
+    prove loose[..strict.size] + strict[strict.size..] == loose
+    plan_is_no_longer(loose, trailer, rows)
+  }
+}
+
+pub spec fn are_loosened(loose: [Pallet], strict: [Pallet]) -> Bool {
+  loose.size == strict.size and every at, pallet in loose { pallet.is_no_stricter_than(strict[at]) }
+}
+
+// The rows, with the first `count` of the strict pallets replaced by their loose ones.
+spec fn all_loosened(
+  rows: List<Row>,
+  loose: [Pallet],
+  strict: [Pallet],
+  count: Int,
+  width_cm: Int,
+  roof_cm: Int,
+) -> List<Row> {
+  require are_loosened(loose, strict), 0 <= count <= strict.size
+  require can_carry(rows, strict, width_cm, roof_cm)
+  claim result.size == rows.size
+  claim result.sum(row => row.length_cm) == rows.sum(row => row.length_cm)
+  claim can_carry(result, loose[..count] + strict[count..], width_cm, roof_cm)
+  decreases count
+
+  if count == 0 { return rows }
+  (was, now) = (strict[count - 1], loose[count - 1])
+  earlier = all_loosened(rows, loose, strict, count - 1, width_cm, roof_cm)
+  prove times_placed(earlier, was) >= 1
+  at = earlier.find_where(row => times_stacked(row.stacks, was) >= 1) else never
+  earlier.with_item_at(at, row_loosened(earlier[at], was, now, width_cm, roof_cm))
+}
+
+spec fn row_loosened(row: Row, was: Pallet, now: Pallet, width_cm: Int, roof_cm: Int) -> Row {
+  require times_stacked(row.stacks, was) >= 1, row.is_inside(width_cm, roof_cm)
+  require now.is_no_stricter_than(was)
+  claim result.length_cm == row.length_cm and result.is_inside(width_cm, roof_cm)
+  claim every other: Pallet {
+    times_stacked(result.stacks, other)
+      == times_stacked(row.stacks, other) - [was].count_of(other) + [now].count_of(other)
+  }
+
+  at = row.stacks.find_where(stack => stack.pallets.count_of(was) >= 1) else never
+  stack = row.stacks[at]
+  level = stack.pallets.find(was) else never
+  Row { ..row, stacks: row.stacks.with_item_at(at, stack.loosened(level, now)) }
+}

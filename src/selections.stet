@@ -113,10 +113,6 @@ fn parts_of(kinds: [Kind], whole: Size) -> List<Size> {
 
     for count in 0..whole % radix + 1 {
       invariant every part: Size {
-        if part % radix <= whole % radix and rests[..at].has(part / radix) { parts.has(part) }
-      }
-
-      invariant every part: Size {
         if part % radix < count and part / radix == rest { parts.has(part) }
       }
 
@@ -188,11 +184,7 @@ pub fn cheapest_splits(kinds: [Kind], costs: [Centimetres?]) -> List<Split?> {
   claim result.size == costs.size and are_cheapest(kinds, costs, result)
 
   var splits: List<Split?> = [Split { cost: 0, first_piece: 0 }]
-  while splits.size < costs.size {
-    invariant are_cheapest(kinds, costs, splits)
-
-    splits.push(cheapest_split(kinds, costs, splits))
-  }
+  while splits.size < costs.size { splits.push(cheapest_split(kinds, costs, splits)) }
 
   splits
 }

@@ -1,4 +1,6 @@
-// Finds which pallets to stack together, so that their rows take the least floor length.
+// Finds which pallets to stack together, so that their rows take the least floor length. It works
+// out which selections of a load make a stack, then the shortest row that holds each selection, and
+// then the shortest split of the whole load into rows.
 
 part proofs/stack_search
 
@@ -160,11 +162,9 @@ fn shortest_layouts(kinds: [Kind], width_cm: Centimetres, roof_cm: Centimetres) 
 
   footprints =
     List.filled_by(selection_count(kinds), number => stack_footprint(kinds, number, roof_cm))
-  prove has_every_stack(footprints, kinds, roof_cm)
   sides = row_lengths(kinds)
   var layouts = List<Layout?>.filled(footprints.size, none)
   for at, length_cm in sides {
-    invariant layouts.size == footprints.size
     invariant every row: Row {
       if could_load(row, kinds, width_cm, roof_cm) and sides[..at].has(row.length_cm) {
         is_matched(row, kinds, layouts)
@@ -183,11 +183,11 @@ fn shortest_layouts(kinds: [Kind], width_cm: Centimetres, roof_cm: Centimetres) 
     }
   }
 
+  // A row of any other length can be trimmed to one that was tried.
   prove every row: Row {
     if could_load(row, kinds, width_cm, roof_cm) { is_matched(row, kinds, layouts) }
   } by {
     trimmed_row_fits(kinds, sides, row, width_cm, roof_cm)
-    prove is_matched(trimmed(row, sides), kinds, layouts)
   }
 
   layouts

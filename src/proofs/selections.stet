@@ -50,7 +50,6 @@ proof fn numbers_add(kinds: [Kind], piece: [Pallet], rest: [Pallet]) {
 
   if kinds.size > 0 {
     lowest_digit(kinds, piece)
-    lowest_digit(kinds, piece + rest)
     numbers_add(kinds[1..], piece, rest)
   }
 }

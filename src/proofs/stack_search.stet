@@ -39,7 +39,6 @@ proof fn stack_is_an_order(kinds: [Kind], stack: Stack, group: [Pallet], roof_cm
   labels_change_no_rule(stack.pallets)
   prove every pallet: Pallet { bare.count_of(pallet) == group.count_of(pallet) } by {
     selections.number_keeps_counts(kinds, stack.pallets, pallet)
-    prove bare.count_of(pallet) == selections.count_of_kind(stack.pallets, pallet)
   }
 }
 
@@ -71,13 +70,8 @@ proof fn no_stacks_are_narrower(
   if stacks.first() is some(first) {
     rest = in_stacks(stacks[1..])
     prove in_stacks(stacks) == first.pallets + rest
-    selections.parts_are_selections(kinds, first.pallets, rest)
     no_stacks_are_narrower(kinds, footprints, widths, splits, stacks[1..], row_cm, roof_cm)
     selections.number_is_in_range(kinds, first.pallets)
-    prove could_stack(first, kinds, roof_cm)
-    prove footprints[number_of(kinds, first.pallets)] == first.footprint()
-    prove widths[number_of(kinds, first.pallets)] is some(width)
-      and width == first.pallets[0].width_in_row(row_cm)
     selections.one_more_piece(kinds, widths, splits, first.pallets, rest)
   } else {
     selections.nothing_is_zero(kinds, in_stacks(stacks))
@@ -120,15 +114,12 @@ proof fn trimmed_row_fits(
     sides.has(stack.pallets[0].length_cm) and sides.has(stack.pallets[0].width_cm)
   } by {
     prove in_stacks(row.stacks).has(stack.pallets[0])
-    prove selections.has_kind(kinds, stack.pallets[0].unlabelled())
   }
 
   prove every stack in row.stacks {
     stack.pallets[0].goes_into(length_cm)
       and stack.pallets[0].width_in_row(length_cm) == stack.pallets[0].width_in_row(row.length_cm)
   }
-
-  prove row.stacks[0].pallets[0].goes_into(row.length_cm)
 }
 
 // Rows are one split of their pallets, so they're no shorter than the cheapest.
@@ -154,11 +145,7 @@ proof fn no_rows_are_shorter(
     selections.parts_are_selections(kinds, piece, rest)
     no_rows_are_shorter(kinds, layouts, lengths, splits, rows[1..], width_cm, roof_cm)
     if first.stacks.size > 0 {
-      prove could_load(first, kinds, width_cm, roof_cm)
-      prove is_matched(first, kinds, layouts)
       selections.one_more_piece(kinds, lengths, splits, piece, rest)
-    } else {
-      prove in_rows(rows) == rest
     }
   } else {
     selections.nothing_is_zero(kinds, in_rows(rows))
@@ -192,6 +179,5 @@ proof fn plan_is_last_selection(kinds: [Kind], pallets: [Pallet], rows: [Row]) {
   }
 
   prove is_permutation(placed, pallets)
-  prove every kind in kinds { kind.count == selections.count_of_kind(placed, kind.pallet) }
   selections.whole_load_is_last(kinds, placed)
 }

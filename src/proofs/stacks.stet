@@ -7,8 +7,6 @@ proof fn rules_survive_removal(pallets: [Pallet], at: Int) {
   claim keeps_stacking_rules(pallets.without(at))
 
   rest = pallets.without(at)
-  prove keeps_marks(rest)
-  prove has_no_overhang(rest)
   prove every level in 0..rest.size {
     if rest[level].max_load_kg is some(limit) { weight_from(rest, level + 1) <= limit }
   } by {
@@ -25,20 +23,6 @@ proof fn weight_after_removal(pallets: [Pallet], at: Int, level: Int) {
   if level < pallets.size - 1 { weight_after_removal(pallets, at, level + 1) }
 }
 
-proof fn rules_survive_new_base(pallets: [Pallet]) {
-  require pallets.size >= 2, keeps_stacking_rules(pallets[1..])
-  require may_stand_on(pallets[1], pallets[0])
-  require if pallets[0].max_load_kg is some(limit) { weight_from(pallets, 1) <= limit }
-  claim keeps_stacking_rules(pallets)
-
-  prove every level in 1..pallets.size {
-    if pallets[level].max_load_kg is some(limit) { weight_from(pallets, level + 1) <= limit }
-  } by {
-    prove pallets[1..][level - 1] == pallets[level]
-    prove pallets[1..][level..] == pallets[level + 1..]
-  }
-}
-
 // The strongest pallet can do whatever the base of a permitted order does. Without it, that order
 // is still permitted, so the same goes for each level above.
 proof fn strongest_order_keeps_rules(sorted: [Pallet], order: [Pallet]) {
@@ -48,25 +32,21 @@ proof fn strongest_order_keeps_rules(sorted: [Pallet], order: [Pallet]) {
   claim keeps_stacking_rules(sorted)
   decreases order.size
 
-  permutation_size(sorted, order)
-  prove order.has(sorted[0]) and sorted.has(order[0])
   at = order.find(sorted[0]) else never
   prove rank(sorted[0]) <= rank(order[0])
-  prove every level in 0..order.size { lies_within(order[level], order[0]) } by {
-    footprints_shrink(order, 0, level)
-  }
-
+  prove every level in 0..order.size { lies_within(order[level], order[0]) }
   prove sorted[0].footprint() == order[0].footprint()
   if order.size > 1 {
     rest = order.without(at)
     rules_survive_removal(order, at)
-    prove is_permutation(sorted[1..], rest)
     strongest_order_keeps_rules(sorted[1..], rest)
+
+    // Any of the others may stand on the strongest.
     prove every pallet in rest { may_stand_on(pallet, sorted[0]) }
     prove rest.has(sorted[1..][0])
+
+    // Either base weighs the same together with its load, so the stronger one can bear its own.
     permutation_sum(sorted, order, pallet => pallet.weight_kg)
-    prove sorted[0].weight_kg + weight_from(sorted, 1) == order[0].weight_kg + weight_from(order, 1)
-    rules_survive_new_base(sorted)
   }
 }
 

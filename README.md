@@ -60,7 +60,7 @@ Other loads are stacked greedily, so a person may find a tighter plan, and a str
 
 ## Speed
 
-Small, varied stacks take the longest, since so many sets of them fit in a row. These times are for loads with randomly drawn sides.
+An ordinary load takes up to 0.1 s, however small its pallets are. Of the others, those with small, varied stacks take the longest, since so many sets of them fit in a row. These times are for loads with randomly drawn sides.
 
 | Load | Half or none stackable | All stackable |
 |-|-|-|
@@ -79,6 +79,10 @@ For every plan, alone or in a quote:
 - The last step of planning, which puts the weight low, changes only the order within stacks. It leaves alone which pallets share a stack, the rows, and the floor length that's priced.
 - The rows add up to no more than the trailer's length, each stack is within its height, and the load is within its payload.
 
+For every ordinary load, on any trailer:
+- No stacking and rows that keep those rules take less floor than its plan. If it's refused as too long, none exceed the trailer by less than the stated excess.
+- If a load and one with stricter marks or one more pallet both get a plan, the second isn't shorter.
+
 For every quote:
 - Its plan is the one that `arrange` gives.
 - The chargeable weight is the greatest of the three weights, each worked out from the job's pallets or the plan's rows.
@@ -88,18 +92,24 @@ For every quote:
 
 For refusals:
 - A job is refused just when one of the reasons in [src/refusals.stet](src/refusals.stet) is true of it. The reason that's given is true, and so is the pallet, country or number that it names.
-- "Too long" is about the rows that this library finds, and doesn't mean that nobody could fit the load in. A trailer that's longer by the stated excess takes the load, and no shorter one does.
+- "Too long" is about the rows that this library finds. Unless the load is ordinary, it doesn't mean that no other rows would fit. A trailer that's longer by the stated excess takes the load, and no shorter one does.
 
-Stacking, weighing and pricing never overflow or panic.
+Greedy stacking, weighing and pricing never overflow or panic.
 
 ### Where the proofs stop
 
-They cover calls that return. They don't say that a plan is a short one, so one that stacked nothing, or had needless rows, would satisfy them. The search for rows isn't proved to finish, or not to panic. That each row's stacks fit within its length and the trailer's width is checked on every call, by a check that's proved against the pallets' own sizes. So a bug in the search could cause a panic, a hang or needlessly long rows, but not a plan that doesn't fit.
+They cover calls that return. For a load that isn't ordinary they don't say that the plan is a short one, so one that stacked nothing, or had needless rows, would satisfy them. The searches for rows and for an ordinary load's stacks aren't proved to finish, or not to panic. Two things are checked on every call:
+- Each row's stacks fit within its length and the trailer's width. The check is proved against the pallets' own sizes.
+- An ordinary load's rows are exactly as long as the length that the search worked out. What's proved is that no plan is shorter than that.
+
+So a bug in a search could cause a panic or a hang, or needlessly long rows for a load that isn't ordinary, but not a plan that doesn't fit.
 
 These are only tested:
-- The search finishes without a panic, on pallets of any size, and on loads of up to 2,000.
+- The searches finish without a panic, on pallets of any size, and on loads of up to 2,000.
+- Ordinary loads get the same length as from a model that tries every stacking, and the slowest are answered within two seconds.
+- Twenty-four loads just past those limits keep their recorded lengths.
 - No row is longer than its pallets need, or has stacks that would all fit in another's spare width.
-- The rows are the shortest, against brute force for up to seven stacks, and against a second model for 14 different stacks and for 40 of four sizes.
+- The rows are the shortest for their stacks, against brute force for up to seven stacks, and against a second model for 14 different stacks and for 40 of four sizes.
 - No two stacks could be made into one, in any order of their pallets. A stack whose weight is already low isn't reordered.
 - The order of the job's pallets doesn't change the plan. Their ids only decide which of two identical pallets goes where.
 - Reading the files, the exit codes, and the words of each refusal.

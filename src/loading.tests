@@ -46,6 +46,10 @@ test "an id may have other commas and spaces" {
 
 // The plan that a small load would get if it were stacked as a large one is.
 fn greedy_plan(pallets: [Pallet]) -> Plan {
+  require every pallet in pallets {
+    pallet.height_cm <= 270 and pallet.footprint().short_cm <= 245
+  }
+
   rows = greedy_rows(pallets, 245, 270)
   Plan { floor_length_cm: Int(floor_length(rows)), rows }
 }

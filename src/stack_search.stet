@@ -158,6 +158,7 @@ fn offer_row(
 // it if its narrowest split into stacks fits between the walls.
 fn shortest_layouts(kinds: [Kind], width_cm: Centimetres, roof_cm: Centimetres) -> List<Layout?> {
   proved require are_distinct(kinds)
+  require selection_count(kinds) <= 4096
   claim has_every_row(result, kinds, width_cm, roof_cm)
 
   footprints =

@@ -1,7 +1,7 @@
 # Notes
 
 ## Open questions about the spec
-- **Should an id be refused if it only looks blank, or only looks like two?** Taken as no, since the rule names white space, and a comma followed by a space. So a comma followed by a no-break space is allowed. So is an invisible character that isn't white space, such as the direction mark U+200E, whether it's the whole id or stands between a comma and a space.
+- **Are two names that differ only in case or white space one customer?** Taken as no, as with pallets' ids and countries. So "A", "a" and "A " may all be on one trip, and aren't refused as listed more than once.
 
 ## Rules that must always hold
 1. Every pallet is placed exactly once.
@@ -23,6 +23,16 @@
 17. Neither a stricter mark nor one more pallet ever shortens my load, if it's ordinary both before and after.
 18. An ordinary load is answered within two seconds, however small its pallets are.
 
+On a trip, a load's own job is its pallets on its sections, with the trip's currency and trailer. Rules 7, 8, 11 to 13 and 15 to 18 are about that job, and the others about the trip too.
+
+19. Every customer's pallets are placed once, within the trailer and the stacking rules. Each load keeps its own job's stacks, so no stack holds two customers' goods.
+20. Nothing is blocked in by goods that stay on: no stack is in a row nearer the doors than one that comes off before it.
+21. Together, the customers never pay more of a toll or a fare than the whole truck does.
+22. No customer pays more on a trip than for their own job, or anything for a section after their last. Their weights, freight and fuel adjustment are that job's, even in a shared row.
+23. A trip of up to 14 stacks, or up to 40 of four footprints, gets the shortest rows that rules 19 and 20 permit. No trip is longer than its own jobs' rows end to end.
+24. The order in which a trip's loads are listed changes no price and no floor length.
+25. A trip of up to 60 pallets, with sides of 60 cm or more, is answered within two seconds, on any trailer.
+
 ## Other rules that a user would notice
 - If several plans for an ordinary load are equally short, any will do that keeps the rules above.
 - A load that isn't ordinary needn't get the least length. It's stacked greedily, and if it's large and varied, its rows are searched in batches. No change may make such a load longer, or noticeably slower.
@@ -31,7 +41,11 @@
 - A heavy pallet may go on a light stackable one, within any load limit.
 - Where several orders of a stack keep rule 7, any will do, but it doesn't depend on the order in which the job lists its pallets.
 - A part-filled row is charged in full, so one euro pallet takes 0.8 loading metres.
-- Tolls and fares are shared by chargeable weight over payload, up to the whole. Loads are quoted one at a time, so the shares of several on one trailer can add up to more than the whole.
+- Tolls and fares are shared by chargeable weight over payload, up to the whole. Jobs that are quoted one at a time know nothing of each other, so their shares can add up to more than the whole.
+- On a trip, each load that's aboard on a section counts its chargeable weight, up to the payload. Its share is that over the payload, or over the sum of those counts if that's greater. If the rounded shares add up to more than the rounded whole, all of that toll's or fare's shares are rounded down instead.
+- A section after every load's last isn't priced, so it needs no rate table and no exchange rate.
+- A trip is refused if it has no loads, if a customer's name is blank or repeated, if the route doesn't have a load's last section, if a load's own job is refused, or if the loads together are too heavy or too long. A name is blank by the same rule as an id. The refusal counts the loads from 1.
+- Pallets' ids need only differ within a load.
 - Rates are per kilometre, by country and weight band.
 - Cheap diesel lowers the price.
 - The volume and floor equivalents are each rounded up to a kilogram, for the whole load.
@@ -40,8 +54,9 @@
 - A job is refused if it has no pallets, no route or a repeated pallet id, or if a country has no table or no band for the weight. Countries' names have to match exactly.
 - A job is refused if a pallet's id is empty or only white space, which includes no-break and zero-width spaces. The refusal counts the job's pallets from 1.
 - A job is refused if an id has a comma followed by a space. Other commas are allowed, as in "rura 2,5 m".
-- If there are several reasons to refuse a job, only one is given.
+- An id that only looks blank, or only looks like two, is allowed. That covers a comma followed by a no-break space, and an invisible character that isn't white space, such as the direction mark U+200E.
+- If there are several reasons to refuse a job or a trip, only one is given.
 - A price in the other currency needs an exchange rate, even if it's zero. A route of ferries alone doesn't use the rate tables, so their currency doesn't matter.
 - Bands have to be in strictly rising order of weight. Their rates are taken as given, even if a heavier band is cheaper.
 - Amounts and percentages may have 2 decimal places, distances 3, and rates and diesel prices 4. More places, or an unknown field, is an error.
-- A weight or a price that doesn't fit in 64 bits is refused. That includes the sum of the freight, before the fuel adjustment.
+- A weight or a price that doesn't fit in 64 bits is refused. That includes the sum of the freight, before the fuel adjustment. On a trip it includes the trip's total, and the sum of the counts that share a toll or a fare.

@@ -65,8 +65,8 @@ An ordinary load takes up to 0.1 s, however small its pallets are. Of the others
 | Load | Half or none stackable | All stackable |
 |-|-|-|
 | 40 pallets, 60 to 160 cm | up to 0.02 s | under 0.01 s |
-| 40 boxes, 20 to 60 cm | 0.3 to 1.1 s | under 0.01 s |
-| 500 boxes, 20 to 60 cm | 6 to 10 s | 1 to 2 s |
+| 40 boxes, 20 to 60 cm | up to 0.05 s | under 0.01 s |
+| 500 boxes, 20 to 60 cm | 0.3 to 0.6 s | 0.1 s |
 
 ## What's proved
 

@@ -42,42 +42,83 @@ fn selection_count(lots: [Lot]) -> Int {
   product
 }
 
-// A selection that fits in one row.
-data Candidate { number: Int, pattern: Pattern }
+// Changes a selection to the one with the next number. That's much faster than dividing.
+fn count_up(edit selected: List<Lot>, lots: [Lot]) {
+  for at, lot in lots {
+    if selected[at].count < lot.count {
+      selected[at].count += 1
+      return
+    }
 
-// The shortest arrangement of a selection: its length, and its first row's place in the candidates.
+    selected[at].count = 0
+  }
+}
+
+// The shortest row of each selection, by its number.
+fn row_lengths(lots: [Lot], width_cm: Centimetres) -> List<Centimetres?> {
+  var lengths = List<Centimetres?>(), selected = selection(lots, 0)
+  for _ in 0..selection_count(lots) {
+    lengths.push(shortest_row(selected, width_cm))
+    count_up(edit selected, lots)
+  }
+
+  lengths
+}
+
+// Lists the selections that fit in one row, and are made of `base` and any part of `spare`, in
+// rising order. One that's too wide is never added to, so the work goes by how many fit.
+fn list_rows(edit rows: List<Int>, lots: [Lot], lengths: [Centimetres?], base: Int, spare: [Lot]) {
+  rows.clear()
+  rows.push(base)
+  var one_stack = 1
+  for digit, lot in lots {
+    var first = 0
+    for _ in 0..spare[digit].count {
+      end = rows.size
+      for at in first..end {
+        if lengths[rows[at] + one_stack] is not none { rows.push(rows[at] + one_stack) }
+      }
+
+      if rows.size == end { break }
+      first = end
+    }
+
+    one_stack *= lot.count + 1
+  }
+}
+
+// The shortest arrangement of a selection: its length, and the selection in its first row.
 data Best { length_cm: i128, first_row: Int }
 
 // Arranges every selection, as one row plus the best arrangement of the smaller one that's left.
 fn shortest_patterns(lots: [Lot], width_cm: Centimetres) -> List<Pattern> {
-  var candidates = List<Candidate>(), first_with_last_lot = 0
-  var best: List<Best> = [Best { length_cm: 0, first_row: 0 }]
-  for number in 1..selection_count(lots) {
-    selected = selection(lots, number)
+  lengths = row_lengths(lots, width_cm)
+  var best: List<Best> = [Best { length_cm: 0, first_row: 0 }], first_rows = List<Int>()
+  for last_lot in lots {
+    one_stack = best.size
+    var others = selection(lots, 0)
+    for number in one_stack..one_stack * (last_lot.count + 1) {
+      // Some row has to hold a stack of the selection's last lot, so only those rows are tried.
+      list_rows(edit first_rows, lots, lengths, one_stack, others)
+      count_up(edit others, lots)
 
-    // Some row has to hold a stack of the selection's last lot, so only those rows are tried.
-    if selected.sum(lot => lot.count) == 1 { first_with_last_lot = candidates.size }
-    if shortest_row(selected, width_cm) is some(length_cm) {
-      candidates.push(Candidate { number, pattern: Pattern { lots: selected, length_cm } })
+      var shortest: Best? = none
+      for first_row in first_rows {
+        length_cm = best[number - first_row].length_cm + (lengths[first_row] else continue)
+        if shortest is some(known) and known.length_cm < length_cm { continue }
+        shortest = Best { length_cm, first_row }
+      }
+
+      best.push(shortest else panic("each stack fits in a row of its own"))
     }
-
-    var shortest: Best? = none
-    for first_row in first_with_last_lot..candidates.size {
-      row = candidates[first_row]
-      if any at in 0..lots.size { row.pattern.lots[at].count > selected[at].count } { continue }
-      length_cm = best[number - row.number].length_cm + row.pattern.length_cm
-      if shortest is some(known) and known.length_cm < length_cm { continue }
-      shortest = Best { length_cm, first_row }
-    }
-
-    best.push(shortest else panic("each stack fits in a row of its own"))
   }
 
   var patterns = List<Pattern>(), left = best.size - 1
   while left > 0 {
-    row = candidates[best[left].first_row]
-    patterns.push(row.pattern)
-    left -= row.number
+    row = best[left].first_row
+    length_cm = lengths[row] else panic("each row that was chosen fits")
+    patterns.push(Pattern { lots: selection(lots, row), length_cm })
+    left -= row
   }
 
   patterns

@@ -23,8 +23,8 @@ BEGIN {
   }
 }' > job.json
 
-# Seconds of processor time. That's ten times the README's figure, to allow for a slow machine.
-ulimit -t 100
+# Seconds of processor time. That's over ten times the README's figure, to allow for a slow machine.
+ulimit -t 10
 "$PROGRAM" rates.json job.json > out
 
 [ "$(grep -oE 'P[0-9]+' out | sort -u | wc -l)" -eq 500 ]

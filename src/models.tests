@@ -131,3 +131,76 @@ pub fn stack_by_stack(pallets: [Pallet]) -> Int {
   model.start_stack([], largest_first)
   model.shortest
 }
+
+// A stack's footprint, and the section after which it comes off.
+pub data Drop { footprint: Footprint, last_section: Int }
+
+pub data ModelTripRow { length: Int = 0, width: Int = 0, last_sections: List<Int> = [] }
+
+// Whether the rows have an order in which none blocks another.
+fn can_unload(rows: [ModelTripRow]) -> Bool {
+  every at in 0..rows.size {
+    every other in rows[..at] {
+      rows[at].last_sections.all(one => other.last_sections.all(each => one <= each))
+        or rows[at].last_sections.all(one => other.last_sections.all(each => one >= each))
+    }
+  }
+}
+
+// Tries each stack, turned each way, in each row so far and in a new one.
+pub fn trip_by_brute_force(left: [Drop], rows: [ModelTripRow], width_cm: Int) -> Int {
+  if not can_unload(rows) { return Int.max_value() }
+  next = left.first() else return rows.sum(row => row.length)
+  (long, short) = (next.footprint.long_cm, next.footprint.short_cm)
+  var shortest = Int.max_value()
+  for at in 0..=rows.size {
+    for (length, width) in [(long, short), (short, long)] {
+      var tried = copy rows
+      if at == rows.size { tried.push(ModelTripRow {}) }
+      tried[at].length = max(tried[at].length, length)
+      tried[at].width += width
+      tried[at].last_sections.push(next.last_section)
+      if tried[at].width > width_cm { continue }
+      shortest = min(shortest, trip_by_brute_force(left[1..], tried, width_cm))
+    }
+  }
+
+  shortest
+}
+
+// A second model, for trips that are too large for brute force. It fills one row at a time from the
+// doors, and remembers the answer for each list that's left. Lists are in the order of unloading.
+type FromTheDoors { known: Map<List<Drop>, Int> = Map() }
+
+fn FromTheDoors.shortest(edit self, left: [Drop]) -> Int {
+  if left.is_empty() { return 0 }
+  if @known.get(left) is some(length) { return length }
+  length = @with_more(ModelRow {}, left, 0)
+  @known[left] = length
+  length
+}
+
+// The least length, if the row takes at least one more stack, from position `first` on.
+fn FromTheDoors.with_more(edit self, row: ModelRow, left: [Drop], first: Int) -> Int {
+  var shortest = Int.max_value()
+  for at in first..left.size {
+    if left[at].last_section > left[0].last_section { break }
+    if at > first and left[at] == left[at - 1] { continue }
+    (long, short) = (left[at].footprint.long_cm, left[at].footprint.short_cm)
+    for (length, width) in [(long, short), (short, long)] {
+      grown = ModelRow { length: max(row.length, length), width: row.width + width }
+      if grown.width > 245 { continue }
+      rest = left[..at] + left[at + 1..]
+      shortest = min(shortest, min(grown.length + @shortest(rest), @with_more(grown, rest, at)))
+    }
+  }
+
+  shortest
+}
+
+pub fn from_the_doors(drops: [Drop]) -> Int {
+  var model = FromTheDoors {}
+  model.shortest(drops.sorted_by(drop => {
+    (drop.last_section, drop.footprint.long_cm, drop.footprint.short_cm)
+  }))
+}

@@ -26,7 +26,7 @@ fn shortest_row(lots: [Lot], width_cm: Centimetres) -> Centimetres? {
 
 // A selection takes some stacks from each lot. Its number has a digit for each lot, which is the
 // count that it takes. So taking one selection out of another subtracts their numbers.
-fn selection(lots: [Lot], number: Int) -> List<Lot> {
+pub fn selection(lots: [Lot], number: Int) -> List<Lot> {
   var selected = List<Lot>(), rest = number
   for lot in lots {
     selected.push(Lot { ..lot, count: rest % (lot.count + 1) })
@@ -36,14 +36,14 @@ fn selection(lots: [Lot], number: Int) -> List<Lot> {
   selected
 }
 
-fn selection_count(lots: [Lot]) -> Int {
+pub fn selection_count(lots: [Lot]) -> Int {
   var product = 1
   for lot in lots { product *= lot.count + 1 }
   product
 }
 
 // Changes a selection to the one with the next number. That's much faster than dividing.
-fn count_up(edit selected: List<Lot>, lots: [Lot]) {
+pub fn count_up(edit selected: List<Lot>, lots: [Lot]) {
   for at, lot in lots {
     if selected[at].count < lot.count {
       selected[at].count += 1
@@ -55,7 +55,7 @@ fn count_up(edit selected: List<Lot>, lots: [Lot]) {
 }
 
 // The shortest row of each selection, by its number.
-fn row_lengths(lots: [Lot], width_cm: Centimetres) -> List<Centimetres?> {
+pub fn row_lengths(lots: [Lot], width_cm: Centimetres) -> List<Centimetres?> {
   var lengths = List<Centimetres?>(), selected = selection(lots, 0)
   for _ in 0..selection_count(lots) {
     lengths.push(shortest_row(selected, width_cm))
@@ -67,7 +67,13 @@ fn row_lengths(lots: [Lot], width_cm: Centimetres) -> List<Centimetres?> {
 
 // Lists the selections that fit in one row, and are made of `base` and any part of `spare`, in
 // rising order. One that's too wide is never added to, so the work goes by how many fit.
-fn list_rows(edit rows: List<Int>, lots: [Lot], lengths: [Centimetres?], base: Int, spare: [Lot]) {
+pub fn list_rows(
+  edit rows: List<Int>,
+  lots: [Lot],
+  lengths: [Centimetres?],
+  base: Int,
+  spare: [Lot],
+) {
   rows.clear()
   rows.push(base)
   var one_stack = 1
@@ -125,7 +131,7 @@ fn shortest_patterns(lots: [Lot], width_cm: Centimetres) -> List<Pattern> {
 }
 
 // Takes footprints off the end of the list, for as long as the batch stays within the limit.
-fn take_batch(edit waiting: List<Footprint>, max_selections: Int) -> List<Lot> {
+pub fn take_batch(edit waiting: List<Footprint>, max_selections: Int) -> List<Lot> {
   var lots = List<Lot>()
   while waiting.last() is some(footprint) {
     var grown = lots
@@ -184,7 +190,7 @@ fn drop_needless_rows(edit rows: List<Pattern>, width_cm: Centimetres) {
 
 // The work grows exponentially with a batch's variety. This covers 14 different footprints, or 40
 // stacks in any mix of four.
-const batch_limit = 1 << 14
+pub const batch_limit = 1 << 14
 
 // Returns rows that have one place for each of the footprints. They're the shortest possible if the
 // footprints make one batch.

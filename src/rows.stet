@@ -42,7 +42,7 @@ pub fn Row.fits(self, width_cm: Centimetres) -> Bool {
 }
 
 // For each footprint, lists the row of each place that the patterns have for it, last row first.
-fn free_places(patterns: [Pattern]) -> Map<Footprint, List<Int>> {
+pub fn free_places(patterns: [Pattern]) -> Map<Footprint, List<Int>> {
   var places = Map<Footprint, List<Int>>()
   for at, pattern in reverse patterns {
     for lot in pattern.lots {

@@ -81,6 +81,21 @@ pub fn Exchange.convert(self, sum: Unrounded) -> Amount {
   Amount.units(Int.of(units) else fail Refusal.number_too_large)
 }
 
+pub type Rounding = to_nearest | down
+
+// The grosze or cents that `part / whole` of a sum comes to, which may be more than an Amount
+// holds.
+pub fn Exchange.part_of(self, sum: Money, part: Int, whole: Int, rounding: Rounding) -> i128 {
+  require 0 <= part <= whole, whole >= 1
+
+  (times, over) = @ratio(sum.currency)
+  (numerator, divisor) = (i128(sum.amount.units) * times, i128(whole) * over)
+  match rounding {
+    :to_nearest => numerator.mul_div(part, divisor, :half_up) else never
+    :down => numerator.mul_div(part, divisor, :floor) else never
+  }
+}
+
 // Rounding never makes a part of a sum worth more than all of it.
 pub proof fn part_is_worth_no_more(exchange: Exchange, sum: Money, part: Int, whole: Int) {
   require 0 <= part <= whole, whole >= 1

@@ -59,4 +59,4 @@ On a trip, a load's own job is its pallets on its sections, with the trip's curr
 - A price in the other currency needs an exchange rate, even if it's zero. A route of ferries alone doesn't use the rate tables, so their currency doesn't matter.
 - Bands have to be in strictly rising order of weight. Their rates are taken as given, even if a heavier band is cheaper.
 - Amounts and percentages may have 2 decimal places, distances 3, and rates and diesel prices 4. More places, or an unknown field, is an error.
-- A weight or a price that doesn't fit in 64 bits is refused. That includes the sum of the freight, before the fuel adjustment. On a trip it includes the trip's total, and the sum of the counts that share a toll or a fare.
+- A weight or a price that doesn't fit in 64 bits is refused. That includes the sum of the freight, before the fuel adjustment. On a trip it includes the trip's total, and the sum of its loads' counts.

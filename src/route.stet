@@ -17,6 +17,14 @@ pub data Ferry { name: Text, fare: Money }
 
 pub Section is Json { tag = :member("type") }
 
+// Its toll or its fare.
+pub fn Section.cost(self) -> Money? {
+  match self {
+    :road(road) => road.toll
+    :ferry(ferry) => ferry.fare
+  }
+}
+
 // Whether all its prices are in one currency.
 pub spec fn Section.is_priced_in(self, currency: Currency, rates: Rates) -> Bool {
   match self {

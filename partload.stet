@@ -2,6 +2,7 @@
 
 pub module
 
+import ./src/bills
 import ./src/cargo
 import ./src/fuel
 import ./src/loading
@@ -12,10 +13,14 @@ import ./src/refusals
 import ./src/route
 import ./src/rows
 import ./src/stacks
+import ./src/trip_loading
+import ./src/trips
 import ./src/weights
 
 // What the dispatcher supplies.
 pub type Job = quotes.Job
+pub type Trip = trips.Trip
+pub type Load = trips.Load
 pub type Pallet = cargo.Pallet
 pub type Trailer = cargo.Trailer
 pub type Section = route.Section
@@ -41,6 +46,15 @@ pub type Share = route.Share
 pub type Leg = route.Leg
 pub type RoadLeg = route.RoadLeg
 pub type FerryLeg = route.FerryLeg
+
+// What comes back for a trip.
+pub type TripQuote = trips.TripQuote
+pub type TripRefusal = refusals.TripRefusal
+pub type TripPlan = trips.TripPlan
+pub type TripRow = trip_loading.TripRow
+pub type TripStack = trip_loading.TripStack
+pub type Bill = bills.Bill
+pub type TripLeg = bills.TripLeg
 
 // The numbers in those.
 pub type Centimetres = cargo.Centimetres
@@ -104,4 +118,9 @@ pub fn arrange(pallets: [Pallet], trailer: Trailer) -> Plan fails Refusal {
   }
 
   loading.arrange(pallets, trailer)
+}
+
+// Arranges several customers' loads on one trailer, and prices each one's part of the route.
+pub fn quote_trip(trip: Trip, prices: Rates) -> TripQuote fails TripRefusal {
+  trips.quote_trip(trip, prices)
 }

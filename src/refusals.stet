@@ -1,4 +1,4 @@
-// Why a load gets no quote.
+// Why a load or a trip gets no quote.
 
 pub type Refusal =
   | no_pallets
@@ -34,6 +34,31 @@ pub Refusal is Shown {
       :above_rate_table(country, kg) => "the table for {country} has no rate for {kg} kg"
       :no_exchange_rate => "an amount has to be converted, and the rates have no pln_per_eur"
       :number_too_large => "a weight or a price is too large to work out"
+    }
+  }
+}
+
+pub type TripRefusal =
+  | no_loads
+  | no_customer(number: Int)  // The trip's loads are numbered from 1.
+  | repeated_customer(customer: Text)
+  | no_section(customer: Text, section: Int)
+  | own_job(customer: Text, reason: Refusal)
+  | too_heavy(excess_kg: i128)
+  | too_long(excess_cm: i128)
+  | number_too_large
+
+pub TripRefusal is Shown {
+  fn text(self) -> Text {
+    match self {
+      :no_loads => "the trip has no loads"
+      :no_customer(number) => "load number {number} has no customer"
+      :repeated_customer(customer) => "customer {customer} is listed more than once"
+      :no_section(customer, section) => "customer {customer}: the route has no section {section}"
+      :own_job(customer, reason) => "customer {customer}: {reason}"
+      :too_heavy(excess_kg) => "the trip is {excess_kg} kg over the trailer's payload"
+      :too_long(excess_cm) => "the trip's rows are {excess_cm} cm longer than the trailer"
+      :number_too_large => Refusal.number_too_large.text()
     }
   }
 }

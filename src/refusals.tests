@@ -15,3 +15,16 @@ test words {
   :no_exchange_rate          => "an amount has to be converted, and the rates have no pln_per_eur"
   :number_too_large          => "a weight or a price is too large to work out"
 }
+
+fn trip_words(refusal: TripRefusal) -> Text { refusal.text() }
+
+test trip_words {
+  :no_loads                    => "the trip has no loads"
+  :no_customer(2)              => "load number 2 has no customer"
+  :repeated_customer("A")      => "customer A is listed more than once"
+  :no_section("A", 4)          => "customer A: the route has no section 4"
+  :own_job("A", :too_heavy(7)) => "customer A: the load is 7 kg over the trailer's payload"
+  :too_heavy(1)                => "the trip is 1 kg over the trailer's payload"
+  :too_long(40)                => "the trip's rows are 40 cm longer than the trailer"
+  :number_too_large            => "a weight or a price is too large to work out"
+}

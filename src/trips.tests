@@ -1,0 +1,145 @@
+import ./cargo { Kilograms }
+import ./money { Money, Price }
+import ./rates { Band }
+import ./route { Ferry, Kilometres, Road, Share }
+import ./samples { euro, unstackable }
+
+const demo_rates: Str = embed "../demo/rates.json"
+
+fn rates_of_demo() -> Rates { json.decode_strict<Rates>(demo_rates) }
+fn quoted(trip: Trip) -> TripQuote { quote_trip(trip, rates_of_demo()) }
+
+fn load(customer: Str, count: u8, last_section: Int? = none, kg: Kilograms = 200) -> Load {
+  pallets = List.filled_by(count, at => unstackable(euro("p{at + 1}", 100, kg)))
+  Load { customer, pallets, last_section }
+}
+
+fn road(km: Kilometres, toll: Price? = none, country: Str = "PL") -> Section {
+  :road(Road { country, km, toll: toll.map(amount => Money { amount, currency: :pln }) })
+}
+
+fn trip_of(loads: [Load], route: [Section] = [road(500)]) -> Trip {
+  Trip { currency: :pln, loads, route }
+}
+
+fn TripQuote.totals(self) -> List<Amount> { @bills.map(bill => bill.total) }
+
+// What each of those aboard pays of a section's toll or fare.
+fn TripQuote.shares(self, at: Size) -> List<Amount> {
+  @bills.filter_map(bill => bill.legs.get(at)?.leg.shared_cost())
+}
+
+// Shows the rows from the front wall, as in "B | A C".
+fn TripQuote.customers(self) -> Text {
+  @plan.rows.map(row => row.stacks.map(placed => placed.customer).join(" ")).join(" | ")
+}
+
+test "three stackable pallets stand side by side, and each is charged as if alone" {
+  trip = quoted(trip_of(["A", "B", "C"].map(customer => {
+    Load { customer, pallets: [euro("p1", 100, 200)] }
+  })))
+
+  expect trip.customers() == "A B C" and trip.plan.floor_length_cm == 120
+  expect trip.totals() == [566.5, 566.5, 566.5] and trip.total == 1699.5
+}
+
+fn with_crate(crate_off: Int, last_off: Int) -> TripQuote {
+  var crate = load("B", 1, crate_off)
+  crate.pallets[0] = Pallet { ..crate.pallets[0], length_cm: 240, width_cm: 100 }
+  quoted(trip_of([load("A", 1, 1), crate, load("C", 1, last_off)], List.filled(3, road(100))))
+}
+
+test "two pallets can't share a row if a crate comes off between them" {
+  apart = with_crate(2, 3)
+  expect apart.customers() == "C | B | A" and apart.plan.floor_length_cm == 260
+  expect apart.totals() == [113.3, 329.6, 339.9]
+
+  together = with_crate(3, 2)
+  expect together.customers() == "B | A C" and together.plan.floor_length_cm == 180
+  expect together.totals() == [113.3, 494.4, 226.6]
+}
+
+test "34 customers fill the trailer and share its toll, and 35 are refused" {
+  loads = List.filled_by(35, at => load("C{at}", 1))
+  trip = quoted(trip_of(loads[..34], [road(500, 340)]))
+  expect trip.plan.floor_length_cm == 1360 and trip.total == 19_601
+  expect trip.bills.all(bill => bill.legs[0].share == Share { kg: 1400, of_kg: 47_600 })
+  expect trip.shares(0) == [Amount(10); 34] and trip.totals() == [Amount(576.5); 34]
+  expect quoted(trip_of(loads, [road(500, 340)])) fails :too_long(40)
+}
+
+test "a fare is shared by those still aboard" {
+  ferry = Ferry { name: "Ystad", fare: Money { amount: 500, currency: :eur } }
+  to_sweden = trip_of(
+    [load("A", 10, kg: 1600), load("B", 16), load("C", 6, 1)],
+    [road(300, 120), :ferry(ferry), road(100, country: "SE")],
+  )
+
+  trip = quoted(to_sweden)
+  expect trip.plan.floor_length_cm == 1280 and trip.plan.weight_kg == 20_400
+  expect trip.bills.map(bill => bill.weights.chargeable_kg) == [16_000, 11_200, 4200]
+  expect trip.bills[0].legs[..2].map(each => Int(each.share.of_kg)) == [31_400, 27_200]
+  expect trip.shares(0) == [61.15, 42.8, 16.05] and trip.shares(1) == [1264.71, 885.29]
+  expect trip.totals() == [3313.76, 2545.19, 695.85] and trip.total == 6554.8
+
+  in_euros = quoted(Trip { ..to_sweden, currency: :eur })
+  expect in_euros.totals() == [770.65, 591.9, 161.82] and in_euros.total == 1524.37
+}
+
+test "a full payload's shares are rounded down, and a kilogram more is refused" {
+  full = trip_of(["A", "B", "C"].map(customer => load(customer, 10, kg: 700)), [road(500, 200)])
+  trip = quoted(Trip { ..full, trailer: Trailer { payload_kg: 21_000 } })
+  expect trip.plan.floor_length_cm == 1200 and trip.shares(0) == [66.66, 66.66, 66.66]
+  expect trip.totals() == [1714.66, 1714.66, 1714.66] and trip.total == 5143.98
+  expect quoted(Trip { ..full, trailer: Trailer { payload_kg: 20_999 } }) fails :too_heavy(1)
+}
+
+fn towards_prague(last_section: Int?) -> TripQuote {
+  route = [road(500), road(100, country: "CZ")]
+  quoted(trip_of([load("A", 1, 1), load("B", 1, last_section)], route))
+}
+
+test "only the sections that a load is aboard for need rates" {
+  expect towards_prague(none) fails :own_job("B", :unknown_country("CZ"))
+  trip = towards_prague(1)
+  expect trip.totals() == [566.5, 566.5] and trip.plan.floor_length_cm == 80
+}
+
+test "a last section that the route doesn't have is refused" {
+  section = each(3, 0, -1, Int.min_value(), Int.max_value())
+  expect towards_prague(section) fails :no_section("B", named) and named == section
+  expect quoted(trip_of([load("A", 1)], [])) fails :own_job("A", :no_route)
+}
+
+test "a fare after every load's last section needs no exchange rate" {
+  ferry = Ferry { name: "Ystad", fare: Money { amount: 500, currency: :eur } }
+  trip = trip_of([load("A", 1, 1)], [road(500), :ferry(ferry)])
+  expect quote_trip(trip, Rates { ..rates_of_demo(), pln_per_eur: none }).total == 566.5
+}
+
+test "every load needs a customer of its own" {
+  expect quoted(trip_of([])) fails :no_loads
+  expect quoted(trip_of([load("A", 1), load(each(" ", "", "\u{a0}\t"), 1)])) fails :no_customer(2)
+  expect quoted(trip_of([load("A", 1), load("A", 1)])) fails :repeated_customer("A")
+  expect quoted(trip_of([load("A", 1), load(each("a", "A "), 1)])).bills.size == 2
+}
+
+test "a load whose own job is refused is named" {
+  expect quoted(trip_of([load("A", 1), load("B", 0)])) fails :own_job("B", :no_pallets)
+  expect quoted(trip_of([load("A", 35), load("B", 1)])) fails :own_job("A", :too_long(40))
+}
+
+test "a sum that's too large to hold is refused, though each own job is quoted" {
+  most = Int.max_value()
+  var rates = rates_of_demo()
+  rates.countries["PL"] = [Band { up_to_kg: most, per_km: 1 }]
+  rates.equivalents.kg_per_loading_metre = most
+  bulky = Trip { ..trip_of([load("A", 1), load("B", 1)]), trailer: Trailer { payload_kg: most } }
+  expect quote_trip(bulky, rates) fails :number_too_large
+
+  rates = rates_of_demo()
+  rates.countries["PL"] = [Band { up_to_kg: most, per_km: 100 }]
+  far = trip_of([load("A", 1), load("B", 1)], [road(500_000_000_000_000)])
+
+  expect quote_trip(far, rates) fails :number_too_large
+}

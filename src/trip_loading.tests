@@ -119,3 +119,19 @@ test "a row of more than one batch is kept whole" {
     List.filled_by(16, at => Pallet { ..single, id: "p{at}", length_cm: 600 - at, width_cm: 15 })
   expect floor_length(share_rows([own("A", 1, beams), own("B", 1, [single])], 245)) == 680
 }
+
+type AnyPallets = List<(Pallet, Step)> where it.size <= 9
+
+// The claims say nothing about a call that panics, as one would if the search went wrong.
+test "pallets of any size get rows" (drawn: AnyPallets, least_width_cm: Centimetres) {
+  var trailer = Trailer { ..endless, width_cm: least_width_cm, height_cm: Int.max_value() }
+  for (pallet, _) in drawn {
+    trailer.width_cm = max(trailer.width_cm, pallet.footprint().short_cm)
+  }
+
+  loads = drawn.map(((pallet, last_section)) => {
+    OwnPlan { customer: "A", last_section, plan: arrange([Pallet { ..pallet, id: "p1" }], trailer) }
+  })
+
+  expect share_rows(loads, trailer.width_cm).sum(row => row.stacks.size) == drawn.size
+}

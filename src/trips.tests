@@ -1,8 +1,10 @@
+import random
 import ./cargo { Kilograms }
-import ./money { Money, Price }
-import ./rates { Band }
+import ./fuel { Diesel }
+import ./money { ExchangeRate, Money, Price }
+import ./rates { Band, PerKm }
 import ./route { Ferry, Kilometres, Road, Share }
-import ./samples { euro, unstackable }
+import ./samples { Sketch, Step, euro, pallets_from, unstackable }
 
 const demo_rates: Str = embed "../demo/rates.json"
 
@@ -142,4 +144,56 @@ test "a sum that's too large to hold is refused, though each own job is quoted" 
   far = trip_of([load("A", 1), load("B", 1)], [road(500_000_000_000_000)])
 
   expect quote_trip(far, rates) fails :number_too_large
+}
+
+type Sketches = List<Sketch> where 1 <= it.size <= 5
+
+data DrawnLoad { sketches: Sketches, last_section: Step? }
+
+type DrawnLoads = List<DrawnLoad> where 1 <= it.size <= 10
+
+test "the order of the loads changes no price and no floor length" (drawn: DrawnLoads, seed: u64) {
+  loads = List.filled_by(drawn.size, at => {
+    last_section = drawn[at].last_section.map(step => Int(step).ceil_div(2))
+    Load { customer: "C{at}", pallets: pallets_from(drawn[at].sketches), last_section }
+  })
+
+  // The payload is just enough, so that the shares have to be scaled down and rounded.
+  payload_kg = loads.sum(each => each.pallets.sum(pallet => Int(pallet.weight_kg)))
+  route = [road(100, 200), road(100, 0.07), road(100)]
+  var trip = Trip { ..trip_of(loads, route), trailer: Trailer { length_cm: 10_000, payload_kg } }
+  listed = quoted(trip)
+
+  var rng = random.new(seed)
+  rng.shuffle(edit trip.loads)
+  shuffled = quoted(trip)
+  expect shuffled.plan.floor_length_cm == listed.plan.floor_length_cm
+  expect shuffled.bills.sorted_by(bill => bill.customer[..]) == listed.bills
+  expect shuffled.bills.map(bill => bill.customer) == trip.loads.map(each => each.customer)
+}
+
+test "any prices give a quote, unless a number is too large to hold" (
+  currency: Currency,
+  toll_road: Road,
+  ferry: Ferry,
+  per_km: PerKm,
+  diesel: Diesel,
+  pln_per_eur: ExchangeRate,
+  spare_kg: Size,
+) {
+  var rates = Rates { ..rates_of_demo(), diesel, pln_per_eur }
+  rates.countries[toll_road.country] = [Band { up_to_kg: Int.max_value(), per_km }]
+  trip = Trip {
+    currency,
+    loads: [load("A", 1), load("B", 3, 1), load("C", 1)],
+    route: [:road(toll_road), :ferry(ferry)],
+    trailer: Trailer { payload_kg: 1000 + spare_kg },
+  }
+
+  shared = quote_trip(trip, rates) catch refusal {
+    expect refusal is :number_too_large | :own_job(_, :number_too_large)
+    return
+  }
+
+  expect shared.total == shared.totals().sum()
 }

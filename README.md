@@ -1,6 +1,6 @@
 # partload
 
-A library that quotes for part of a truck, in złoty or euros, with a small command that drives it. It stacks the pallets that it may, with the weight low, arranges them in rows across the trailer, and charges for the greatest of the actual weight and the equivalents for volume and floor length.
+A library that quotes for part of a truck, in złoty or euros, with a small command that drives it. It stacks the pallets that it may, with the weight low, arranges them in rows across the trailer, and charges for the greatest of the actual weight and the equivalents for volume and floor length. It also plans and quotes a trip for several customers.
 
 ## The command
 
@@ -39,9 +39,59 @@ With no second file, it reads the job from standard input. It exits with 1 if th
 | `toll` | a road section's toll | none |
 | `pln_per_eur` | the exchange rate | a quote that needs it is refused |
 
+## A trip for several customers
+
+    tmp/main --trip demo/rates.json demo/trip.json
+
+prints
+
+    Row  Along × across  Off after  Customer  Pallets, from the floor up
+    1    90 × 200 cm     3          Nordverk  lathe
+    2    80 × 120 cm     1          Drukpol   paper, ink
+    2    80 × 120 cm     3          Nordverk  tools
+
+    Floor length  1.70 m of 13.60 m
+    Weight        1850 kg of 24000 kg
+
+    Customer Nordverk
+    Actual weight            1200 kg
+    By volume                1219 kg
+    By floor length, 1.70 m  2975 kg
+    Chargeable weight        2975 kg
+
+    Charge                   Basis                         PLN
+    Road PL                  342.5 km at 1.6000 PLN     548.00
+    Toll PL                  2975/24000 of 140.00 PLN    17.35
+    Ferry Świnoujście–Ystad  2975/24000 of 520.00 EUR   277.17
+    Road SE                  60 km at 3.0000 PLN        180.00
+    Fuel adjustment                                      21.84
+    Total                                              1044.36
+
+    Customer Drukpol
+    Actual weight             650 kg
+    By volume                 672 kg
+    By floor length, 0.80 m  1400 kg
+    Chargeable weight        1400 kg
+
+    Charge           Basis                        PLN
+    Road PL          342.5 km at 1.1000 PLN    376.75
+    Toll PL          1400/24000 of 140.00 PLN    8.17
+    Fuel adjustment                             11.30
+    Total                                      396.22
+
+    Trip total  1440.58 PLN
+
+[demo/trip.json](demo/trip.json) has a job's `currency`, `route` and optional `trailer`, and `loads` in place of `pallets`. Each load has a `customer` and `pallets`. It goes on at the start, and comes off after its `last_section`, counted from 1, or at the end if that's left out. Standard input and the exit codes are as for a job.
+
+A load's *own job* is its pallets on its sections, with the trip's currency and trailer.
+
+- **The plan** keeps each own job's stacks, and loads may share a row. Row 1 is at the front wall, and no stack is in a row nearer the doors than one that comes off before it.
+- **Weights, freight and the fuel adjustment** are those of the own job, even in a shared row.
+- **A toll or a fare** is shared among the loads aboard. Each counts its chargeable weight, up to the payload, and pays that over the payload, or over the sum of the counts if that's greater. If the rounded shares would add up to more than the whole, they're all rounded down.
+
 ## The library
 
-Add it with `stet add DIR haulier/partload`, where DIR is this folder, and `import haulier/partload`. `partload.quote(job, rates)` returns a `Quote`, and `partload.arrange(pallets, trailer)` just the `Plan`. Both fail with a `Refusal`. [partload.stet](partload.stet) lists the types, and [demo/one_pallet.stet](demo/one_pallet.stet) is a whole program.
+Add it with `stet add DIR haulier/partload`, where DIR is this folder, and `import haulier/partload`. `partload.quote(job, rates)` returns a `Quote`, and `partload.arrange(pallets, trailer)` just the `Plan`. Both fail with a `Refusal`. `partload.quote_trip(trip, rates)` returns a `TripQuote`, with a `Bill` for each customer, or fails with a `TripRefusal`. [partload.stet](partload.stet) lists the types, and [demo/one_pallet.stet](demo/one_pallet.stet) is a whole program.
 
 ## How the price is made
 
@@ -57,6 +107,8 @@ An *ordinary* load gets the least floor length of any permitted stacking and row
 - up to 40 pallets of at most three kinds. Pallets are of one kind if they differ only in their ids, or in which side is called the length. So two that differ by a kilogram are of two kinds.
 
 Other loads are stacked greedily, so a person may find a tighter plan, and a stricter mark or one more pallet can lower the price. For the stacks that are made, the rows are the shortest possible when there are up to 14 stacks, or up to 40 of four sizes. Loads too varied for that are searched in batches. On 100 loads of 20 different stacks, with sides from 60 to 160 cm, the rows were 1.7% longer than the shortest on average, and 5.1% at worst. That isn't a limit, and some loads are 20% longer. Thirteen unstackable crates of 100 × 160 to 172 cm, and thirteen of 100 × 73 to 85 cm, fit in pairs in 13.00 m, but are refused at 14.84 m.
+
+A trip of up to 14 stacks, or up to 40 of four footprints, gets the shortest rows in which nothing is blocked in. So does a larger one, if the stacks that come off at each stop are within those limits. Other trips are searched in batches, and are never longer than their own jobs' rows end to end.
 
 ## Speed
 

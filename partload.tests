@@ -32,3 +32,18 @@ test "both calls refuse a load that exceeds the caller's own trailer" {
   expect arrange(job.pallets, trailer) fails refusal and refusal == reason
   expect quote(job, json.decode_strict<Rates>(demo_rates)) fails refusal and refusal == reason
 }
+
+const demo_trip: Str = embed "demo/trip.json"
+
+test "a trip is planned and quoted, or refused" {
+  var trip = json.decode_strict<Trip>(demo_trip)
+  prices = json.decode_strict<Rates>(demo_rates)
+  quoted = quote_trip(trip, prices)
+  expect quoted.plan.rows.map(row => row.stacks.map(placed => placed.customer).join(" "))
+    == ["Nordverk", "Drukpol Nordverk"]
+  expect quoted.bills.map(bill => bill.customer) == ["Nordverk", "Drukpol"]
+  expect quoted.total == 1440.58
+
+  trip.trailer.payload_kg = 1849
+  expect quote_trip(trip, prices) fails :too_heavy(1)
+}

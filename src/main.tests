@@ -1,11 +1,15 @@
 // These tests run the real main on a simulated machine.
 import server/scenarios { CommandResult, run_command, write_file }
-import ./route { Road }
-import ./samples { euro }
+import ./money { Money }
+import ./route { Road, Section }
+import ./samples { euro, unstackable }
+import ./trips { Load }
 
 const demo_rates: Str = embed "../demo/rates.json"
 const demo_job: Str = embed "../demo/job.json"
 const demo_quote: Str = embed "../demo/quote.txt"
+const demo_trip: Str = embed "../demo/trip.json"
+const demo_trip_quote: Str = embed "../demo/trip_quote.txt"
 
 fn with_tool(scene: fn()) {
   scenarios.run(main, autostart: false, files: [("rates", demo_rates), ("job", demo_job)], scene)
@@ -196,5 +200,106 @@ test "an id may have a decimal comma" with scenarios {
 
       """
     expect run_with_second_id("rura 2,5 m") == CommandResult { stdout }
+  })
+}
+
+test "the demo's trip is quoted, from a file or from standard input" with scenarios {
+  with_tool(() => {
+    write_file("trip", demo_trip)
+    expect run_command("--trip rates trip") == CommandResult { stdout: demo_trip_quote }
+    expect run_command("--trip rates", input: demo_trip)
+      == CommandResult { stdout: demo_trip_quote }
+  })
+}
+
+fn load(customer: Str, count: u8, last_section: Int? = none) -> Load {
+  pallets = List.filled_by(count, at => unstackable(euro("p{at + 1}", 100, 200)))
+  Load { customer, pallets, last_section }
+}
+
+// Quotes for 300 km in Poland with a toll, and 200 km without.
+fn run_trip(loads: [Load]) -> CommandResult {
+  sections: List<Section> = [
+    :road(Road { country: "PL", km: 300, toll: Money { amount: 120, currency: :pln } }),
+    :road(Road { country: "PL", km: 200 }),
+  ]
+
+  run_command("--trip rates", input: json.encode(Trip { currency: :pln, loads, route: sections }))
+}
+
+test "a trip is printed as its plan, and then each customer's charges" with scenarios {
+  with_tool(() => {
+    stdout = """
+      Row  Along × across  Off after  Customer  Pallets, from the floor up
+      1    120 × 80 cm     1          A         p1
+      1    120 × 80 cm     2          B         p1
+      1    120 × 80 cm     2          B         p2
+
+      Floor length  1.20 m of 13.60 m
+      Weight        600 kg of 24000 kg
+
+      Customer A
+      Actual weight             200 kg
+      By volume                 320 kg
+      By floor length, 0.80 m  1400 kg
+      Chargeable weight        1400 kg
+
+      Charge           Basis                        PLN
+      Road PL          300 km at 1.1000 PLN      330.00
+      Toll PL          1400/24000 of 120.00 PLN    7.00
+      Fuel adjustment                              9.90
+      Total                                      346.90
+
+      Customer B
+      Actual weight             400 kg
+      By volume                 640 kg
+      By floor length, 0.80 m  1400 kg
+      Chargeable weight        1400 kg
+
+      Charge           Basis                        PLN
+      Road PL          300 km at 1.1000 PLN      330.00
+      Toll PL          1400/24000 of 120.00 PLN    7.00
+      Road PL          200 km at 1.1000 PLN      220.00
+      Fuel adjustment                             16.50
+      Total                                      573.50
+
+      Trip total  920.40 PLN
+
+      """
+    expect run_trip([load("A", 1, 1), load("B", 2)]) == CommandResult { stdout }
+  })
+}
+
+test "a refused trip exits with 1, and gets no price" with scenarios {
+  with_tool(() => {
+    expect run_trip(List.filled_by(35, at => load("C{at}", 1)))
+      == stopped(1, "refused: the trip's rows are 40 cm longer than the trailer")
+    expect run_trip([]) == stopped(1, "refused: the trip has no loads")
+    expect run_trip([load("A", 1), load(" ", 1)])
+      == stopped(1, "refused: load number 2 has no customer")
+    expect run_trip([load("A", 1, -1)])
+      == stopped(1, "refused: customer A: the route has no section -1")
+    expect run_trip([load("A", 0)]) == stopped(1, "refused: customer A: the load has no pallets")
+  })
+}
+
+test "a mistake in the trip exits with 2, as does a trip in place of a job" with scenarios {
+  with_tool(() => {
+    expect run_command("--trip rates", input: demo_trip.replace("900", "0"))
+      == stopped(2, `in the trip: "loads[0].pallets[0].weight_kg": must be at least 1`)
+
+    // A misspelled stop mustn't be skipped, or its load would be carried to the end.
+    misspelled = run_command("--trip rates", input: demo_trip.replace("last_section", "last"))
+    expect misspelled.exit_code == 2 and misspelled.stderr.contains("Did you mean last_section?")
+
+    expect run_command("rates", input: demo_trip).exit_code == 2
+    expect run_command("--trip rates job").exit_code == 2
+  })
+}
+
+test "a customer's name can't add a line to a trip's quote" with scenarios {
+  with_tool(() => {
+    printed = run_trip([load("A\nTrip total  0.00 PLN", 1)]).stdout
+    expect printed.lines().count(line => line.starts_with("Trip total")) == 1
   })
 }

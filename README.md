@@ -120,6 +120,8 @@ An ordinary load takes up to 0.1 s, however small its pallets are. Of the others
 | 40 boxes, 20 to 60 cm | up to 0.05 s | under 0.01 s |
 | 500 boxes, 20 to 60 cm | 0.3 to 0.6 s | 0.1 s |
 
+A trip of up to 60 pallets, with sides of 60 cm or more, takes up to 0.8 s on any trailer. The slowest are five loads of 12 different pallets. One of 2,000 pallets that all differ takes 1 to 3 s.
+
 ## What's proved
 
 The claims are on `quote` and `arrange` in [partload.stet](partload.stet), and on the code that the command calls.

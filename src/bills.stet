@@ -2,11 +2,13 @@
 
 must only panic explicitly
 
+part proofs/bills
+
 import ./cargo { Kilograms }
-import ./money { Amount, Exchange }
+import ./money { Amount, Exchange, Money, Rounding, smaller_part_is_due_no_more }
 import ./quotes { Quote }
 import ./route { FerryLeg, Leg, RoadLeg, Section, Share }
-import ./tolls { Count, Sharing, sharing_of }
+import ./tolls { Count, Sharing, shares_stay_within_whole, sharing_of }
 import ./weights { Weights }
 
 // A load's own job, as it's quoted alone. It has a leg for each section up to the load's last.
@@ -24,8 +26,79 @@ pub data Bill {
   total: Amount,
 }
 
+// Only its shares differ from the own job's quote, and its total is the sum of its lines.
+pub spec fn Bill.follows(self, own: Quote) -> Bool {
+  @floor_length_cm == own.plan.floor_length_cm
+    and @weights == own.weights
+    and @fuel_adjustment == own.fuel_adjustment
+    and @legs.size == own.legs.size
+    and (every at, each in @legs { each.leg.differs_only_in_share(own.legs[at]) })
+    and @total.units
+      == @legs.sum(each => each.leg.freight_line())
+        + @legs.sum(each => each.leg.shared_line())
+        + @fuel_adjustment.units
+}
+
+// What it counts as on the section at this position, and what it pays of that toll or fare.
+spec fn Bill.count_on(self, at: Int, payload_kg: Int) -> Int {
+  if 0 <= at < @legs.size { min(@weights.chargeable_kg, payload_kg) } else { 0 }
+}
+
+pub spec fn Bill.paid_on(self, at: Int) -> Int {
+  if 0 <= at < @legs.size { @legs[at].leg.shared_line() } else { 0 }
+}
+
+// The rule for sharing one section's toll or fare.
+pub spec fn is_shared_right(
+  bills: [Bill],
+  at: Int,
+  cost: Money?,
+  payload_kg: Int,
+  exchange: Exchange,
+) -> Bool {
+  of_kg = max(payload_kg, bills.sum(bill => bill.count_on(at, payload_kg)))
+  shows_fractions = every bill in bills {
+    if 0 <= at < bill.legs.size {
+      bill.legs[at].share.kg == bill.count_on(at, payload_kg) and bill.legs[at].share.of_kg == of_kg
+    }
+  }
+
+  whole = cost else return shows_fractions and every bill in bills { bill.paid_on(at) == 0 }
+  rounded = bills.sum(bill => {
+    exchange.part_due(whole, bill.count_on(at, payload_kg), of_kg, :to_nearest)
+  })
+
+  rounding: Rounding = if rounded > exchange.whole_due(whole) { :down } else { :to_nearest }
+  shows_fractions and every bill in bills {
+    bill.paid_on(at) == exchange.part_due(whole, bill.count_on(at, payload_kg), of_kg, rounding)
+  }
+}
+
+// It's priced as a job on the route's first sections is.
+pub spec fn OwnQuote.is_on(self, route: [Section], payload_kg: Int, exchange: Exchange) -> Bool {
+  quote = @quote
+  quote.share.kg == min(quote.weights.chargeable_kg, payload_kg)
+    and quote.total.units
+      == quote.legs.sum(leg => leg.freight_line())
+        + quote.legs.sum(leg => leg.shared_line())
+        + quote.fuel_adjustment.units
+    and quote.legs.size <= route.size
+    and every at, leg in quote.legs {
+      leg.whole_cost() == route[at].cost()
+        and leg.shared_line()
+          == if leg.whole_cost() is some(cost) {
+            exchange.part_due(cost, quote.share.kg, payload_kg, :to_nearest)
+          } else {
+            0
+          }
+    }
+}
+
 fn shared_leg(own: Leg, kg: Count, sharing: Sharing) -> TripLeg {
-  if kg > sharing.of_kg { panic("no load counts as more than the payload") }
+  require kg <= sharing.of_kg
+  claim result.leg.differs_only_in_share(own)
+  claim result.leg.shared_line() == sharing.due_of(own.whole_cost(), kg)
+  claim result.share.kg == kg and result.share.of_kg == sharing.of_kg
 
   leg: Leg = match own {
     :road(charged) => {
@@ -44,8 +117,19 @@ fn shared_leg(own: Leg, kg: Count, sharing: Sharing) -> TripLeg {
   TripLeg { leg, share: Share { kg, of_kg: sharing.of_kg } }
 }
 
+spec fn Bill.is_shared_by(self, own: Quote, sharings: [Sharing]) -> Bool {
+  @legs.size <= sharings.size and @legs.size == own.legs.size and every at, each in @legs {
+    each.leg.shared_line() == sharings[at].due_of(own.legs[at].whole_cost(), own.share.kg)
+      and each.share.kg == own.share.kg
+      and each.share.of_kg == sharings[at].of_kg
+  }
+}
+
 fn bill_for(own: OwnQuote, sharings: [Sharing]) -> Bill {
-  require own.quote.legs.size <= sharings.size
+  proved require own.quote.legs.size <= sharings.size
+  proved require every sharing in sharings { own.quote.share.kg <= sharing.of_kg }
+  claim result.customer == own.customer and result.follows(own.quote)
+  claim result.is_shared_by(own.quote, sharings)
 
   quote = own.quote
   legs =
@@ -64,13 +148,34 @@ fn bill_for(own: OwnQuote, sharings: [Sharing]) -> Bill {
   }
 }
 
-// What each load counts as on a section, if it's still aboard.
-fn counts_aboard(loads: [OwnQuote], section: Int) -> List<Count> {
-  loads.filter_map(own => if section < own.quote.legs.size {
-    Count(own.quote.share.kg)
-  } else {
-    none
-  })
+fn OwnQuote.count_on(self, at: Size) -> Count {
+  if at < @quote.legs.size { @quote.share.kg } else { 0 }
+}
+
+spec fn is_sharing(
+  sharing: Sharing,
+  loads: [OwnQuote],
+  at: Size,
+  cost: Money?,
+  payload_kg: Int,
+  exchange: Exchange,
+) -> Bool {
+  sharing.exchange == exchange
+    and sharing.is_for(cost, loads.map(own => own.count_on(at)), payload_kg)
+}
+
+fn sharing_on(
+  loads: [OwnQuote],
+  at: Size,
+  cost: Money?,
+  payload_kg: Kilograms,
+  exchange: Exchange,
+) -> Sharing {
+  proved require loads.sum(own => own.quote.share.kg) <= Int.max_value()
+  claim is_sharing(result, loads, at, cost, payload_kg, exchange)
+  claim result.exchange == exchange and result.of_kg >= payload_kg
+
+  sharing_of(cost, loads.map(own => own.count_on(at)), payload_kg, exchange)
 }
 
 pub fn bills_for(
@@ -79,12 +184,41 @@ pub fn bills_for(
   payload_kg: Kilograms,
   exchange: Exchange,
 ) -> List<Bill> {
-  require loads.sum(own => i128(own.quote.share.kg)) <= Int.max_value()
-  require every own in loads { own.quote.legs.size <= route.size }
+  proved require loads.sum(own => own.quote.share.kg) <= Int.max_value()
+  proved require every own in loads { own.is_on(route, payload_kg, exchange) }
+  claim result.size == loads.size and every at, bill in result {
+    bill.customer == loads[at].customer and bill.follows(loads[at].quote)
+  }
+
+  claim every at, section in route {
+    is_shared_right(result, at, section.cost(), payload_kg, exchange)
+  }
+
+  // Nobody pays more than for their own job, and together they never pay more than the truck does.
+  claim every at, bill in result { bill.total <= loads[at].quote.total }
+  claim every at, section in route {
+    if section.cost() is some(cost) {
+      result.sum(bill => bill.paid_on(at)) <= exchange.whole_due(cost)
+    }
+  }
 
   sharings = List.filled_by(route.size, at => {
-    sharing_of(route[at].cost(), counts_aboard(loads, at), payload_kg, exchange)
+    sharing_on(loads, at, route[at].cost(), payload_kg, exchange)
   })
 
-  loads.map(own => bill_for(own, sharings))
+  bills = loads.map(own => bill_for(own, sharings))
+  prove every at, bill in bills { bill.total <= loads[at].quote.total } by {
+    bill_is_no_dearer(bill, loads[at], sharings, route, payload_kg, exchange)
+  }
+
+  prove every at, section in route {
+    is_shared_right(bills, at, section.cost(), payload_kg, exchange)
+      and if section.cost() is some(cost) {
+        bills.sum(bill => bill.paid_on(at)) <= exchange.whole_due(cost)
+      }
+  } by {
+    section_is_shared(bills, loads, sharings, route, at, payload_kg, exchange)
+  }
+
+  bills
 }

@@ -83,15 +83,44 @@ pub fn Exchange.convert(self, sum: Unrounded) -> Amount {
 
 pub type Rounding = to_nearest | down
 
+spec fn whole_part(numerator: Int, denominator: Int) -> Int {
+  if denominator > 0 { numerator / denominator } else { 0 }
+}
+
+// What a part of a sum comes to, in the target's grosze or cents, or 0 if it can't be converted.
+pub spec fn Exchange.part_due(self, sum: Money, part: Int, whole: Int, rounding: Rounding) -> Int {
+  numerator = sum.amount.units * part
+  if rounding is :to_nearest { return @worth(numerator, whole, sum.currency) else 0 }
+
+  match (sum.currency, @target, @pln_per_eur) {
+    (:pln, :pln, _) | (:eur, :eur, _) => whole_part(numerator, whole)
+    (:eur, :pln, some(rate)) => whole_part(numerator * rate.units, whole * 10_000)
+    (:pln, :eur, some(rate)) => whole_part(numerator * 10_000, whole * rate.units)
+    else => 0
+  }
+}
+
+// What the whole truck pays.
+pub spec fn Exchange.whole_due(self, sum: Money) -> Int {
+  @worth(sum.amount.units, 1, sum.currency) else 0
+}
+
 // The grosze or cents that `part / whole` of a sum comes to, which may be more than an Amount
 // holds.
 pub fn Exchange.part_of(self, sum: Money, part: Int, whole: Int, rounding: Rounding) -> i128 {
   require 0 <= part <= whole, whole >= 1
+  claim if succeeds {
+    result == @part_due(sum, part, whole, rounding) and result >= 0
+  }
 
   (times, over) = @ratio(sum.currency)
   (numerator, divisor) = (i128(sum.amount.units) * times, i128(whole) * over)
   match rounding {
-    :to_nearest => numerator.mul_div(part, divisor, :half_up) else never
+    :to_nearest => {
+      units = numerator.mul_div(part, divisor, :half_up) else never
+      proof within_a_half_is_nearest(units, numerator * part, divisor)
+      units
+    }
     :down => numerator.mul_div(part, divisor, :floor) else never
   }
 }
@@ -113,4 +142,52 @@ pub proof fn part_is_worth_no_more(exchange: Exchange, sum: Money, part: Int, wh
 proof fn part_rounds_no_higher(numerator: Int, denominator: Int, part: Int, whole: Int) {
   require numerator >= 0, denominator >= 1, 0 <= part <= whole, whole >= 1
   claim nearest(numerator * part, denominator * whole) <= nearest(numerator, denominator)
+}
+
+// A load never pays more for being one of more, or for being rounded down.
+pub proof fn smaller_part_is_due_no_more(
+  exchange: Exchange,
+  sum: Money,
+  part: Int,
+  whole: Int,
+  larger: Int,
+  rounding: Rounding,
+) {
+  require 0 <= part, 1 <= whole <= larger
+  claim exchange.part_due(sum, part, larger, rounding)
+    <= exchange.part_due(sum, part, whole, :to_nearest)
+
+  numerator = sum.amount.units * part
+  smaller_rounds_no_higher(numerator, whole, larger)
+  if exchange.pln_per_eur is some(rate) {
+    smaller_rounds_no_higher(numerator * rate.units, whole * 10_000, larger * 10_000)
+    smaller_rounds_no_higher(numerator * 10_000, whole * rate.units, larger * rate.units)
+  }
+}
+
+proof fn smaller_rounds_no_higher(numerator: Int, denominator: Int, larger: Int) {
+  require numerator >= 0, 1 <= denominator <= larger
+  claim whole_part(numerator, larger)
+    <= nearest(numerator, larger)
+    <= nearest(numerator, denominator)
+}
+
+// Two parts that are rounded down come to no more than they would as one.
+pub proof fn parts_round_down(exchange: Exchange, sum: Money, one: Int, other: Int, whole: Int) {
+  require 0 <= one, 0 <= other, whole >= 1
+  claim exchange.part_due(sum, one, whole, :down) + exchange.part_due(sum, other, whole, :down)
+    <= exchange.part_due(sum, one + other, whole, :down)
+
+  (first, second) = (sum.amount.units * one, sum.amount.units * other)
+  whole_parts_add(first, second, whole)
+  if exchange.pln_per_eur is some(rate) {
+    whole_parts_add(first * rate.units, second * rate.units, whole * 10_000)
+    whole_parts_add(first * 10_000, second * 10_000, whole * rate.units)
+  }
+}
+
+proof fn whole_parts_add(one: Int, other: Int, denominator: Int) {
+  require one >= 0, other >= 0, denominator >= 1
+  claim whole_part(one, denominator) + whole_part(other, denominator)
+    <= whole_part(one + other, denominator)
 }

@@ -19,6 +19,9 @@ pub Section is Json { tag = :member("type") }
 
 // Its toll or its fare.
 pub fn Section.cost(self) -> Money? {
+  claim if self is :road(road) { result == road.toll }
+  claim if self is :ferry(ferry) { result == ferry.fare }
+
   match self {
     :road(road) => road.toll
     :ferry(ferry) => ferry.fare
@@ -48,6 +51,23 @@ pub spec fn Leg.shared_line(self) -> Int {
   match self {
     :road(road) => road.toll_share.units
     :ferry(ferry) => ferry.fare_share.units
+  }
+}
+
+// The toll or the fare of its section.
+pub spec fn Leg.whole_cost(self) -> Money? {
+  match self {
+    :road(charged) => charged.road.toll
+    :ferry(charged) => charged.ferry.fare
+  }
+}
+
+// It's for the same section, at the same rate and for the same freight.
+pub spec fn Leg.differs_only_in_share(self, other: Leg) -> Bool {
+  match (self, other) {
+    (:road(one), :road(two)) => one == RoadLeg { ..two, toll_share: one.toll_share }
+    (:ferry(one), :ferry(two)) => one.ferry == two.ferry
+    else => false
   }
 }
 

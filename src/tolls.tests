@@ -40,5 +40,5 @@ test "a whole that's too large to hold may still be shared" {
 
 test "a section with nobody aboard needs no exchange rate" {
   no_rate = Exchange { target: :eur, pln_per_eur: none }
-  expect sharing_of(pln(120), [], 24_000, no_rate).of_kg == 24_000
+  expect sharing_of(pln(120), [0, 0], 24_000, no_rate).of_kg == 24_000
 }

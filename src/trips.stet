@@ -64,6 +64,8 @@ fn Trip.quote_alone(self, load: Load, rates: Rates) -> OwnQuote {
 }
 
 fn plan_trip(loads: [OwnQuote], trailer: Trailer) -> TripPlan {
+  proved require every own in loads { own.quote.weights.actual_kg >= 0 }
+
   weight_kg = loads.sum(own => i128(own.quote.weights.actual_kg))
   if weight_kg > trailer.payload_kg { fail TripRefusal.too_heavy(weight_kg - trailer.payload_kg) }
 

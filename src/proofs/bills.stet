@@ -1,0 +1,67 @@
+// Carries what's known of each section's sharing over to the customers' bills.
+part of bills
+
+proof fn bill_is_no_dearer(
+  bill: Bill,
+  own: OwnQuote,
+  sharings: [Sharing],
+  route: [Section],
+  payload_kg: Kilograms,
+  exchange: Exchange,
+) {
+  require own.is_on(route, payload_kg, exchange)
+  require bill.follows(own.quote), bill.is_shared_by(own.quote, sharings)
+  require every sharing in sharings { sharing.exchange == exchange and sharing.of_kg >= payload_kg }
+  claim bill.total <= own.quote.total
+
+  (legs, kg) = (own.quote.legs, own.quote.share.kg)
+  prove every at, each in bill.legs { each.leg.shared_line() <= legs[at].shared_line() } by {
+    if legs[at].whole_cost() is some(cost) {
+      sharing = sharings[at]
+      smaller_part_is_due_no_more(exchange, cost, kg, payload_kg, sharing.of_kg, sharing.rounding)
+    }
+  }
+
+  prove every at, each in bill.legs { each.leg.freight_line() == legs[at].freight_line() }
+  prove bill.legs.sum(each => each.leg.freight_line()) == legs.sum(leg => leg.freight_line())
+  prove bill.legs.sum(each => each.leg.shared_line()) <= legs.sum(leg => leg.shared_line())
+}
+
+proof fn section_is_shared(
+  bills: [Bill],
+  loads: [OwnQuote],
+  sharings: [Sharing],
+  route: [Section],
+  at: Size,
+  payload_kg: Kilograms,
+  exchange: Exchange,
+) {
+  require at < route.size, sharings.size == route.size, bills.size == loads.size
+  require every own in loads { own.is_on(route, payload_kg, exchange) }
+  require every load, bill in bills {
+    bill.follows(loads[load].quote) and bill.is_shared_by(loads[load].quote, sharings)
+  }
+
+  require is_sharing(sharings[at], loads, at, route[at].cost(), payload_kg, exchange)
+  claim is_shared_right(bills, at, route[at].cost(), payload_kg, exchange)
+  claim if route[at].cost() is some(cost) {
+    bills.sum(bill => bill.paid_on(at)) <= exchange.whole_due(cost)
+  }
+
+  sharing = sharings[at]
+  counts = loads.map(own => own.count_on(at))
+  prove every load, bill in bills { bill.count_on(at, payload_kg) == counts[load] }
+  prove bills.sum(bill => bill.count_on(at, payload_kg)) == counts.sum()
+  prove every load, bill in bills {
+    bill.paid_on(at) == sharing.due_of(route[at].cost(), counts[load])
+  }
+
+  if route[at].cost() is some(cost) {
+    prove bills.sum(bill => {
+      exchange.part_due(cost, bill.count_on(at, payload_kg), sharing.of_kg, :to_nearest)
+    }) == counts.sum(kg => exchange.part_due(cost, kg, sharing.of_kg, :to_nearest))
+
+    prove bills.sum(bill => bill.paid_on(at)) == counts.sum(kg => sharing.due(cost, kg))
+    shares_stay_within_whole(sharing, cost, counts, payload_kg)
+  }
+}

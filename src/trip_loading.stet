@@ -1,8 +1,8 @@
 // Puts several customers' stacks in rows that can be unloaded in order from the rear doors.
-import ./cargo { Centimetres, Footprint }
+import ./cargo { Centimetres, Footprint, Pallet }
 import ./loading { Plan }
-import ./rows { free_places }
-import ./stacks { Stack }
+import ./rows { free_places, times_placed }
+import ./stacks { Stack, times_stacked }
 import ./trip_search { find_trip_patterns }
 
 // A load as its own job arranges it.
@@ -14,15 +14,68 @@ pub data TripStack { customer: Text, last_section: Int, stack: Stack }
 // Stacks from the left wall, with no gaps. The row's length decides which way each is turned.
 pub data TripRow { length_cm: Centimetres, stacks: List<TripStack> }
 
+spec fn times_among(stacks: [TripStack], customer: Text, pallet: Pallet) -> Int {
+  stacks.sum(placed => if placed.customer == customer {
+    placed.stack.pallets.count_of(pallet)
+  } else {
+    0
+  })
+}
+
+pub spec fn times_carried(rows: [TripRow], customer: Text, pallet: Pallet) -> Int {
+  rows.sum(row => times_among(row.stacks, customer, pallet))
+}
+
+pub spec fn times_planned(loads: [OwnPlan], customer: Text, pallet: Pallet) -> Int {
+  loads.sum(load => if load.customer == customer {
+    times_placed(load.plan.rows, pallet)
+  } else {
+    0
+  })
+}
+
+// It's one of this load's stacks, and is marked as that.
+pub spec fn OwnPlan.has(self, placed: TripStack) -> Bool {
+  placed.customer == @customer
+    and placed.last_section == @last_section
+    and any row in @plan.rows { row.stacks.has(placed.stack) }
+}
+
+// This goes by the sizes of the pallets on the floor, as for a single load's row.
+pub spec fn TripRow.is_within(self, width_cm: Int) -> Bool {
+  @stacks.sum(placed => placed.stack.pallets[0].width_in_row(@length_cm)) <= width_cm
+    and every placed in @stacks { placed.stack.pallets[0].goes_into(@length_cm) }
+}
+
+// No stack is in a row nearer the doors than one that comes off before it.
+pub spec fn has_nothing_blocked(rows: [TripRow]) -> Bool {
+  every outer in 0..rows.size {
+    every inner in 0..outer {
+      every in_front in rows[outer].stacks {
+        every behind in rows[inner].stacks { in_front.last_section <= behind.last_section }
+      }
+    }
+  }
+}
+
 fn TripRow.fits(self, width_cm: Centimetres) -> Bool {
+  claim result == @is_within(width_cm)
+
   @stacks.all(placed => placed.stack.footprint().along(@length_cm) <= @length_cm)
     and @stacks.sum(placed => i128(placed.stack.footprint().across(@length_cm))) <= width_cm
 }
 
 // The rows run from the front wall.
 fn can_unload(rows: [TripRow]) -> Bool {
+  claim if result { has_nothing_blocked(rows) }
+
   var first_off = Int.max_value()
-  for row in rows {
+  for at, row in rows {
+    invariant has_nothing_blocked(rows[..at])
+    invariant every inner in 0..at {
+      every placed in rows[inner].stacks { first_off <= placed.last_section }
+    }
+
     if row.stacks.any(placed => placed.last_section > first_off) { return false }
     for placed in row.stacks { first_off = min(first_off, placed.last_section) }
   }
@@ -42,14 +95,44 @@ fn footprints_of(loads: [OwnPlan]) -> List<Footprint> {
     .flat_map(((_, row)) => row)
 }
 
+fn OwnPlan.stacks(self) -> List<TripStack> {
+  claim every placed in result { @has(placed) }
+  claim every customer: Text {
+    every pallet: Pallet {
+      times_among(result, customer, pallet)
+        == if @customer == customer { times_placed(@plan.rows, pallet) } else { 0 }
+    }
+  }
+
+  @plan.rows.flat_map(row => row.stacks.map(stack => {
+    TripStack { customer: @customer, last_section: @last_section, stack }
+  }))
+}
+
 fn stacks_of(loads: [OwnPlan]) -> List<TripStack> {
+  claim every placed in result {
+    any load in loads { load.has(placed) }
+  }
+
+  claim every customer: Text {
+    every pallet: Pallet {
+      times_among(result, customer, pallet) == times_planned(loads, customer, pallet)
+    }
+  }
+
   var stacks = List<TripStack>()
-  for load in loads {
-    for row in load.plan.rows {
-      for stack in row.stacks {
-        stacks.push(TripStack { customer: load.customer, last_section: load.last_section, stack })
+  for done, load in loads {
+    invariant every placed in stacks {
+      any each in loads { each.has(placed) }
+    }
+
+    invariant every customer: Text {
+      every pallet: Pallet {
+        times_among(stacks, customer, pallet) == times_planned(loads[..done], customer, pallet)
       }
     }
+
+    stacks.append(load.stacks())
   }
 
   stacks
@@ -60,6 +143,22 @@ pub fn floor_length(rows: [TripRow]) -> i128 { rows.sum(row => i128(row.length_c
 // Returns rows from the front wall. The search only proposes them, so a bug in it can cause a panic
 // here, but never a wrong plan.
 pub fn share_rows(loads: [OwnPlan], width_cm: Centimetres) -> List<TripRow> {
+  claim every customer: Text {
+    every pallet: Pallet {
+      times_carried(result, customer, pallet) == times_planned(loads, customer, pallet)
+    }
+  }
+
+  claim every row in result {
+    every placed in row.stacks {
+      any load in loads { load.has(placed) }
+    }
+  }
+
+  claim every row in result { row.is_within(width_cm) }
+  claim has_nothing_blocked(result)
+  claim result.sum(row => row.length_cm) <= loads.sum(load => load.plan.floor_length_cm)
+
   // The patterns run from the doors, so each footprint's first places go to those that leave first.
   in_order = loads.sorted_by(load => load.last_section)
   stops = in_order.chunks_by(load => load.last_section).map(stop => footprints_of(stop))
@@ -67,7 +166,18 @@ pub fn share_rows(loads: [OwnPlan], width_cm: Centimetres) -> List<TripRow> {
   var places = free_places(patterns)
   var rows =
     patterns.reversed().map(pattern => TripRow { length_cm: pattern.length_cm, stacks: [] })
-  for placed in stacks_of(in_order) {
+  queue = stacks_of(in_order)
+  for done, placed in queue {
+    invariant every customer: Text {
+      every pallet: Pallet {
+        times_carried(rows, customer, pallet) == times_among(queue[..done], customer, pallet)
+      }
+    }
+
+    invariant every row in rows {
+      every each in row.stacks { queue.has(each) }
+    }
+
     from_doors =
       places[placed.stack.footprint()].pop() else panic("the search leaves a place for every stack")
     rows[rows.size - 1 - from_doors].stacks.push(placed)

@@ -122,5 +122,35 @@ pub fn arrange(pallets: [Pallet], trailer: Trailer) -> Plan fails Refusal {
 
 // Arranges several customers' loads on one trailer, and prices each one's part of the route.
 pub fn quote_trip(trip: Trip, prices: Rates) -> TripQuote fails TripRefusal {
+  claim if succeeds { result.plan.is_for(trip) }
+
+  // Each customer keeps their own job's stacks and charges, and never pays more than for that job.
+  claim if succeeds {
+    result.bills.size == trip.loads.size and every at, load in trip.loads {
+      bill = result.bills[at]
+      quotes.quote(trip.own_job(load), prices) returns own
+        and result.plan.keeps_stacks(load.customer, own.plan)
+        and bill.customer == load.customer
+        and bill.follows(own)
+        and bill.legs.size == trip.last_section_of(load)
+        and bill.total <= own.total
+    }
+  }
+
+  claim if succeeds { result.shares_each_section(trip, prices) }
+  claim if succeeds { result.stays_within_wholes(trip, prices) }
+  claim if succeeds {
+    result.total.units == result.bills.sum(bill => bill.total.units)
+  }
+
+  claim if succeeds {
+    result.currency == trip.currency and result.trailer == trip.trailer
+  }
+
+  // It's no longer than the own jobs' rows end to end.
+  claim if succeeds {
+    result.plan.floor_length_cm <= result.bills.sum(bill => bill.floor_length_cm)
+  }
+
   trips.quote_trip(trip, prices)
 }

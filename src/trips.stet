@@ -2,15 +2,21 @@
 
 must only panic explicitly
 
+part proofs/trips
+
 import json { Json }
-import ./bills { Bill, OwnQuote, bills_for }
-import ./cargo { Pallet, Trailer }
+import ./bills { Bill, OwnQuote, bills_for, is_shared_right }
+import ./cargo { Pallet, Trailer, total_weight }
+import ./loading { Plan }
 import ./money { Amount, Currency, Exchange }
-import ./quotes { Job, quote }
+import ./quotes { Job, is_true_of_job, quote }
 import ./rates { Rates }
-import ./refusals { TripRefusal }
+import ./refusals { TripRefusal, is_too_large }
 import ./route { Section }
-import ./trip_loading { OwnPlan, TripRow, floor_length, share_rows }
+import ./rows { times_placed }
+import ./trip_loading {
+  OwnPlan, TripRow, floor_length, has_nothing_blocked, share_rows, times_carried, times_planned,
+}
 
 // It goes on at the start, and comes off after its last section, counted from 1, or else at the
 // end.
@@ -36,21 +42,100 @@ pub data TripQuote {
   total: Amount,
 }
 
-// The load's pallets on its sections.
-fn Trip.own_job(self, load: Load) -> Job {
-  if load.last_section is some(section) and not (1 <= section <= @route.size) {
-    fail TripRefusal.no_section(load.customer, section)
-  }
+pub spec fn Trip.last_section_of(self, load: Load) -> Int { load.last_section else @route.size }
 
-  route = @route[..(load.last_section else @route.size)]
+// The load's pallets on its sections, with the trip's currency and trailer.
+pub spec fn Trip.own_job(self, load: Load) -> Job {
+  route = @route[..@last_section_of(load).clamp(0, @route.size)]
   Job { currency: @currency, pallets: load.pallets, route, trailer: @trailer }
 }
 
+// Each customer's pallets are placed once, and each stack is marked with its load's last section.
+spec fn TripPlan.places_once(self, trip: Trip) -> Bool {
+  (every load in trip.loads {
+    every pallet: Pallet {
+      times_carried(@rows, load.customer, pallet) == if load.pallets.has(pallet) { 1 } else { 0 }
+    }
+  })
+    and every row in @rows {
+      every placed in row.stacks {
+        any load in trip.loads {
+          placed.customer == load.customer and placed.last_section == trip.last_section_of(load)
+        }
+      }
+    }
+}
+
+spec fn TripPlan.is_within(self, trailer: Trailer) -> Bool {
+  @floor_length_cm == @rows.sum(row => row.length_cm)
+    and @floor_length_cm <= trailer.length_cm
+    and @weight_kg <= trailer.payload_kg
+    and every row in @rows {
+      row.is_within(trailer.width_cm)
+        and every placed in row.stacks { placed.stack.height() <= trailer.height_cm }
+    }
+}
+
+spec fn Trip.weight(self) -> Int {
+  @loads.sum(load => load.pallets.sum(pallet => pallet.weight_kg))
+}
+
+// The stacking rules aren't listed here, since every Stack keeps those.
+pub spec fn TripPlan.is_for(self, trip: Trip) -> Bool {
+  @places_once(trip)
+    and @weight_kg == trip.weight()
+    and @is_within(trip.trailer)
+    and has_nothing_blocked(@rows)
+}
+
+// Each of the customer's stacks is one that their own job's plan has.
+pub spec fn TripPlan.keeps_stacks(self, customer: Text, own: Plan) -> Bool {
+  every row in @rows {
+    every placed in row.stacks {
+      if placed.customer == customer {
+        any own_row in own.rows { own_row.stacks.has(placed.stack) }
+      }
+    }
+  }
+}
+
+pub spec fn TripQuote.shares_each_section(self, trip: Trip, rates: Rates) -> Bool {
+  exchange = Exchange { target: trip.currency, pln_per_eur: rates.pln_per_eur }
+  every at, section in trip.route {
+    is_shared_right(@bills, at, section.cost(), trip.trailer.payload_kg, exchange)
+  }
+}
+
+// Together, the customers pay no more of any toll or fare than the whole truck does.
+pub spec fn TripQuote.stays_within_wholes(self, trip: Trip, rates: Rates) -> Bool {
+  exchange = Exchange { target: trip.currency, pln_per_eur: rates.pln_per_eur }
+  every at, section in trip.route {
+    if section.cost() is some(cost) {
+      @bills.sum(bill => bill.paid_on(at)) <= exchange.whole_due(cost)
+    }
+  }
+}
+
 fn check_customers(loads: [Load]) {
+  claim if succeeds {
+    every load in loads { loads.count(other => other.customer == load.customer) == 1 }
+  }
+
+  claim if succeeds {
+    every one in 0..loads.size {
+      every other in 0..one { loads[one].customer != loads[other].customer }
+    }
+  }
+
   if loads.is_empty() { fail TripRefusal.no_loads }
 
   var seen = Set<Text>()
   for at, load in loads {
+    invariant every customer: Text {
+      loads[..at].count(earlier => earlier.customer == customer)
+        == if seen.has(customer) { 1 } else { 0 }
+    }
+
     if load.customer.is_blank() { fail TripRefusal.no_customer(at + 1) }
     if seen.has(load.customer) { fail TripRefusal.repeated_customer(load.customer) }
     seen.add(load.customer)
@@ -58,31 +143,89 @@ fn check_customers(loads: [Load]) {
 }
 
 fn Trip.quote_alone(self, load: Load, rates: Rates) -> OwnQuote {
-  job = @own_job(load)
+  claim if succeeds { result.quote == quote(@own_job(load), rates) }
+  claim if succeeds { is_quote_of(result, load, self, rates) }
+
+  if load.last_section is some(section) and not (1 <= section <= @route.size) {
+    fail TripRefusal.no_section(load.customer, section)
+  }
+
+  route = @route[..(load.last_section else @route.size)]
+  job = Job { currency: @currency, pallets: load.pallets, route, trailer: @trailer }
   quoted = quote(job, rates) catch reason { fail TripRefusal.own_job(load.customer, reason) }
   OwnQuote { customer: load.customer, quote: quoted }
 }
 
-fn plan_trip(loads: [OwnQuote], trailer: Trailer) -> TripPlan {
-  proved require every own in loads { own.quote.weights.actual_kg >= 0 }
-
-  weight_kg = loads.sum(own => i128(own.quote.weights.actual_kg))
-  if weight_kg > trailer.payload_kg { fail TripRefusal.too_heavy(weight_kg - trailer.payload_kg) }
-
-  plans = loads.map(own => {
+fn plans_of(loads: [OwnQuote]) -> List<OwnPlan> {
+  loads.map(own => {
     OwnPlan { customer: own.customer, last_section: own.quote.legs.size, plan: own.quote.plan }
   })
+}
 
-  rows = share_rows(plans, trailer.width_cm)
+fn plan_trip(trip: Trip, loads: [OwnPlan]) -> TripPlan {
+  proved require trip.has_own_plans(loads)
+  claim if succeeds { result.is_for(trip) }
+  claim if succeeds {
+    every load in loads { result.keeps_stacks(load.customer, load.plan) }
+  }
+
+  claim if succeeds {
+    result.floor_length_cm <= loads.sum(load => load.plan.floor_length_cm)
+  }
+
+  trailer = trip.trailer
+  weight_kg = total_weight(trip.loads.flat_map(load => load.pallets))
+  if weight_kg > trailer.payload_kg { fail TripRefusal.too_heavy(weight_kg - trailer.payload_kg) }
+
+  rows = share_rows(loads, trailer.width_cm)
   length_cm = floor_length(rows)
   if length_cm > trailer.length_cm { fail TripRefusal.too_long(length_cm - trailer.length_cm) }
+
+  prove every at, load in trip.loads {
+    every pallet: Pallet {
+      times_carried(rows, load.customer, pallet) == if load.pallets.has(pallet) { 1 } else { 0 }
+    }
+  } by {
+    only_their_own_counts(loads, at, pallet)
+  }
+
   TripPlan { floor_length_cm: Int(length_cm), weight_kg: Int(weight_kg), rows }
 }
 
 pub fn quote_trip(trip: Trip, rates: Rates) -> TripQuote {
+  claim if succeeds { result.plan.is_for(trip) }
+
+  // Each customer keeps their own job's stacks and charges, and never pays more than for that job.
+  claim if succeeds {
+    result.bills.size == trip.loads.size and every at, load in trip.loads {
+      bill = result.bills[at]
+      quote(trip.own_job(load), rates) returns own
+        and result.plan.keeps_stacks(load.customer, own.plan)
+        and bill.customer == load.customer
+        and bill.follows(own)
+        and bill.legs.size == trip.last_section_of(load)
+        and bill.total <= own.total
+    }
+  }
+
+  claim if succeeds { result.shares_each_section(trip, rates) }
+  claim if succeeds { result.stays_within_wholes(trip, rates) }
+  claim if succeeds {
+    result.total.units == result.bills.sum(bill => bill.total.units)
+  }
+
+  claim if succeeds {
+    result.currency == trip.currency and result.trailer == trip.trailer
+  }
+
+  // It's no longer than the own jobs' rows end to end.
+  claim if succeeds {
+    result.plan.floor_length_cm <= result.bills.sum(bill => bill.floor_length_cm)
+  }
+
   check_customers(trip.loads)
   loads = trip.loads.map(load => trip.quote_alone(load, rates))
-  plan = plan_trip(loads, trip.trailer)
+  plan = plan_trip(trip, plans_of(loads))
 
   if loads.sum(own => i128(own.quote.share.kg)) > Int.max_value() {
     fail TripRefusal.number_too_large

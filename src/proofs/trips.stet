@@ -1,0 +1,35 @@
+// Ties each load's own quote and plan to the trip that it came from.
+part of trips
+
+spec fn is_quote_of(own: OwnQuote, load: Load, trip: Trip, rates: Rates) -> Bool {
+  exchange = Exchange { target: trip.currency, pln_per_eur: rates.pln_per_eur }
+  own.customer == load.customer
+    and own.quote.legs.size == trip.last_section_of(load)
+    and own.quote.plan.is_for(load.pallets, trip.trailer)
+    and own.quote.weights.actual_kg == load.pallets.sum(pallet => pallet.weight_kg)
+    and own.is_on(trip.route, trip.trailer.payload_kg, exchange)
+}
+
+spec fn have_distinct_customers(loads: [OwnPlan]) -> Bool {
+  every one in 0..loads.size {
+    every other in 0..one { loads[one].customer != loads[other].customer }
+  }
+}
+
+spec fn Trip.has_own_plans(self, plans: [OwnPlan]) -> Bool {
+  plans.size == @loads.size and have_distinct_customers(plans) and every at, own in plans {
+    own.customer == @loads[at].customer
+      and own.last_section == @last_section_of(@loads[at])
+      and own.plan.is_for(@loads[at].pallets, @trailer)
+  }
+}
+
+proof fn only_their_own_counts(loads: [OwnPlan], at: Int, pallet: Pallet) {
+  require 0 <= at < loads.size, have_distinct_customers(loads)
+  claim times_planned(loads, loads[at].customer, pallet)
+    == times_placed(loads[at].plan.rows, pallet)
+
+  customer = loads[at].customer
+  prove times_planned(loads[..at], customer, pallet) == 0
+  prove times_planned(loads[at + 1..], customer, pallet) == 0
+}

@@ -152,5 +152,13 @@ pub fn quote_trip(trip: Trip, prices: Rates) -> TripQuote fails TripRefusal {
     result.plan.floor_length_cm <= result.bills.sum(bill => bill.floor_length_cm)
   }
 
+  // The reason that's given is true, and there's no quote while one is.
+  claim if fails TripRefusal(refusal) { trips.is_true_of_trip(refusal, trip, prices) }
+  claim if succeeds {
+    every refusal: TripRefusal {
+      refusal is :number_too_large or not trips.is_true_of_trip(refusal, trip, prices)
+    }
+  }
+
   trips.quote_trip(trip, prices)
 }

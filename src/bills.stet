@@ -82,6 +82,7 @@ pub spec fn OwnQuote.is_on(self, route: [Section], payload_kg: Int, exchange: Ex
       == quote.legs.sum(leg => leg.freight_line())
         + quote.legs.sum(leg => leg.shared_line())
         + quote.fuel_adjustment.units
+    and quote.legs.sum(leg => leg.freight_line()) + quote.fuel_adjustment.units >= 0
     and quote.legs.size <= route.size
     and every at, leg in quote.legs {
       leg.whole_cost() == route[at].cost()
@@ -98,6 +99,7 @@ fn shared_leg(own: Leg, kg: Count, sharing: Sharing) -> TripLeg {
   require kg <= sharing.of_kg
   claim result.leg.differs_only_in_share(own)
   claim result.leg.shared_line() == sharing.due_of(own.whole_cost(), kg)
+    and result.leg.shared_line() >= 0
   claim result.share.kg == kg and result.share.of_kg == sharing.of_kg
 
   leg: Leg = match own {
@@ -120,6 +122,7 @@ fn shared_leg(own: Leg, kg: Count, sharing: Sharing) -> TripLeg {
 spec fn Bill.is_shared_by(self, own: Quote, sharings: [Sharing]) -> Bool {
   @legs.size <= sharings.size and @legs.size == own.legs.size and every at, each in @legs {
     each.leg.shared_line() == sharings[at].due_of(own.legs[at].whole_cost(), own.share.kg)
+      and each.leg.shared_line() >= 0
       and each.share.kg == own.share.kg
       and each.share.of_kg == sharings[at].of_kg
   }
@@ -195,7 +198,7 @@ pub fn bills_for(
   }
 
   // Nobody pays more than for their own job, and together they never pay more than the truck does.
-  claim every at, bill in result { bill.total <= loads[at].quote.total }
+  claim every at, bill in result { 0 <= bill.total <= loads[at].quote.total }
   claim every at, section in route {
     if section.cost() is some(cost) {
       result.sum(bill => bill.paid_on(at)) <= exchange.whole_due(cost)
@@ -207,7 +210,7 @@ pub fn bills_for(
   })
 
   bills = loads.map(own => bill_for(own, sharings))
-  prove every at, bill in bills { bill.total <= loads[at].quote.total } by {
+  prove every at, bill in bills { 0 <= bill.total <= loads[at].quote.total } by {
     bill_is_no_dearer(bill, loads[at], sharings, route, payload_kg, exchange)
   }
 

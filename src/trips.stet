@@ -116,9 +116,55 @@ pub spec fn TripQuote.stays_within_wholes(self, trip: Trip, rates: Rates) -> Boo
   }
 }
 
+// Whether the loads' customers are a true reason to refuse them.
+spec fn is_true_of_customers(refusal: TripRefusal, loads: [Load]) -> Bool {
+  match refusal {
+    :no_loads => loads.is_empty()
+    :no_customer(number) => 1 <= number <= loads.size and loads[number - 1].customer.is_blank()
+    :repeated_customer(customer) => loads.count(load => load.customer == customer) > 1
+    else => false
+  }
+}
+
+spec fn is_true_of_own_job(refusal: TripRefusal, load: Load, trip: Trip, rates: Rates) -> Bool {
+  has_section = load.last_section is none or 1 <= trip.last_section_of(load) <= trip.route.size
+  match refusal {
+    :no_section(customer, section) =>
+      customer == load.customer and load.last_section == section and not has_section
+    :own_job(customer, reason) => customer == load.customer
+      and has_section
+      and is_true_of_job(reason, trip.own_job(load), rates)
+    else => false
+  }
+}
+
+// The length of the rows that we find for the loads, however long the trailer is.
+spec fn shared_length(loads: [OwnPlan], trailer: Trailer) -> Int {
+  share_rows(loads, trailer.width_cm).sum(row => row.length_cm)
+}
+
+// Whether this is a true reason to refuse the trip.
+pub spec fn is_true_of_trip(refusal: TripRefusal, trip: Trip, rates: Rates) -> Bool {
+  trailer = trip.trailer
+  match refusal {
+    :no_loads | :no_customer(_) | :repeated_customer(_) => is_true_of_customers(refusal, trip.loads)
+    :no_section(_, _) | :own_job(_, _) => any load in trip.loads {
+      is_true_of_own_job(refusal, load, trip, rates)
+    }
+    :too_heavy(excess_kg) => excess_kg > 0 and trip.weight() == trailer.payload_kg + excess_kg
+    :too_long(excess_cm) => excess_cm > 0
+      and trip.own_quotes(rates) returns loads
+      and shared_length(plans_of(loads), trailer) == trailer.length_cm + excess_cm
+    :number_too_large => trip.own_quotes(rates) returns loads
+      and (is_too_large(loads.sum(own => own.quote.share.kg))
+        or is_too_large(loads.sum(own => own.quote.total.units)))
+  }
+}
+
 fn check_customers(loads: [Load]) {
+  claim if fails TripRefusal(refusal) { is_true_of_customers(refusal, loads) }
   claim if succeeds {
-    every load in loads { loads.count(other => other.customer == load.customer) == 1 }
+    every refusal: TripRefusal { not is_true_of_customers(refusal, loads) }
   }
 
   claim if succeeds {
@@ -145,6 +191,10 @@ fn check_customers(loads: [Load]) {
 fn Trip.quote_alone(self, load: Load, rates: Rates) -> OwnQuote {
   claim if succeeds { result.quote == quote(@own_job(load), rates) }
   claim if succeeds { is_quote_of(result, load, self, rates) }
+  claim if fails TripRefusal(refusal) { is_true_of_own_job(refusal, load, self, rates) }
+  claim if succeeds {
+    every refusal: TripRefusal { not is_true_of_own_job(refusal, load, self, rates) }
+  }
 
   if load.last_section is some(section) and not (1 <= section <= @route.size) {
     fail TripRefusal.no_section(load.customer, section)
@@ -154,6 +204,10 @@ fn Trip.quote_alone(self, load: Load, rates: Rates) -> OwnQuote {
   job = Job { currency: @currency, pallets: load.pallets, route, trailer: @trailer }
   quoted = quote(job, rates) catch reason { fail TripRefusal.own_job(load.customer, reason) }
   OwnQuote { customer: load.customer, quote: quoted }
+}
+
+fn Trip.own_quotes(self, rates: Rates) -> List<OwnQuote> {
+  @loads.map(load => @quote_alone(load, rates))
 }
 
 fn plans_of(loads: [OwnQuote]) -> List<OwnPlan> {
@@ -172,6 +226,18 @@ fn plan_trip(trip: Trip, loads: [OwnPlan]) -> TripPlan {
   claim if succeeds {
     result.floor_length_cm <= loads.sum(load => load.plan.floor_length_cm)
   }
+
+  claim if fails TripRefusal(refusal) {
+    match refusal {
+      :too_heavy(excess_kg) =>
+        excess_kg > 0 and trip.weight() == trip.trailer.payload_kg + excess_kg
+      :too_long(excess_cm) =>
+        excess_cm > 0 and shared_length(loads, trip.trailer) == trip.trailer.length_cm + excess_cm
+      else => false
+    }
+  }
+
+  claim if succeeds { result.floor_length_cm == shared_length(loads, trip.trailer) }
 
   trailer = trip.trailer
   weight_kg = total_weight(trip.loads.flat_map(load => load.pallets))
@@ -223,8 +289,16 @@ pub fn quote_trip(trip: Trip, rates: Rates) -> TripQuote {
     result.plan.floor_length_cm <= result.bills.sum(bill => bill.floor_length_cm)
   }
 
+  // The reason that's given is true, and there's no quote while one is.
+  claim if fails TripRefusal(refusal) { is_true_of_trip(refusal, trip, rates) }
+  claim if succeeds {
+    every refusal: TripRefusal {
+      refusal is :number_too_large or not is_true_of_trip(refusal, trip, rates)
+    }
+  }
+
   check_customers(trip.loads)
-  loads = trip.loads.map(load => trip.quote_alone(load, rates))
+  loads = trip.own_quotes(rates)
   plan = plan_trip(trip, plans_of(loads))
 
   if loads.sum(own => i128(own.quote.share.kg)) > Int.max_value() {
@@ -233,6 +307,9 @@ pub fn quote_trip(trip: Trip, rates: Rates) -> TripQuote {
 
   exchange = Exchange { target: trip.currency, pln_per_eur: rates.pln_per_eur }
   bills = bills_for(loads, trip.route, trip.trailer.payload_kg, exchange)
+  prove every bill in bills { bill.total >= 0 }
+  prove bills.sum(bill => bill.total.units) >= 0
+  prove bills.sum(bill => bill.total.units) <= loads.sum(own => own.quote.total.units)
   units = Int.of(bills.sum(bill => i128(bill.total.units))) else fail TripRefusal.number_too_large
   TripQuote {
     currency: trip.currency,

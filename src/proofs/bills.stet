@@ -12,7 +12,7 @@ proof fn bill_is_no_dearer(
   require own.is_on(route, payload_kg, exchange)
   require bill.follows(own.quote), bill.is_shared_by(own.quote, sharings)
   require every sharing in sharings { sharing.exchange == exchange and sharing.of_kg >= payload_kg }
-  claim bill.total <= own.quote.total
+  claim 0 <= bill.total <= own.quote.total
 
   (legs, kg) = (own.quote.legs, own.quote.share.kg)
   prove every at, each in bill.legs { each.leg.shared_line() <= legs[at].shared_line() } by {

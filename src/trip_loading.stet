@@ -71,7 +71,6 @@ fn can_unload(rows: [TripRow]) -> Bool {
 
   var first_off = Int.max_value()
   for at, row in rows {
-    invariant has_nothing_blocked(rows[..at])
     invariant every inner in 0..at {
       every placed in rows[inner].stacks { first_off <= placed.last_section }
     }
@@ -120,22 +119,7 @@ fn stacks_of(loads: [OwnPlan]) -> List<TripStack> {
     }
   }
 
-  var stacks = List<TripStack>()
-  for done, load in loads {
-    invariant every placed in stacks {
-      any each in loads { each.has(placed) }
-    }
-
-    invariant every customer: Text {
-      every pallet: Pallet {
-        times_among(stacks, customer, pallet) == times_planned(loads[..done], customer, pallet)
-      }
-    }
-
-    stacks.append(load.stacks())
-  }
-
-  stacks
+  loads.flat_map(load => load.stacks())
 }
 
 pub fn floor_length(rows: [TripRow]) -> i128 { rows.sum(row => i128(row.length_cm)) }

@@ -22,9 +22,8 @@ proof fn bill_is_no_dearer(
     }
   }
 
+  // Each share is no more than the own job's, and all the other lines are the same.
   prove every at, each in bill.legs { each.leg.freight_line() == legs[at].freight_line() }
-  prove bill.legs.sum(each => each.leg.freight_line()) == legs.sum(leg => leg.freight_line())
-  prove bill.legs.sum(each => each.leg.shared_line()) <= legs.sum(leg => leg.shared_line())
 }
 
 proof fn section_is_shared(

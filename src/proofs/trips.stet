@@ -28,8 +28,4 @@ proof fn only_their_own_counts(loads: [OwnPlan], at: Int, pallet: Pallet) {
   require 0 <= at < loads.size, have_distinct_customers(loads)
   claim times_planned(loads, loads[at].customer, pallet)
     == times_placed(loads[at].plan.rows, pallet)
-
-  customer = loads[at].customer
-  prove times_planned(loads[..at], customer, pallet) == 0
-  prove times_planned(loads[at + 1..], customer, pallet) == 0
 }

@@ -124,9 +124,9 @@ A trip of up to 60 pallets, with sides of 60 cm or more, takes up to 0.8 s on an
 
 ## What's proved
 
-The claims are on `quote` and `arrange` in [partload.stet](partload.stet), and on the code that the command calls.
+The claims are on `quote`, `arrange` and `quote_trip` in [partload.stet](partload.stet), and on the code that the command calls.
 
-For every plan, alone or in a quote:
+For every plan of one load, alone or in a quote:
 - Every pallet is in it exactly once. None has an id that's blank, or that has a comma followed by a space.
 - Nothing stands on an unstackable pallet, and a floor-only pallet is on the floor. No pallet overhangs the one below, or bears more than its limit.
 - No pallet is above a lighter one, directly or higher up, if the two could change places within those rules.
@@ -144,19 +144,30 @@ For every quote:
 - A price in the other currency is converted at the given rate. Without a rate, it gets no quote.
 - No share of a toll or a fare is more than the whole. The total is the sum of the charges, and is never negative.
 
-For refusals:
+For a job's refusals:
 - A job is refused just when one of the reasons in [src/refusals.stet](src/refusals.stet) is true of it. The reason that's given is true, and so is the pallet, country or number that it names.
 - "Too long" is about the rows that this library finds. Unless the load is ordinary, it doesn't mean that no other rows would fit. A trailer that's longer by the stated excess takes the load, and no shorter one does.
 
-Greedy stacking, weighing and pricing never overflow or panic.
+For every trip's quote:
+- Each customer's pallets are in the plan exactly once, in the stacks of their own job. The rows add up to no more than the trailer's length, each stack is within its height, and the loads are within its payload.
+- Each customer's weights, freight and fuel adjustment are those of their own job. They have no charge for a section after their last. Their total is the sum of their charges, and is neither negative nor more than their own job's. The trip's total is the sum of theirs.
+- Each toll and fare is shared by the rule above, to the grosz or cent. Together, the customers never pay more of one than the whole truck does.
+
+For a trip's refusals:
+- The reason that's given is true, and so is the customer or number that it names. "Too long" is about the rows that this library finds. "Too large" means that the loads' counts, or their own jobs' totals, add up to more than 64 bits hold.
+- A trip gets no quote while any other reason is true of it.
+
+Greedy stacking, weighing and pricing a job never overflow or panic.
 
 ### Where the proofs stop
 
-They cover calls that return. For a load that isn't ordinary they don't say that the plan is a short one, so one that stacked nothing, or had needless rows, would satisfy them. The searches for rows and for an ordinary load's stacks aren't proved to finish, or not to panic. Two things are checked on every call:
+They cover calls that return. For a trip they don't say that the rows are the shortest. For a load that isn't ordinary they don't say that the plan is a short one, so one that stacked nothing, or had needless rows, would satisfy them. The searches for rows and for an ordinary load's stacks aren't proved to finish, or not to panic, and nor is the sharing of tolls. These are checked on every call:
 - Each row's stacks fit within its length and the trailer's width. The check is proved against the pallets' own sizes.
 - An ordinary load's rows are exactly as long as the length that the search worked out. What's proved is that no plan is shorter than that.
+- On a trip, no stack is in a row nearer the doors than one that comes off before it. The check is proved against that rule.
+- A trip is no longer than its own jobs' rows end to end.
 
-So a bug in a search could cause a panic or a hang, or needlessly long rows for a load that isn't ordinary, but not a plan that doesn't fit.
+So a bug in a search could cause a panic or a hang, or needlessly long rows for a trip or for a load that isn't ordinary, but not a plan that doesn't fit or can't be unloaded.
 
 These are only tested:
 - The searches finish without a panic, on pallets of any size, and on loads of up to 2,000.
@@ -166,5 +177,8 @@ These are only tested:
 - The rows are the shortest for their stacks, against brute force for up to seven stacks, and against a second model for 14 different stacks and for 40 of four sizes.
 - No two stacks could be made into one, in any order of their pallets. A stack whose weight is already low isn't reordered.
 - The order of the job's pallets doesn't change the plan. Their ids only decide which of two identical pallets goes where.
+- A trip's rows are the shortest that can be unloaded, against brute force for up to six stacks, and against a second model for 14 different stacks and for 40 of four footprints.
+- The order of a trip's loads changes no price and no floor length.
+- Trips are answered without a panic, for pallets of any size and at any prices, and the slowest of 60 pallets within two seconds.
 - Reading the files, the exit codes, and the words of each refusal.
-- The printed quote. Three are compared whole, in złoty and euros. Generated ones are read back, to see that each pallet is there once, the rows fit and the charges add up.
+- The printed quote. Three are compared whole, in złoty and euros. Generated ones are read back, to see that each pallet is there once, the rows fit and the charges add up. Two trips' quotes are compared whole.

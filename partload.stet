@@ -133,7 +133,7 @@ pub fn quote_trip(trip: Trip, prices: Rates) -> TripQuote fails TripRefusal {
         and bill.customer == load.customer
         and bill.follows(own)
         and bill.legs.size == trip.last_section_of(load)
-        and bill.total <= own.total
+        and 0 <= bill.total <= own.total
     }
   }
 
@@ -152,7 +152,8 @@ pub fn quote_trip(trip: Trip, prices: Rates) -> TripQuote fails TripRefusal {
     result.plan.floor_length_cm <= result.bills.sum(bill => bill.floor_length_cm)
   }
 
-  // The reason that's given is true, and there's no quote while one is.
+  // The reason that's given is true, and there's no quote while one is. The exception is that a
+  // trip's total may fit where the sum of its own jobs' wouldn't.
   claim if fails TripRefusal(refusal) { trips.is_true_of_trip(refusal, trip, prices) }
   claim if succeeds {
     every refusal: TripRefusal {

@@ -270,7 +270,7 @@ pub fn quote_trip(trip: Trip, rates: Rates) -> TripQuote {
         and bill.customer == load.customer
         and bill.follows(own)
         and bill.legs.size == trip.last_section_of(load)
-        and bill.total <= own.total
+        and 0 <= bill.total <= own.total
     }
   }
 
@@ -289,7 +289,8 @@ pub fn quote_trip(trip: Trip, rates: Rates) -> TripQuote {
     result.plan.floor_length_cm <= result.bills.sum(bill => bill.floor_length_cm)
   }
 
-  // The reason that's given is true, and there's no quote while one is.
+  // The reason that's given is true, and there's no quote while one is. The exception is that a
+  // trip's total may fit where the sum of its own jobs' wouldn't.
   claim if fails TripRefusal(refusal) { is_true_of_trip(refusal, trip, rates) }
   claim if succeeds {
     every refusal: TripRefusal {

@@ -1,7 +1,7 @@
 # Notes
 
 ## Open questions about the spec
-- **Are two names that differ only in case or white space one customer?** Taken as no, as with pallets' ids and countries. So "A", "a" and "A " may all be on one trip, and aren't refused as listed more than once.
+- **How are the shares of a toll or a fare rounded when those aboard pay in both currencies?** Cutting two printouts together can break rule 21: halves of 100.00 PLN would be 50.00 PLN and 11.63 EUR, which are worth 100.009 PLN at 4.30. Taken as: the rounded shares are added up at their exact worth, and if that's more than the toll or the fare, they're all rounded down, here to 50.00 PLN and 11.62 EUR. So one customer's currency never changes another's fraction, but can move their share by a grosz or a cent, either way.
 
 ## Rules that must always hold
 1. Every pallet is placed exactly once.
@@ -23,15 +23,17 @@
 17. Neither a stricter mark nor one more pallet ever shortens my load, if it's ordinary both before and after.
 18. An ordinary load is answered within two seconds, however small its pallets are.
 
-On a trip, a load's own job is its pallets on its sections, with the trip's currency and trailer. Rules 7, 8, 11 to 13 and 15 to 18 are about that job, and the others about the trip too.
+On a trip, a load's own job is its pallets on its sections, in the load's currency and on the trip's trailer. Rules 7, 8, 11 to 13 and 15 to 18 are about that job, and the others about the trip too.
 
 19. Every customer's pallets are placed once, within the trailer and the stacking rules. Each load keeps its own job's stacks, so no stack holds two customers' goods.
 20. Nothing is blocked in by goods that stay on: no stack is in a row nearer the doors than one that comes off before it.
-21. Together, the customers never pay more of a toll or a fare than the whole truck does.
+21. Together, the customers never pay more of a toll or a fare than the whole truck does, whatever currencies they pay in.
 22. No customer pays more on a trip than for their own job, or anything for a section after their last. Their weights, freight and fuel adjustment are that job's, even in a shared row.
 23. A trip of up to 14 stacks, or up to 40 of four footprints, gets the shortest rows that rules 19 and 20 permit. No trip is longer than its own jobs' rows end to end.
 24. The order in which a trip's loads are listed changes no price and no floor length.
 25. A trip of up to 60 pallets, with sides of 60 cm or more, is answered within two seconds, on any trailer.
+26. Each customer's charges are all in their own currency, and add up to their total.
+27. A customer's currency changes nobody's weights, and nothing in the plan.
 
 ## Other rules that a user would notice
 - If several plans for an ordinary load are equally short, any will do that keeps the rules above.
@@ -43,8 +45,12 @@ On a trip, a load's own job is its pallets on its sections, with the trip's curr
 - A part-filled row is charged in full, so one euro pallet takes 0.8 loading metres.
 - Tolls and fares are shared by chargeable weight over payload, up to the whole. Jobs that are quoted one at a time know nothing of each other, so their shares can add up to more than the whole.
 - On a trip, each load that's aboard on a section counts its chargeable weight, up to the payload. Its share is that over the payload, or over the sum of those counts if that's greater. If the rounded shares add up to more than the rounded whole, all of that toll's or fare's shares are rounded down instead.
+- If those aboard on a section all pay in one currency, the whole is converted to it and rounded, whatever the loads that are already off pay in. If they pay in both, their shares' exact worth is compared with the toll or the fare as it's given.
+- A load's `currency` of `null` counts as left out, as for any optional field.
+- The trip's currency is only the default for its loads. If no load has it, it gets no total and needs no exchange rate.
 - A section after every load's last isn't priced, so it needs no rate table and no exchange rate.
 - A trip is refused if it has no loads, if a customer's name is blank or repeated, if the route doesn't have a load's last section, if a load's own job is refused, or if the loads together are too heavy or too long. A name is blank by the same rule as an id. The refusal counts the loads from 1.
+- Names that differ only in case or white space are different customers. So "A", "a" and "A " may all be on one trip.
 - Pallets' ids need only differ within a load.
 - Rates are per kilometre, by country and weight band.
 - Cheap diesel lowers the price.
@@ -59,4 +65,4 @@ On a trip, a load's own job is its pallets on its sections, with the trip's curr
 - A price in the other currency needs an exchange rate, even if it's zero. A route of ferries alone doesn't use the rate tables, so their currency doesn't matter.
 - Bands have to be in strictly rising order of weight. Their rates are taken as given, even if a heavier band is cheaper.
 - Amounts and percentages may have 2 decimal places, distances 3, and rates and diesel prices 4. More places, or an unknown field, is an error.
-- A weight or a price that doesn't fit in 64 bits is refused. That includes the sum of the freight, before the fuel adjustment. On a trip it includes the trip's total, and the sum of its loads' counts.
+- A weight or a price that doesn't fit in 64 bits is refused. That includes the sum of the freight, before the fuel adjustment. On a trip it includes the trip's total in each currency, and the sum of its loads' counts.

@@ -125,6 +125,65 @@ pub fn Exchange.part_of(self, sum: Money, part: Int, whole: Int, rounding: Round
   }
 }
 
+// What grosze and cents are worth together, with nothing rounded, in ten-thousandths of a grosz.
+spec fn exact_worth(grosze: Int, cents: Int, pln_per_eur: ExchangeRate) -> Int {
+  grosze * 10_000 + cents * pln_per_eur.units
+}
+
+spec fn Money.exact_worth(self, pln_per_eur: ExchangeRate) -> Int {
+  @amount.units * if @currency is :pln { 10_000 } else { pln_per_eur.units }
+}
+
+// Whether these payments come to more than this sum. A currency that nobody pays in is none. In one
+// currency they're held to what the whole truck would pay in it, and in both to the sum itself.
+pub spec fn Money.is_passed_by(
+  self,
+  grosze: Int?,
+  cents: Int?,
+  pln_per_eur: ExchangeRate?,
+) -> Bool {
+  match (grosze, cents) {
+    (none, none) => false
+    (some(paid), none) => paid > Exchange { target: :pln, pln_per_eur }.whole_due(self)
+    (none, some(paid)) => paid > Exchange { target: :eur, pln_per_eur }.whole_due(self)
+    (some(in_pln), some(in_eur)) =>
+      pln_per_eur is some(rate) and exact_worth(in_pln, in_eur, rate) > @exact_worth(rate)
+  }
+}
+
+// Nobody is overcharged: neither currency's payments are more than this sum comes to in it, and if
+// there are some of each, they're worth no more than it together.
+pub spec fn Money.covers(self, grosze: Int, cents: Int, pln_per_eur: ExchangeRate?) -> Bool {
+  grosze <= Exchange { target: :pln, pln_per_eur }.whole_due(self)
+    and cents <= Exchange { target: :eur, pln_per_eur }.whole_due(self)
+    and if grosze > 0 and cents > 0 {
+      pln_per_eur is some(rate) and exact_worth(grosze, cents, rate) <= @exact_worth(rate)
+    }
+}
+
+// What several customers pay together, in grosze or cents.
+pub type Paid = i128 where it >= 0
+
+pub fn is_overpaid(sum: Money, grosze: Paid?, cents: Paid?, pln_per_eur: ExchangeRate?) -> Bool {
+  claim if succeeds { result == sum.is_passed_by(grosze, cents, pln_per_eur) }
+
+  to_pln = Exchange { target: :pln, pln_per_eur }
+  to_eur = Exchange { target: :eur, pln_per_eur }
+  match (grosze, cents) {
+    (none, none) => false
+    (some(paid), none) => paid > to_pln.part_of(sum, 1, 1, :to_nearest)
+    (none, some(paid)) => paid > to_eur.part_of(sum, 1, 1, :to_nearest)
+    (some(in_pln), some(in_eur)) => {
+      // These are in ten-thousandths of a grosz. Whatever overflows is more than any sum is worth.
+      (per_cent, per_grosz) = to_pln.ratio(:eur)
+      whole = i128(sum.amount.units) * if sum.currency is :pln { per_grosz } else { per_cent }
+      pln_worth = in_pln.checked_mul(per_grosz) else return true
+      eur_worth = in_eur.checked_mul(per_cent) else return true
+      eur_worth > whole - pln_worth
+    }
+  }
+}
+
 // Rounding never makes a part of a sum worth more than all of it.
 pub proof fn part_is_worth_no_more(exchange: Exchange, sum: Money, part: Int, whole: Int) {
   require 0 <= part <= whole, whole >= 1

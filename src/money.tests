@@ -30,3 +30,12 @@ test "a sum that's too large to hold is refused" {
   numerator = each(i128(Int.max_value()), i128.max_value())
   expect to_pln.convert(Unrounded { ..cents(0), numerator }) fails :number_too_large
 }
+
+test "payments whose worth overflows are more than any sum" {
+  most = Money { amount: Amount.units(Int.max_value()), currency: :eur }
+  rate = ExchangeRate.units(Int.max_value())
+  expect not is_overpaid(most, 0, Int.max_value(), rate)
+  expect is_overpaid(most, 1, Int.max_value(), rate)
+  expect is_overpaid(most, i128.max_value(), 0, rate)
+    and is_overpaid(most, 0, i128.max_value(), rate)
+}

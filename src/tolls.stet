@@ -4,106 +4,135 @@ must only panic explicitly
 
 import ./cargo { Kilograms }
 import ./money {
-  Amount, Exchange, Money, Rounding, part_is_worth_no_more, parts_round_down,
-  smaller_part_is_due_no_more,
+  Amount, Currency, Exchange, ExchangeRate, Money, Paid, Rounding, is_overpaid, parts_round_down,
 }
 
 // What a load counts as on a section: its chargeable weight, up to the payload, or 0 once it's off.
 pub type Count = Int where it >= 0
 
-// How one section is shared. Each load pays its count over `of_kg`.
-pub data Sharing { exchange: Exchange, of_kg: Kilograms, rounding: Rounding }
+// A load on a section, and the currency that it pays in.
+pub data Payer { kg: Count, currency: Currency }
 
-pub spec fn Sharing.due(self, cost: Money, kg: Int) -> Int {
-  @exchange.part_due(cost, kg, @of_kg, @rounding)
+// How one section is shared. Each load pays its count over `of_kg`.
+pub data Sharing { pln_per_eur: ExchangeRate?, of_kg: Kilograms, rounding: Rounding }
+
+pub spec fn Sharing.due(self, cost: Money, kg: Int, currency: Currency) -> Int {
+  Exchange { target: currency, pln_per_eur: @pln_per_eur }.part_due(cost, kg, @of_kg, @rounding)
 }
 
 // A road with no toll costs nothing.
-pub spec fn Sharing.due_of(self, cost: Money?, kg: Int) -> Int {
-  if cost is some(whole) { @due(whole, kg) } else { 0 }
+pub spec fn Sharing.due_of(self, cost: Money?, kg: Int, currency: Currency) -> Int {
+  if cost is some(whole) { @due(whole, kg, currency) } else { 0 }
 }
 
-// The shares are over the payload or the counts' sum, and are rounded down just if they have to be.
-pub spec fn Sharing.is_for(self, cost: Money?, counts: [Count], payload_kg: Int) -> Bool {
-  if @of_kg != max(payload_kg, counts.sum()) { return false }
-  whole = cost else return true
-  rounded = counts.sum(kg => @exchange.part_due(whole, kg, @of_kg, :to_nearest))
-  (@rounding is :down) == (rounded > @exchange.whole_due(whole))
+// What the loads in one currency owe together.
+pub spec fn Sharing.due_in(self, currency: Currency, cost: Money, payers: [Payer]) -> Int {
+  payers.sum(payer => if payer.currency == currency { @due(cost, payer.kg, currency) } else { 0 })
 }
 
-fn Sharing.units(self, cost: Money, kg: Count) -> i128 {
-  require kg <= @of_kg
-  claim result == @due(cost, kg) and result >= 0
-
-  @exchange.part_of(cost, kg, @of_kg, @rounding) catch _ {
-    panic("a load's own job is refused if its toll or fare can't be converted")
+// The same, or none if no such load is aboard.
+pub spec fn Sharing.due_aboard(self, currency: Currency, cost: Money, payers: [Payer]) -> Int? {
+  if payers.any(payer => payer.currency == currency and payer.kg > 0) {
+    @due_in(currency, cost, payers)
+  } else {
+    none
   }
 }
 
-pub fn Sharing.share_of(self, cost: Money, kg: Count) -> Amount {
-  require kg <= @of_kg
-  claim result.units == @due(cost, kg) and result >= 0
+// The shares are over the payload or the counts' sum, and are rounded down just if they have to be.
+pub spec fn Sharing.is_for(self, cost: Money?, payers: [Payer], payload_kg: Int) -> Bool {
+  if @of_kg != max(payload_kg, payers.sum(payer => payer.kg)) { return false }
+  whole = cost else return true
+  usual = Sharing { ..self, rounding: :to_nearest }
+  (grosze, cents) = (usual.due_aboard(:pln, whole, payers), usual.due_aboard(:eur, whole, payers))
+  (@rounding is :down) == whole.is_passed_by(grosze, cents, @pln_per_eur)
+}
 
-  Amount.units(Int.of(@units(cost, kg)) else panic("it's no more than the load's own job pays"))
+pub fn Sharing.share_of(self, cost: Money, payer: Payer) -> Amount {
+  require payer.kg <= @of_kg
+  claim result.units == @due(cost, payer.kg, payer.currency) and result >= 0
+
+  exchange = Exchange { target: payer.currency, pln_per_eur: @pln_per_eur }
+  units = exchange.part_of(cost, payer.kg, @of_kg, @rounding) catch _ {
+    panic("a load's own job is refused if its toll or fare can't be converted")
+  }
+
+  Amount.units(Int.of(units) else panic("it's no more than the load's own job pays"))
+}
+
+fn Sharing.paid_in(self, currency: Currency, cost: Money, payers: [Payer]) -> Paid? {
+  proved require every payer in payers { payer.kg <= @of_kg }
+  claim result == @due_aboard(currency, cost, payers)
+
+  var paid: i128 = 0, is_aboard = false
+  for done, payer in payers {
+    invariant paid == @due_in(currency, cost, payers[..done])
+    invariant is_aboard == payers[..done].any(each => each.currency == currency and each.kg > 0)
+    invariant 0 <= paid <= done * Int.max_value()
+
+    // A load that's off needs no exchange rate.
+    if payer.currency == currency and payer.kg > 0 {
+      paid += @share_of(cost, payer).units
+      is_aboard = true
+    }
+  }
+
+  if is_aboard { paid } else { none }
 }
 
 pub fn sharing_of(
   cost: Money?,
-  counts: [Count],
+  payers: [Payer],
   payload_kg: Kilograms,
-  exchange: Exchange,
+  pln_per_eur: ExchangeRate?,
 ) -> Sharing {
-  proved require counts.sum() <= Int.max_value()
-  claim result.exchange == exchange and result.is_for(cost, counts, payload_kg)
+  proved require payers.sum(payer => payer.kg) <= Int.max_value()
+  claim result.pln_per_eur == pln_per_eur and result.is_for(cost, payers, payload_kg)
 
-  usual = Sharing {
-    exchange,
-    of_kg: max(payload_kg, counts.sum(kg => Int(kg))),
-    rounding: :to_nearest,
-  }
-
-  // A section that nobody pays for needs no exchange rate.
+  of_kg = max(payload_kg, payers.sum(payer => Int(payer.kg)))
+  usual = Sharing { pln_per_eur, of_kg, rounding: :to_nearest }
   whole = cost else return usual
-  if counts.all(kg => kg == 0) { return usual }
-
-  var paid: i128 = 0
-  for done, kg in counts {
-    invariant paid
-      == counts[..done].sum(each => exchange.part_due(whole, each, usual.of_kg, :to_nearest))
-    invariant 0 <= paid <= done * Int.max_value()
-
-    paid += usual.share_of(whole, kg).units
+  (grosze, cents) = (usual.paid_in(:pln, whole, payers), usual.paid_in(:eur, whole, payers))
+  is_over = is_overpaid(whole, grosze, cents, pln_per_eur) catch _ {
+    panic("the shares have been converted already")
   }
 
-  whole_truck = Sharing { ..usual, of_kg: 1 }.units(whole, 1)
-  if paid > whole_truck { Sharing { ..usual, rounding: :down } } else { usual }
+  if is_over { Sharing { ..usual, rounding: :down } } else { usual }
 }
 
 // Together, the loads never pay more than the whole truck does.
 pub proof fn shares_stay_within_whole(
   sharing: Sharing,
   cost: Money,
-  counts: [Count],
+  payers: [Payer],
   payload_kg: Int,
 ) {
-  require sharing.is_for(cost, counts, payload_kg)
-  claim counts.sum(kg => sharing.due(cost, kg)) <= sharing.exchange.whole_due(cost)
+  require sharing.is_for(cost, payers, payload_kg)
+  claim cost.covers(
+    sharing.due_in(:pln, cost, payers),
+    sharing.due_in(:eur, cost, payers),
+    sharing.pln_per_eur,
+  )
 
   if sharing.rounding is :down {
-    (exchange, of_kg) = (sharing.exchange, sharing.of_kg)
-    shares_round_down(sharing, cost, counts)
-    smaller_part_is_due_no_more(exchange, cost, counts.sum(), of_kg, of_kg, :down)
-    part_is_worth_no_more(exchange, cost, counts.sum(), of_kg)
+    shares_round_down(sharing, :pln, cost, payers)
+    shares_round_down(sharing, :eur, cost, payers)
   }
 }
 
-proof fn shares_round_down(sharing: Sharing, cost: Money, counts: [Count]) {
-  require sharing.rounding is :down
-  claim counts.sum(kg => sharing.due(cost, kg)) <= sharing.due(cost, counts.sum())
-  decreases counts.size
+spec fn count_in(currency: Currency, payers: [Payer]) -> Int {
+  payers.sum(payer => if payer.currency == currency { payer.kg } else { 0 })
+}
 
-  if counts.size > 0 {
-    shares_round_down(sharing, cost, counts[1..])
-    parts_round_down(sharing.exchange, cost, counts[0], counts[1..].sum(), sharing.of_kg)
+proof fn shares_round_down(sharing: Sharing, currency: Currency, cost: Money, payers: [Payer]) {
+  require sharing.rounding is :down
+  claim sharing.due_in(currency, cost, payers)
+    <= sharing.due(cost, count_in(currency, payers), currency)
+  decreases payers.size
+
+  if payers.size > 0 {
+    exchange = Exchange { target: currency, pln_per_eur: sharing.pln_per_eur }
+    shares_round_down(sharing, currency, cost, payers[1..])
+    parts_round_down(exchange, cost, payers[0].kg, count_in(currency, payers[1..]), sharing.of_kg)
   }
 }

@@ -5,10 +5,10 @@ must only panic explicitly
 part proofs/trips
 
 import json { Json }
-import ./bills { Bill, OwnQuote, bills_for, is_shared_right }
+import ./bills { Bill, OwnQuote, bills_for, is_shared_right, is_within_whole }
 import ./cargo { Pallet, Trailer, total_weight }
 import ./loading { Plan }
-import ./money { Amount, Currency, Exchange }
+import ./money { Amount, Currency }
 import ./quotes { Job, is_true_of_job, quote }
 import ./rates { Rates }
 import ./refusals { TripRefusal, is_too_large }
@@ -100,19 +100,15 @@ pub spec fn TripPlan.keeps_stacks(self, customer: Text, own: Plan) -> Bool {
 }
 
 pub spec fn TripQuote.shares_each_section(self, trip: Trip, rates: Rates) -> Bool {
-  exchange = Exchange { target: trip.currency, pln_per_eur: rates.pln_per_eur }
   every at, section in trip.route {
-    is_shared_right(@bills, at, section.cost(), trip.trailer.payload_kg, exchange)
+    is_shared_right(@bills, at, section.cost(), trip.trailer.payload_kg, rates.pln_per_eur)
   }
 }
 
 // Together, the customers pay no more of any toll or fare than the whole truck does.
 pub spec fn TripQuote.stays_within_wholes(self, trip: Trip, rates: Rates) -> Bool {
-  exchange = Exchange { target: trip.currency, pln_per_eur: rates.pln_per_eur }
   every at, section in trip.route {
-    if section.cost() is some(cost) {
-      @bills.sum(bill => bill.paid_on(at)) <= exchange.whole_due(cost)
-    }
+    if section.cost() is some(cost) { is_within_whole(@bills, at, cost, rates.pln_per_eur) }
   }
 }
 
@@ -306,8 +302,7 @@ pub fn quote_trip(trip: Trip, rates: Rates) -> TripQuote {
     fail TripRefusal.number_too_large
   }
 
-  exchange = Exchange { target: trip.currency, pln_per_eur: rates.pln_per_eur }
-  bills = bills_for(loads, trip.route, trip.trailer.payload_kg, exchange)
+  bills = bills_for(loads, trip.route, trip.trailer.payload_kg, rates.pln_per_eur)
   prove every bill in bills { bill.total >= 0 }
   prove bills.sum(bill => bill.total.units) >= 0
   prove bills.sum(bill => bill.total.units) <= loads.sum(own => own.quote.total.units)

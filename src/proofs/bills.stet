@@ -7,14 +7,18 @@ proof fn bill_is_no_dearer(
   sharings: [Sharing],
   route: [Section],
   payload_kg: Kilograms,
-  exchange: Exchange,
+  pln_per_eur: ExchangeRate?,
 ) {
-  require own.is_on(route, payload_kg, exchange)
+  require own.is_on(route, payload_kg, pln_per_eur)
   require bill.follows(own.quote), bill.is_shared_by(own.quote, sharings)
-  require every sharing in sharings { sharing.exchange == exchange and sharing.of_kg >= payload_kg }
+  require every sharing in sharings {
+    sharing.pln_per_eur == pln_per_eur and sharing.of_kg >= payload_kg
+  }
+
   claim 0 <= bill.total <= own.quote.total
 
   (legs, kg) = (own.quote.legs, own.quote.share.kg)
+  exchange = Exchange { target: own.quote.currency, pln_per_eur }
   prove every at, each in bill.legs { each.leg.shared_line() <= legs[at].shared_line() } by {
     if legs[at].whole_cost() is some(cost) {
       sharing = sharings[at]
@@ -33,34 +37,28 @@ proof fn section_is_shared(
   route: [Section],
   at: Size,
   payload_kg: Kilograms,
-  exchange: Exchange,
+  pln_per_eur: ExchangeRate?,
 ) {
   require at < route.size, sharings.size == route.size, bills.size == loads.size
-  require every own in loads { own.is_on(route, payload_kg, exchange) }
+  require every own in loads { own.is_on(route, payload_kg, pln_per_eur) }
   require every load, bill in bills {
     bill.follows(loads[load].quote) and bill.is_shared_by(loads[load].quote, sharings)
   }
 
-  require is_sharing(sharings[at], loads, at, route[at].cost(), payload_kg, exchange)
-  claim is_shared_right(bills, at, route[at].cost(), payload_kg, exchange)
-  claim if route[at].cost() is some(cost) {
-    bills.sum(bill => bill.paid_on(at)) <= exchange.whole_due(cost)
-  }
+  require is_sharing(sharings[at], loads, at, route[at].cost(), payload_kg, pln_per_eur)
+  claim is_shared_right(bills, at, route[at].cost(), payload_kg, pln_per_eur)
+  claim if route[at].cost() is some(cost) { is_within_whole(bills, at, cost, pln_per_eur) }
 
   sharing = sharings[at]
-  counts = loads.map(own => own.count_on(at))
-  prove every load, bill in bills { bill.count_on(at, payload_kg) == counts[load] }
-  prove bills.sum(bill => bill.count_on(at, payload_kg)) == counts.sum()
+  payers = loads.map(own => own.payer_on(at))
   prove every load, bill in bills {
-    bill.paid_on(at) == sharing.due_of(route[at].cost(), counts[load])
+    bill.count_on(at, payload_kg) == payers[load].kg and bill.currency == payers[load].currency
   }
 
-  if route[at].cost() is some(cost) {
-    prove bills.sum(bill => {
-      exchange.part_due(cost, bill.count_on(at, payload_kg), sharing.of_kg, :to_nearest)
-    }) == counts.sum(kg => exchange.part_due(cost, kg, sharing.of_kg, :to_nearest))
-
-    prove bills.sum(bill => bill.paid_on(at)) == counts.sum(kg => sharing.due(cost, kg))
-    shares_stay_within_whole(sharing, cost, counts, payload_kg)
+  prove bills.sum(bill => bill.count_on(at, payload_kg)) == payers.sum(payer => payer.kg)
+  prove every load, bill in bills {
+    bill.paid_on(at) == sharing.due_of(route[at].cost(), payers[load].kg, bill.currency)
   }
+
+  if route[at].cost() is some(cost) { shares_stay_within_whole(sharing, cost, payers, payload_kg) }
 }

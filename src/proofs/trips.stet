@@ -2,12 +2,12 @@
 part of trips
 
 spec fn is_quote_of(own: OwnQuote, load: Load, trip: Trip, rates: Rates) -> Bool {
-  exchange = Exchange { target: trip.currency, pln_per_eur: rates.pln_per_eur }
   own.customer == load.customer
+    and own.quote.currency == trip.currency
     and own.quote.legs.size == trip.last_section_of(load)
     and own.quote.plan.is_for(load.pallets, trip.trailer)
     and own.quote.weights.actual_kg == load.pallets.sum(pallet => pallet.weight_kg)
-    and own.is_on(trip.route, trip.trailer.payload_kg, exchange)
+    and own.is_on(trip.route, trip.trailer.payload_kg, rates.pln_per_eur)
 }
 
 spec fn have_distinct_customers(loads: [OwnPlan]) -> Bool {

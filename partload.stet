@@ -131,6 +131,7 @@ pub fn quote_trip(trip: Trip, prices: Rates) -> TripQuote fails TripRefusal {
       quotes.quote(trip.own_job(load), prices) returns own
         and result.plan.keeps_stacks(load.customer, own.plan)
         and bill.customer == load.customer
+        and bill.currency == trip.currency_of(load)
         and bill.follows(own)
         and bill.legs.size == trip.last_section_of(load)
         and 0 <= bill.total <= own.total
@@ -139,13 +140,8 @@ pub fn quote_trip(trip: Trip, prices: Rates) -> TripQuote fails TripRefusal {
 
   claim if succeeds { result.shares_each_section(trip, prices) }
   claim if succeeds { result.stays_within_wholes(trip, prices) }
-  claim if succeeds {
-    result.total.units == result.bills.sum(bill => bill.total.units)
-  }
-
-  claim if succeeds {
-    result.currency == trip.currency and result.trailer == trip.trailer
-  }
+  claim if succeeds { trips.are_totals(result.totals, result.bills) }
+  claim if succeeds { result.trailer == trip.trailer }
 
   // It's no longer than the own jobs' rows end to end.
   claim if succeeds {

@@ -42,7 +42,7 @@ test "a trip is planned and quoted, or refused" {
   expect quoted.plan.rows.map(row => row.stacks.map(placed => placed.customer).join(" "))
     == ["Nordverk", "Drukpol Nordverk"]
   expect quoted.bills.map(bill => bill.customer) == ["Nordverk", "Drukpol"]
-  expect quoted.total == 1440.58
+  expect quoted.totals == [Money { amount: 1440.58, currency: :pln }]
 
   trip.trailer.payload_kg = 1849
   expect quote_trip(trip, prices) fails :too_heavy(1)

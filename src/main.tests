@@ -1,6 +1,6 @@
 // These tests run the real main on a simulated machine.
 import server/scenarios { CommandResult, run_command, write_file }
-import ./money { Money }
+import ./money { Currency, Money }
 import ./route { Road, Section }
 import ./samples { euro, unstackable }
 import ./trips { Load }
@@ -212,19 +212,19 @@ test "the demo's trip is quoted, from a file or from standard input" with scenar
   })
 }
 
-fn load(customer: Str, count: u8, last_section: Int? = none) -> Load {
+fn load(customer: Str, count: u8, last_section: Int? = none, currency: Currency? = none) -> Load {
   pallets = List.filled_by(count, at => unstackable(euro("p{at + 1}", 100, 200)))
-  Load { customer, pallets, last_section }
+  Load { customer, pallets, last_section, currency }
 }
 
 // Quotes for 300 km in Poland with a toll, and 200 km without.
-fn run_trip(loads: [Load]) -> CommandResult {
+fn run_trip(loads: [Load], currency: Currency = :pln) -> CommandResult {
   sections: List<Section> = [
     :road(Road { country: "PL", km: 300, toll: Money { amount: 120, currency: :pln } }),
     :road(Road { country: "PL", km: 200 }),
   ]
 
-  run_command("--trip rates", input: json.encode(Trip { currency: :pln, loads, route: sections }))
+  run_command("--trip rates", input: json.encode(Trip { currency, loads, route: sections }))
 }
 
 test "a trip is printed as its plan, and then each customer's charges" with scenarios {
@@ -267,6 +267,86 @@ test "a trip is printed as its plan, and then each customer's charges" with scen
 
       """
     expect run_trip([load("A", 1, 1), load("B", 2)]) == CommandResult { stdout }
+  })
+}
+
+test "each customer's table is in their currency, and each currency has a total" with scenarios {
+  with_tool(() => {
+    stdout = """
+      Row  Along × across  Off after  Customer  Pallets, from the floor up
+      1    120 × 80 cm     1          A         p1
+      1    120 × 80 cm     2          B         p1
+      1    120 × 80 cm     2          B         p2
+
+      Floor length  1.20 m of 13.60 m
+      Weight        600 kg of 24000 kg
+
+      Customer A
+      Actual weight             200 kg
+      By volume                 320 kg
+      By floor length, 0.80 m  1400 kg
+      Chargeable weight        1400 kg
+
+      Charge           Basis                       EUR
+      Road PL          300 km at 1.1000 PLN      76.74
+      Toll PL          1400/24000 of 120.00 PLN   1.63
+      Fuel adjustment                             2.30
+      Total                                      80.67
+
+      Customer B
+      Actual weight             400 kg
+      By volume                 640 kg
+      By floor length, 0.80 m  1400 kg
+      Chargeable weight        1400 kg
+
+      Charge           Basis                        PLN
+      Road PL          300 km at 1.1000 PLN      330.00
+      Toll PL          1400/24000 of 120.00 PLN    7.00
+      Road PL          200 km at 1.1000 PLN      220.00
+      Fuel adjustment                             16.50
+      Total                                      573.50
+
+      Trip total  573.50 PLN
+      Trip total  80.67 EUR
+
+      """
+    expect run_trip([load("A", 1, 1, :eur), load("B", 2)]) == CommandResult { stdout }
+    expect run_trip([load("A", 1, 1), load("B", 2, currency: :pln)], :eur)
+      == CommandResult { stdout }
+  })
+}
+
+test "a currency that no load is in has no total" with scenarios {
+  with_tool(() => {
+    printed = run_trip([load("A", 1, 1, :eur), load("B", 2, currency: :eur)]).stdout
+    expect printed.ends_with(" 133.37\n\nTrip total  214.04 EUR\n")
+  })
+}
+
+test "without an exchange rate, a trip is refused in the name of a load that needs one"
+    with scenarios {
+  with_tool(() => {
+    write_file("rates", demo_rates.replace(`"pln_per_eur": 4.30,`, ""))
+    reason = "an amount has to be converted, and the rates have no pln_per_eur"
+    expect run_trip([load("A", 1, 1, :eur), load("B", 2)])
+      == stopped(1, "refused: customer A: {reason}")
+
+    printed = run_trip([load("A", 1, 1, :pln), load("B", 2, currency: :pln)], :eur).stdout
+    expect printed.ends_with(" 573.50\n\nTrip total  920.40 PLN\n")
+  })
+}
+
+// Quotes the demo's trip, with this JSON as the second load's currency.
+fn run_with_currency(currency: Str) -> CommandResult {
+  edited = demo_trip.replace(`"Drukpol",`, `"Drukpol", "currency": ` + currency + ",")
+  run_command("--trip rates", input: edited)
+}
+
+test "a load's currency has to be PLN or EUR, or left out" with scenarios {
+  with_tool(() => {
+    expect run_with_currency(each(`"SEK"`, `"eur"`, `""`))
+      == stopped(2, `in the trip: "loads[1].currency": must be PLN or EUR`)
+    expect run_with_currency("null") == CommandResult { stdout: demo_trip_quote }
   })
 }
 

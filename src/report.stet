@@ -113,16 +113,16 @@ fn usage_table(quote: TripQuote) -> Text {
   unicode.format_table(lines, [])
 }
 
-fn bill_tables(bill: Bill, currency: Currency, rates_currency: Currency) -> Text {
+fn bill_tables(bill: Bill, rates_currency: Currency) -> Text {
   // The heading is a table too, so that a name can't add a line.
   heading = unicode.format_table([["Customer {bill.customer}"]], [])
   weights = weight_table(bill.weights, bill.floor_length_cm)
-  prices = price_table(bill.legs, bill.fuel_adjustment, bill.total, currency, rates_currency)
+  prices = price_table(bill.legs, bill.fuel_adjustment, bill.total, bill.currency, rates_currency)
   "{heading}{weights}\n{prices}"
 }
 
 pub fn render_trip(quote: TripQuote, rates_currency: Currency) -> Text {
-  customers = quote.bills.map(bill => bill_tables(bill, quote.currency, rates_currency)).join("\n")
-  total = "Trip total  {quote.total} {quote.currency.code}\n"
-  "{trip_plan_table(quote.plan)}\n{usage_table(quote)}\n{customers}\n{total}"
+  customers = quote.bills.map(bill => bill_tables(bill, rates_currency)).join("\n")
+  totals = quote.totals.map(total => "Trip total  {total.amount} {total.currency.code}\n").join("")
+  "{trip_plan_table(quote.plan)}\n{usage_table(quote)}\n{customers}\n{totals}"
 }

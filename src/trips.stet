@@ -8,7 +8,7 @@ import json { Json }
 import ./bills { Bill, OwnQuote, bills_for, is_shared_right, is_within_whole }
 import ./cargo { Pallet, Trailer, total_weight }
 import ./loading { Plan }
-import ./money { Amount, Currency }
+import ./money { Amount, Currency, Money }
 import ./quotes { Job, is_true_of_job, quote }
 import ./rates { Rates }
 import ./refusals { TripRefusal, is_too_large }
@@ -19,8 +19,13 @@ import ./trip_loading {
 }
 
 // It goes on at the start, and comes off after its last section, counted from 1, or else at the
-// end.
-pub data Load { customer: Text, pallets: List<Pallet>, last_section: Int? = none }
+// end. It's quoted in its own currency, or else in the trip's.
+pub data Load {
+  customer: Text,
+  pallets: List<Pallet>,
+  last_section: Int? = none,
+  currency: Currency? = none,
+}
 
 pub data Trip {
   currency: Currency,
@@ -35,19 +40,20 @@ pub Trip is Json
 pub data TripPlan { floor_length_cm: Int, weight_kg: Int, rows: List<TripRow> }
 
 pub data TripQuote {
-  currency: Currency,
   trailer: Trailer,
   plan: TripPlan,
-  bills: List<Bill>,  // In the order of the trip's loads.
-  total: Amount,
+  bills: List<Bill>,    // In the order of the trip's loads.
+  totals: List<Money>,  // One for each currency that has a bill, with złoty first.
 }
 
 pub spec fn Trip.last_section_of(self, load: Load) -> Int { load.last_section else @route.size }
 
-// The load's pallets on its sections, with the trip's currency and trailer.
+pub spec fn Trip.currency_of(self, load: Load) -> Currency { load.currency else @currency }
+
+// The load's pallets on its sections, in its currency and on the trip's trailer.
 pub spec fn Trip.own_job(self, load: Load) -> Job {
   route = @route[..@last_section_of(load).clamp(0, @route.size)]
-  Job { currency: @currency, pallets: load.pallets, route, trailer: @trailer }
+  Job { currency: @currency_of(load), pallets: load.pallets, route, trailer: @trailer }
 }
 
 // Each customer's pallets are placed once, and each stack is marked with its load's last section.
@@ -112,6 +118,24 @@ pub spec fn TripQuote.stays_within_wholes(self, trip: Trip, rates: Rates) -> Boo
   }
 }
 
+spec fn billed_in(currency: Currency, bills: [Bill]) -> Int {
+  bills.sum(bill => if bill.currency == currency { bill.total.units } else { 0 })
+}
+
+// Each currency that has a bill has one total, with złoty first. It's the sum of those bills.
+pub spec fn are_totals(totals: [Money], bills: [Bill]) -> Bool {
+  (every currency: Currency {
+    totals.any(total => total.currency == currency) == bills.any(bill => bill.currency == currency)
+  })
+    and (totals.size <= 1
+      or (totals.size == 2 and totals[0].currency is :pln and totals[1].currency is :eur))
+    and every total in totals { total.amount.units == billed_in(total.currency, bills) }
+}
+
+spec fn quoted_in(currency: Currency, loads: [OwnQuote]) -> Int {
+  loads.sum(own => if own.quote.currency == currency { own.quote.total.units } else { 0 })
+}
+
 // Whether the loads' customers are a true reason to refuse them.
 spec fn is_true_of_customers(refusal: TripRefusal, loads: [Load]) -> Bool {
   match refusal {
@@ -153,7 +177,8 @@ pub spec fn is_true_of_trip(refusal: TripRefusal, trip: Trip, rates: Rates) -> B
       and shared_length(plans_of(loads), trailer) == trailer.length_cm + excess_cm
     :number_too_large => trip.own_quotes(rates) returns loads
       and (is_too_large(loads.sum(own => own.quote.share.kg))
-        or is_too_large(loads.sum(own => own.quote.total.units)))
+        or is_too_large(quoted_in(:pln, loads))
+        or is_too_large(quoted_in(:eur, loads)))
   }
 }
 
@@ -197,7 +222,8 @@ fn Trip.quote_alone(self, load: Load, rates: Rates) -> OwnQuote {
   }
 
   route = @route[..(load.last_section else @route.size)]
-  job = Job { currency: @currency, pallets: load.pallets, route, trailer: @trailer }
+  currency = load.currency else @currency
+  job = Job { currency, pallets: load.pallets, route, trailer: @trailer }
   quoted = quote(job, rates) catch reason { fail TripRefusal.own_job(load.customer, reason) }
   OwnQuote { customer: load.customer, quote: quoted }
 }
@@ -254,6 +280,21 @@ fn plan_trip(trip: Trip, loads: [OwnPlan]) -> TripPlan {
   TripPlan { floor_length_cm: Int(length_cm), weight_kg: Int(weight_kg), rows }
 }
 
+fn totals_of(bills: [Bill]) -> List<Money> {
+  proved require every bill in bills { bill.total >= 0 }
+  claim if succeeds { are_totals(result, bills) }
+  claim if fails TripRefusal(refusal) {
+    refusal is :number_too_large
+      and (is_too_large(billed_in(:pln, bills)) or is_too_large(billed_in(:eur, bills)))
+  }
+
+  Currency.all.filter(currency => bills.any(bill => bill.currency == currency)).map(currency => {
+    sum = bills.sum(bill => if bill.currency == currency { i128(bill.total.units) } else { 0 })
+    units = Int.of(sum) else fail TripRefusal.number_too_large
+    Money { amount: Amount.units(units), currency }
+  })
+}
+
 pub fn quote_trip(trip: Trip, rates: Rates) -> TripQuote {
   claim if succeeds { result.plan.is_for(trip) }
 
@@ -264,6 +305,7 @@ pub fn quote_trip(trip: Trip, rates: Rates) -> TripQuote {
       quote(trip.own_job(load), rates) returns own
         and result.plan.keeps_stacks(load.customer, own.plan)
         and bill.customer == load.customer
+        and bill.currency == trip.currency_of(load)
         and bill.follows(own)
         and bill.legs.size == trip.last_section_of(load)
         and 0 <= bill.total <= own.total
@@ -272,13 +314,8 @@ pub fn quote_trip(trip: Trip, rates: Rates) -> TripQuote {
 
   claim if succeeds { result.shares_each_section(trip, rates) }
   claim if succeeds { result.stays_within_wholes(trip, rates) }
-  claim if succeeds {
-    result.total.units == result.bills.sum(bill => bill.total.units)
-  }
-
-  claim if succeeds {
-    result.currency == trip.currency and result.trailer == trip.trailer
-  }
+  claim if succeeds { are_totals(result.totals, result.bills) }
+  claim if succeeds { result.trailer == trip.trailer }
 
   // It's no longer than the own jobs' rows end to end.
   claim if succeeds {
@@ -303,15 +340,5 @@ pub fn quote_trip(trip: Trip, rates: Rates) -> TripQuote {
   }
 
   bills = bills_for(loads, trip.route, trip.trailer.payload_kg, rates.pln_per_eur)
-  prove every bill in bills { bill.total >= 0 }
-  prove bills.sum(bill => bill.total.units) >= 0
-  prove bills.sum(bill => bill.total.units) <= loads.sum(own => own.quote.total.units)
-  units = Int.of(bills.sum(bill => i128(bill.total.units))) else fail TripRefusal.number_too_large
-  TripQuote {
-    currency: trip.currency,
-    trailer: trip.trailer,
-    plan,
-    bills,
-    total: Amount.units(units),
-  }
+  TripQuote { trailer: trip.trailer, plan, totals: totals_of(bills), bills }
 }

@@ -1,7 +1,7 @@
 import random
 import ./cargo { Kilograms }
 import ./fuel { Diesel }
-import ./money { ExchangeRate, Money, Price }
+import ./money { ExchangeRate, Price }
 import ./rates { Band, PerKm }
 import ./route { Ferry, Kilometres, Road, Share }
 import ./samples { Sketch, Step, euro, pallets_from, unstackable }
@@ -16,6 +16,11 @@ fn load(customer: Str, count: u8, last_section: Int? = none, kg: Kilograms = 200
   Load { customer, pallets, last_section }
 }
 
+fn Load.paying(take self, currency: Currency?) -> Load { Load { ..self, currency } }
+
+fn pln(amount: Price) -> Money { Money { amount, currency: :pln } }
+fn eur(amount: Price) -> Money { Money { amount, currency: :eur } }
+
 fn road(km: Kilometres, toll: Price? = none, country: Str = "PL") -> Section {
   :road(Road { country, km, toll: toll.map(amount => Money { amount, currency: :pln }) })
 }
@@ -24,7 +29,8 @@ fn trip_of(loads: [Load], route: [Section] = [road(500)]) -> Trip {
   Trip { currency: :pln, loads, route }
 }
 
-fn TripQuote.totals(self) -> List<Amount> { @bills.map(bill => bill.total) }
+// Each customer's total.
+fn TripQuote.charged(self) -> List<Amount> { @bills.map(bill => bill.total) }
 
 // What each of those aboard pays of a section's toll or fare.
 fn TripQuote.shares(self, at: Size) -> List<Amount> {
@@ -42,7 +48,7 @@ test "three stackable pallets stand side by side, and each is charged as if alon
   })))
 
   expect trip.customers() == "A B C" and trip.plan.floor_length_cm == 120
-  expect trip.totals() == [566.5, 566.5, 566.5] and trip.total == 1699.5
+  expect trip.charged() == [566.5, 566.5, 566.5] and trip.totals == [pln(1699.5)]
 }
 
 fn with_crate(crate_off: Int, last_off: Int) -> TripQuote {
@@ -54,19 +60,19 @@ fn with_crate(crate_off: Int, last_off: Int) -> TripQuote {
 test "two pallets can't share a row if a crate comes off between them" {
   apart = with_crate(2, 3)
   expect apart.customers() == "C | B | A" and apart.plan.floor_length_cm == 260
-  expect apart.totals() == [113.3, 329.6, 339.9]
+  expect apart.charged() == [113.3, 329.6, 339.9]
 
   together = with_crate(3, 2)
   expect together.customers() == "B | A C" and together.plan.floor_length_cm == 180
-  expect together.totals() == [113.3, 494.4, 226.6]
+  expect together.charged() == [113.3, 494.4, 226.6]
 }
 
 test "34 customers fill the trailer and share its toll, and 35 are refused" {
   loads = List.filled_by(35, at => load("C{at}", 1))
   trip = quoted(trip_of(loads[..34], [road(500, 340)]))
-  expect trip.plan.floor_length_cm == 1360 and trip.total == 19_601
+  expect trip.plan.floor_length_cm == 1360 and trip.totals == [pln(19_601)]
   expect trip.bills.all(bill => bill.legs[0].share == Share { kg: 1400, of_kg: 47_600 })
-  expect trip.shares(0) == [Amount(10); 34] and trip.totals() == [Amount(576.5); 34]
+  expect trip.shares(0) == [Amount(10); 34] and trip.charged() == [Amount(576.5); 34]
   expect quoted(trip_of(loads, [road(500, 340)])) fails :too_long(40)
 }
 
@@ -82,17 +88,17 @@ test "a fare is shared by those still aboard" {
   expect trip.bills.map(bill => bill.weights.chargeable_kg) == [16_000, 11_200, 4200]
   expect trip.bills[0].legs[..2].map(each => Int(each.share.of_kg)) == [31_400, 27_200]
   expect trip.shares(0) == [61.15, 42.8, 16.05] and trip.shares(1) == [1264.71, 885.29]
-  expect trip.totals() == [3313.76, 2545.19, 695.85] and trip.total == 6554.8
+  expect trip.charged() == [3313.76, 2545.19, 695.85] and trip.totals == [pln(6554.8)]
 
   in_euros = quoted(Trip { ..to_sweden, currency: :eur })
-  expect in_euros.totals() == [770.65, 591.9, 161.82] and in_euros.total == 1524.37
+  expect in_euros.charged() == [770.65, 591.9, 161.82] and in_euros.totals == [eur(1524.37)]
 }
 
 test "a full payload's shares are rounded down, and a kilogram more is refused" {
   full = trip_of(["A", "B", "C"].map(customer => load(customer, 10, kg: 700)), [road(500, 200)])
   trip = quoted(Trip { ..full, trailer: Trailer { payload_kg: 21_000 } })
   expect trip.plan.floor_length_cm == 1200 and trip.shares(0) == [66.66, 66.66, 66.66]
-  expect trip.totals() == [1714.66, 1714.66, 1714.66] and trip.total == 5143.98
+  expect trip.charged() == [1714.66, 1714.66, 1714.66] and trip.totals == [pln(5143.98)]
   expect quoted(Trip { ..full, trailer: Trailer { payload_kg: 20_999 } }) fails :too_heavy(1)
 }
 
@@ -104,7 +110,7 @@ fn towards_prague(last_section: Int?) -> TripQuote {
 test "only the sections that a load is aboard for need rates" {
   expect towards_prague(none) fails :own_job("B", :unknown_country("CZ"))
   trip = towards_prague(1)
-  expect trip.totals() == [566.5, 566.5] and trip.plan.floor_length_cm == 80
+  expect trip.charged() == [566.5, 566.5] and trip.plan.floor_length_cm == 80
 }
 
 test "a last section that the route doesn't have is refused" {
@@ -116,7 +122,7 @@ test "a last section that the route doesn't have is refused" {
 test "a fare after every load's last section needs no exchange rate" {
   ferry = Ferry { name: "Ystad", fare: Money { amount: 500, currency: :eur } }
   trip = trip_of([load("A", 1, 1)], [road(500), :ferry(ferry)])
-  expect quote_trip(trip, Rates { ..rates_of_demo(), pln_per_eur: none }).total == 566.5
+  expect quote_trip(trip, Rates { ..rates_of_demo(), pln_per_eur: none }).totals == [pln(566.5)]
 }
 
 test "every load needs a customer of its own" {
@@ -144,6 +150,65 @@ test "a sum that's too large to hold is refused, though each own job is quoted" 
   far = trip_of([load("A", 1), load("B", 1)], [road(500_000_000_000_000)])
 
   expect quote_trip(far, rates) fails :number_too_large
+
+  // Each currency's total has to fit, and they're never added together.
+  rates.pln_per_eur = 1
+  mixed = Trip { ..far, loads: [load("A", 1), load("B", 1).paying(:eur)] }
+  expect quote_trip(mixed, rates).totals
+    == [pln(51_500_000_000_000_000), eur(51_500_000_000_000_000)]
+}
+
+// A has one pallet for the first section, and B has two for both.
+fn two_customers(currency: Currency, of_a: Currency?, of_b: Currency?) -> Trip {
+  loads = [load("A", 1, 1).paying(of_a), load("B", 2).paying(of_b)]
+  Trip { currency, loads, route: [road(300, 120), road(200)] }
+}
+
+// The charges that aren't zero, and then the total.
+fn Bill.lines(self) -> List<Amount> {
+  charges = @legs.flat_map(each => [each.leg.freight(), each.leg.shared_cost()])
+  charges.filter(amount => amount != 0) + [@fuel_adjustment, @total]
+}
+
+test "a trip whose loads are all in euros is quoted as a trip in euros" {
+  trip = quoted(two_customers(:pln, :eur, :eur))
+  expect trip.bills[1].lines() == [76.74, 1.63, 51.16, 3.84, 133.37]
+  expect trip.charged() == [80.67, 133.37] and trip.totals == [eur(214.04)]
+  expect trip == quoted(two_customers(:eur, none, none))
+}
+
+test "each customer is charged in their own currency, and each currency has a total" {
+  trip = quoted(
+    trip_of(
+      [load("A", 2, 1), load("B", 4).paying(:eur), load("C", 1, 2).paying(:eur)],
+      [road(300, 120), :ferry(Ferry { name: "Ystad", fare: eur(500) }), road(100, country: "SE")],
+    )
+  )
+
+  expect trip.plan.floor_length_cm == 280
+  expect trip.bills.map(bill => bill.currency) == [:pln, :eur, :eur]
+  expect trip.bills[0].lines() == [330, 7, 9.9, 346.9]
+  expect trip.bills[1].lines() == [111.63, 3.26, 58.33, 69.77, 5.44, 248.43]
+  expect trip.bills[2].lines() == [76.74, 1.63, 29.17, 2.3, 109.84]
+  expect trip.totals == [pln(346.9), eur(358.27)]
+}
+
+test "an exchange rate is needed only if some load's own job needs it" {
+  no_rate = Rates { ..rates_of_demo(), pln_per_eur: none }
+  expect quote_trip(two_customers(:pln, :eur, none), no_rate) fails :own_job("A", :no_exchange_rate)
+  expect quote_trip(two_customers(:eur, :pln, none), no_rate) fails :own_job("B", :no_exchange_rate)
+  expect quote_trip(two_customers(:eur, :pln, :pln), no_rate).totals == [pln(920.4)]
+}
+
+test "names that differ only in case or white space each have their own currency" {
+  trip = quoted(trip_of([load("A", 1), load("A ", 1).paying(:eur), load("a", 1)]))
+  expect trip.charged() == [566.5, 131.75, 566.5] and trip.totals == [pln(1133), eur(131.75)]
+}
+
+test "customers in both currencies never pay more of a toll than the whole truck does" {
+  // Quoted twice and cut together, they'd pay 50.00 PLN and 11.63 EUR, which is worth 50.009 PLN.
+  halves = trip_of([load("A", 17), load("B", 17).paying(:eur)], [road(500, 100)])
+  expect quoted(Trip { ..halves, trailer: Trailer { payload_kg: 23_800 } }).shares(0) == [50, 11.62]
 }
 
 type Sketches = List<Sketch> where 1 <= it.size <= 5
@@ -195,5 +260,5 @@ test "any prices give a quote, unless a number is too large to hold" (
     return
   }
 
-  expect shared.total == shared.totals().sum()
+  expect shared.totals == [Money { amount: shared.charged().sum(), currency }]
 }

@@ -3,7 +3,7 @@ part of trips
 
 spec fn is_quote_of(own: OwnQuote, load: Load, trip: Trip, rates: Rates) -> Bool {
   own.customer == load.customer
-    and own.quote.currency == trip.currency
+    and own.quote.currency == trip.currency_of(load)
     and own.quote.legs.size == trip.last_section_of(load)
     and own.quote.plan.is_for(load.pallets, trip.trailer)
     and own.quote.weights.actual_kg == load.pallets.sum(pallet => pallet.weight_kg)

@@ -213,20 +213,25 @@ test "customers in both currencies never pay more of a toll than the whole truck
 
 type Sketches = List<Sketch> where 1 <= it.size <= 5
 
-data DrawnLoad { sketches: Sketches, last_section: Step? }
+data DrawnLoad { sketches: Sketches, last_section: Step?, currency: Currency? }
 
 type DrawnLoads = List<DrawnLoad> where 1 <= it.size <= 10
 
-test "the order of the loads changes no price and no floor length" (drawn: DrawnLoads, seed: u64) {
+fn trip_from(drawn: DrawnLoads) -> Trip {
   loads = List.filled_by(drawn.size, at => {
     last_section = drawn[at].last_section.map(step => Int(step).ceil_div(2))
-    Load { customer: "C{at}", pallets: pallets_from(drawn[at].sketches), last_section }
+    pallets = pallets_from(drawn[at].sketches)
+    Load { customer: "C{at}", pallets, last_section, currency: drawn[at].currency }
   })
 
   // The payload is just enough, so that the shares have to be scaled down and rounded.
   payload_kg = loads.sum(each => each.pallets.sum(pallet => Int(pallet.weight_kg)))
   route = [road(100, 200), road(100, 0.07), road(100)]
-  var trip = Trip { ..trip_of(loads, route), trailer: Trailer { length_cm: 10_000, payload_kg } }
+  Trip { ..trip_of(loads, route), trailer: Trailer { length_cm: 10_000, payload_kg } }
+}
+
+test "the order of the loads changes no price and no floor length" (drawn: DrawnLoads, seed: u64) {
+  var trip = trip_from(drawn)
   listed = quoted(trip)
 
   var rng = random.new(seed)
@@ -235,6 +240,29 @@ test "the order of the loads changes no price and no floor length" (drawn: Drawn
   expect shuffled.plan.floor_length_cm == listed.plan.floor_length_cm
   expect shuffled.bills.sorted_by(bill => bill.customer[..]) == listed.bills
   expect shuffled.bills.map(bill => bill.customer) == trip.loads.map(each => each.customer)
+  expect shuffled.totals == listed.totals
+}
+
+test "the others' currencies change only how a customer's shares are rounded" (drawn: DrawnLoads) {
+  trip = trip_from(drawn)
+  mixed = quoted(trip)
+  for currency in Currency.all {
+    alike = quoted(Trip { ..trip, currency, loads: trip.loads.map(each => each.paying(none)) })
+    expect mixed.plan == alike.plan
+    for at, bill in mixed.bills {
+      other = alike.bills[at]
+      expect bill.weights == other.weights
+      expect bill.legs.map(each => each.share) == other.legs.map(each => each.share)
+      if bill.currency != currency { continue }
+
+      expect bill.fuel_adjustment == other.fuel_adjustment
+      for section, each in bill.legs {
+        leg = other.legs[section].leg
+        expect each.leg.freight() == leg.freight()
+        expect (each.leg.shared_cost() - leg.shared_cost()).units.abs() <= 1
+      }
+    }
+  }
 }
 
 test "any prices give a quote, unless a number is too large to hold" (
@@ -245,12 +273,13 @@ test "any prices give a quote, unless a number is too large to hold" (
   diesel: Diesel,
   pln_per_eur: ExchangeRate,
   spare_kg: Size,
+  currency_of_b: Currency?,
 ) {
   var rates = Rates { ..rates_of_demo(), diesel, pln_per_eur }
   rates.countries[toll_road.country] = [Band { up_to_kg: Int.max_value(), per_km }]
   trip = Trip {
     currency,
-    loads: [load("A", 1), load("B", 3, 1), load("C", 1)],
+    loads: [load("A", 1), load("B", 3, 1).paying(currency_of_b), load("C", 1)],
     route: [:road(toll_road), :ferry(ferry)],
     trailer: Trailer { payload_kg: 1000 + spare_kg },
   }
@@ -260,5 +289,10 @@ test "any prices give a quote, unless a number is too large to hold" (
     return
   }
 
-  expect shared.totals == [Money { amount: shared.charged().sum(), currency }]
+  charged = shared.charged()
+  expect shared.totals == match (currency, currency_of_b) {
+    (:pln, some(:eur)) => [pln(charged[0] + charged[2]), eur(charged[1])]
+    (:eur, some(:pln)) => [pln(charged[1]), eur(charged[0] + charged[2])]
+    else => [Money { amount: charged.sum(), currency }]
+  }
 }

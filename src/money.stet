@@ -146,8 +146,10 @@ pub spec fn Money.is_passed_by(
     (none, none) => false
     (some(paid), none) => paid > Exchange { target: :pln, pln_per_eur }.whole_due(self)
     (none, some(paid)) => paid > Exchange { target: :eur, pln_per_eur }.whole_due(self)
-    (some(in_pln), some(in_eur)) =>
-      pln_per_eur is some(rate) and exact_worth(in_pln, in_eur, rate) > @exact_worth(rate)
+    (some(in_pln), some(in_eur)) => {
+      rate = pln_per_eur else return true  // Nothing shows that they're within it.
+      exact_worth(in_pln, in_eur, rate) > @exact_worth(rate)
+    }
   }
 }
 
@@ -249,4 +251,32 @@ proof fn whole_parts_add(one: Int, other: Int, denominator: Int) {
   require one >= 0, other >= 0, denominator >= 1
   claim whole_part(one, denominator) + whole_part(other, denominator)
     <= whole_part(one + other, denominator)
+}
+
+// Payments that are worth no more than a sum are no more than it comes to in either currency.
+pub proof fn covers_its_worth(sum: Money, grosze: Int, cents: Int, rate: ExchangeRate) {
+  require grosze >= 0, cents >= 0, exact_worth(grosze, cents, rate) <= sum.exact_worth(rate)
+  claim sum.covers(grosze, cents, rate)
+}
+
+// A sum covers a part of it in each currency, if they're both rounded down.
+pub proof fn covers_parts_rounded_down(
+  sum: Money,
+  grosze: Int,
+  cents: Int,
+  in_pln: Int,
+  in_eur: Int,
+  whole: Int,
+  pln_per_eur: ExchangeRate?,
+) {
+  require in_pln >= 0, in_eur >= 0, in_pln + in_eur <= whole, whole >= 1
+  require 0 <= grosze <= Exchange { target: :pln, pln_per_eur }.part_due(sum, in_pln, whole, :down)
+  require 0 <= cents <= Exchange { target: :eur, pln_per_eur }.part_due(sum, in_eur, whole, :down)
+  claim sum.covers(grosze, cents, pln_per_eur)
+
+  if pln_per_eur is some(rate) {
+    prove grosze * 10_000 * whole <= sum.exact_worth(rate) * in_pln
+    prove cents * rate.units * whole <= sum.exact_worth(rate) * in_eur
+    covers_its_worth(sum, grosze, cents, rate)
+  }
 }

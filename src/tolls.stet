@@ -4,7 +4,8 @@ must only panic explicitly
 
 import ./cargo { Kilograms }
 import ./money {
-  Amount, Currency, Exchange, ExchangeRate, Money, Paid, Rounding, is_overpaid, parts_round_down,
+  Amount, Currency, Exchange, ExchangeRate, Money, Paid, Rounding, covers_its_worth,
+  covers_parts_rounded_down, is_overpaid, parts_round_down,
 }
 
 // What a load counts as on a section: its chargeable weight, up to the payload, or 0 once it's off.
@@ -114,9 +115,24 @@ pub proof fn shares_stay_within_whole(
     sharing.pln_per_eur,
   )
 
+  (grosze, cents) = (sharing.due_in(:pln, cost, payers), sharing.due_in(:eur, cost, payers))
+  prove grosze >= 0 and cents >= 0
   if sharing.rounding is :down {
+    (in_pln, in_eur) = (count_in(:pln, payers), count_in(:eur, payers))
+    prove in_pln + in_eur == payers.sum(payer => payer.kg)
     shares_round_down(sharing, :pln, cost, payers)
     shares_round_down(sharing, :eur, cost, payers)
+    covers_parts_rounded_down(
+      cost, grosze, cents, in_pln, in_eur, sharing.of_kg, sharing.pln_per_eur,
+    )
+  } else {
+    prove if sharing.due_aboard(:pln, cost, payers) is none { grosze == 0 }
+    prove if sharing.due_aboard(:eur, cost, payers) is none { cents == 0 }
+    if sharing.pln_per_eur is some(rate)
+        and sharing.due_aboard(:pln, cost, payers) is not none
+        and sharing.due_aboard(:eur, cost, payers) is not none {
+      covers_its_worth(cost, grosze, cents, rate)
+    }
   }
 }
 

@@ -340,5 +340,7 @@ pub fn quote_trip(trip: Trip, rates: Rates) -> TripQuote {
   }
 
   bills = bills_for(loads, trip.route, trip.trailer.payload_kg, rates.pln_per_eur)
+  proof billed_no_more_than_quoted(:pln, bills, loads)
+  proof billed_no_more_than_quoted(:eur, bills, loads)
   TripQuote { trailer: trip.trailer, plan, totals: totals_of(bills), bills }
 }

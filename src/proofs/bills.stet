@@ -60,5 +60,33 @@ proof fn section_is_shared(
     bill.paid_on(at) == sharing.due_of(route[at].cost(), payers[load].kg, bill.currency)
   }
 
-  if route[at].cost() is some(cost) { shares_stay_within_whole(sharing, cost, payers, payload_kg) }
+  if route[at].cost() is some(cost) {
+    currency_is_shared(:pln, bills, payers, sharing, at, cost, payload_kg)
+    currency_is_shared(:eur, bills, payers, sharing, at, cost, payload_kg)
+    shares_stay_within_whole(sharing, cost, payers, payload_kg)
+  }
+}
+
+// One currency's sums are the same by the bills as by the section's payers.
+proof fn currency_is_shared(
+  currency: Currency,
+  bills: [Bill],
+  payers: [Payer],
+  sharing: Sharing,
+  at: Size,
+  cost: Money,
+  payload_kg: Kilograms,
+) {
+  require bills.size == payers.size
+  require every load, bill in bills {
+    bill.count_on(at, payload_kg) == payers[load].kg
+      and bill.currency == payers[load].currency
+      and bill.paid_on(at) == sharing.due(cost, payers[load].kg, bill.currency)
+  }
+
+  spec exchange = Exchange { target: currency, pln_per_eur: sharing.pln_per_eur }
+  spec usual = Sharing { ..sharing, rounding: :to_nearest }
+  claim paid_in(currency, bills, at) == sharing.due_in(currency, cost, payers)
+  claim rounded_shares(bills, at, cost, payload_kg, sharing.of_kg, exchange)
+    == usual.due_aboard(currency, cost, payers)
 }

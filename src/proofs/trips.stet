@@ -29,3 +29,12 @@ proof fn only_their_own_counts(loads: [OwnPlan], at: Int, pallet: Pallet) {
   claim times_planned(loads, loads[at].customer, pallet)
     == times_placed(loads[at].plan.rows, pallet)
 }
+
+proof fn billed_no_more_than_quoted(currency: Currency, bills: [Bill], loads: [OwnQuote]) {
+  require bills.size == loads.size
+  require every at, bill in bills {
+    bill.currency == loads[at].quote.currency and bill.total <= loads[at].quote.total
+  }
+
+  claim billed_in(currency, bills) <= quoted_in(currency, loads)
+}

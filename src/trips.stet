@@ -2,7 +2,7 @@
 
 must only panic explicitly
 
-part proofs/trips
+part proofs/currencies, proofs/trips
 
 import json { Json }
 import ./bills { Bill, OwnQuote, bills_for, is_shared_right, is_within_whole }
@@ -260,6 +260,7 @@ fn plan_trip(trip: Trip, loads: [OwnPlan]) -> TripPlan {
   }
 
   claim if succeeds { result.floor_length_cm == shared_length(loads, trip.trailer) }
+  claim if succeeds { result.rows == share_rows(loads, trip.trailer.width_cm) }
 
   trailer = trip.trailer
   weight_kg = total_weight(trip.loads.flat_map(load => load.pallets))
@@ -297,6 +298,10 @@ fn totals_of(bills: [Bill]) -> List<Money> {
 
 pub fn quote_trip(trip: Trip, rates: Rates) -> TripQuote {
   claim if succeeds { result.plan.is_for(trip) }
+  claim if succeeds {
+    trip.own_quotes(rates) returns loads
+      and result.plan.rows == share_rows(plans_of(loads), trip.trailer.width_cm)
+  }
 
   // Each customer keeps their own job's stacks and charges, and never pays more than for that job.
   claim if succeeds {

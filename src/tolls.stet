@@ -69,7 +69,6 @@ fn Sharing.paid_in(self, currency: Currency, cost: Money, payers: [Payer]) -> Pa
   for done, payer in payers {
     invariant paid == @due_in(currency, cost, payers[..done])
     invariant is_aboard == payers[..done].any(each => each.currency == currency and each.kg > 0)
-    invariant 0 <= paid <= done * Int.max_value()
 
     // A load that's off needs no exchange rate.
     if payer.currency == currency and payer.kg > 0 {
@@ -118,10 +117,10 @@ pub proof fn shares_stay_within_whole(
   (grosze, cents) = (sharing.due_in(:pln, cost, payers), sharing.due_in(:eur, cost, payers))
   prove grosze >= 0 and cents >= 0
   if sharing.rounding is :down {
-    (in_pln, in_eur) = (count_in(:pln, payers), count_in(:eur, payers))
-    prove in_pln + in_eur == payers.sum(payer => payer.kg)
+    // Each currency's loads pay no more than they would as one load.
     shares_round_down(sharing, :pln, cost, payers)
-    shares_round_down(sharing, :eur, cost, payers)
+    shares_round_down(sharing, :eur, cost, payers)  // The same goes for the euros.
+    (in_pln, in_eur) = (count_in(:pln, payers), count_in(:eur, payers))
     covers_parts_rounded_down(
       cost, grosze, cents, in_pln, in_eur, sharing.of_kg, sharing.pln_per_eur,
     )

@@ -83,15 +83,22 @@ prints
 
 [demo/trip.json](demo/trip.json) has a job's `currency`, `route` and optional `trailer`, and `loads` in place of `pallets`. Each load has a `customer` and `pallets`. It goes on at the start, and comes off after its `last_section`, counted from 1, or at the end if that's left out. Standard input and the exit codes are as for a job.
 
-A load's *own job* is its pallets on its sections, with the trip's currency and trailer.
+A load may have its own `currency`, `PLN` or `EUR`, and otherwise has the trip's. With `"currency": "EUR"` on Nordverk's load, their charges are in euros, and the quote ends with
+
+    Trip total  396.22 PLN
+    Trip total  242.88 EUR
+
+A load's *own job* is its pallets on its sections, in its currency and on the trip's trailer.
 
 - **The plan** keeps each own job's stacks, and loads may share a row. Row 1 is at the front wall, and no stack is in a row nearer the doors than one that comes off before it.
 - **Weights, freight and the fuel adjustment** are those of the own job, even in a shared row.
-- **A toll or a fare** is shared among the loads aboard. Each counts its chargeable weight, up to the payload, and pays that over the payload, or over the sum of the counts if that's greater. If the rounded shares would add up to more than the whole, they're all rounded down.
+- **A toll or a fare** is shared among the loads aboard. Each counts its chargeable weight, up to the payload, and pays that over the payload, or over the sum of the counts if that's greater. If the rounded shares would add up to more than the whole, they're all rounded down. If those aboard pay in both currencies, that goes by the shares' exact worth, so another customer's currency can move a share by a grosz or a cent.
+- **Each charge** is converted straight into the customer's currency. An exchange rate is needed only if some own job needs it.
+- **A trip total** is given for each currency that some load is in, złoty first. It's the sum of those customers' totals, with nothing converted.
 
 ## The library
 
-Add it with `stet add DIR haulier/partload`, where DIR is this folder, and `import haulier/partload`. `partload.quote(job, rates)` returns a `Quote`, and `partload.arrange(pallets, trailer)` just the `Plan`. Both fail with a `Refusal`. `partload.quote_trip(trip, rates)` returns a `TripQuote`, with a `Bill` for each customer, or fails with a `TripRefusal`. [partload.stet](partload.stet) lists the types, and [demo/one_pallet.stet](demo/one_pallet.stet) is a whole program.
+Add it with `stet add DIR haulier/partload`, where DIR is this folder, and `import haulier/partload`. `partload.quote(job, rates)` returns a `Quote`, and `partload.arrange(pallets, trailer)` just the `Plan`. Both fail with a `Refusal`. `partload.quote_trip(trip, rates)` returns a `TripQuote`, with a `Bill` for each customer in its own `currency`, and `totals`, a `Money` for each currency. It fails with a `TripRefusal`. [partload.stet](partload.stet) lists the types, and [demo/one_pallet.stet](demo/one_pallet.stet) is a whole program.
 
 ## How the price is made
 
@@ -150,11 +157,13 @@ For a job's refusals:
 
 For every trip's quote:
 - Each customer's pallets are in the plan exactly once, in the stacks of their own job. The rows add up to no more than the trailer's length, each stack is within its height, and the loads are within its payload.
-- Each customer's weights, freight and fuel adjustment are those of their own job. They have no charge for a section after their last. Their total is the sum of their charges, and is neither negative nor more than their own job's. The trip's total is the sum of theirs.
-- Each toll and fare is shared by the rule above, to the grosz or cent. Together, the customers never pay more of one than the whole truck does.
+- Each customer's charges are in their load's currency, and their weights, freight and fuel adjustment are those of their own job. They have no charge for a section after their last. Their total is the sum of their charges, and is neither negative nor more than their own job's.
+- Each currency that a customer is in has one total, złoty first, which is the sum of those customers' totals.
+- Each toll and fare is shared by the rule above, to the grosz or cent. Together, the customers never pay more of one than the whole truck does. If they pay in both currencies, their shares are worth no more than it at the exact rate.
+- If two trips differ only in their currencies, and both get a quote, they have the same plan and the same weights.
 
 For a trip's refusals:
-- The reason that's given is true, and so is the customer or number that it names. "Too long" is about the rows that this library finds. "Too large" means that the loads' counts, or their own jobs' totals, add up to more than 64 bits hold.
+- The reason that's given is true, and so is the customer or number that it names. "Too long" is about the rows that this library finds. "Too large" means that the loads' counts, or their own jobs' totals in one currency, add up to more than 64 bits hold.
 - A trip gets no quote while any other reason is true of it.
 
 Greedy stacking, weighing and pricing a job never overflow or panic.
@@ -181,4 +190,4 @@ These are only tested:
 - The order of a trip's loads changes no price and no floor length.
 - Trips are answered without a panic, for pallets of any size and at any prices, and the slowest of 60 pallets within two seconds.
 - Reading the files, the exit codes, and the words of each refusal.
-- The printed quote. Three are compared whole, in złoty and euros. Generated ones are read back, to see that each pallet is there once, the rows fit and the charges add up. Two trips' quotes are compared whole.
+- The printed quote. Three are compared whole, in złoty and euros. Generated ones are read back, to see that each pallet is there once, the rows fit and the charges add up. Three trips' quotes are compared whole, one of them in both currencies.

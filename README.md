@@ -131,52 +131,56 @@ A trip of up to 60 pallets, with sides of 60 cm or more, takes up to 0.8 s on an
 
 ## What's proved
 
-The claims are on `quote`, `arrange` and `quote_trip` in [partload.stet](partload.stet), and on the code that the command calls.
+The claims are on `quote`, `arrange` and `quote_trip` in [partload.stet](partload.stet). The command plans and prices with the same code, but reading its files and printing the quote are only tested.
 
 For every plan of one load, alone or in a quote:
 - Every pallet is in it exactly once. None has an id that's blank, or that has a comma followed by a space.
 - Nothing stands on an unstackable pallet, and a floor-only pallet is on the floor. No pallet overhangs the one below, or bears more than its limit.
 - No pallet is above a lighter one, directly or higher up, if the two could change places within those rules.
-- The last step of planning, which puts the weight low, changes only the order within stacks. It leaves alone which pallets share a stack, the rows, and the floor length that's priced.
+- Putting the weight low changes only the order within each stack, so it never changes the price.
 - The rows add up to no more than the trailer's length, each stack is within its height, and the load is within its payload.
 
 For every ordinary load, on any trailer:
-- No stacking and rows that keep those rules take less floor than its plan. If it's refused as too long, none exceed the trailer by less than the stated excess.
-- If a load and one with stricter marks or one more pallet both get a plan, the second isn't shorter.
+- No stacking and rows that keep those rules take less floor than its plan. If it's refused as too long, the excess is counted from that least length.
+- Its plan never gets shorter when a pallet is added, is marked unstackable or floor-only, or has its load limit lowered.
 
 For every quote:
 - Its plan is the one that `arrange` gives.
 - The chargeable weight is the greatest of the three weights, each worked out from the job's pallets or the plan's rows.
-- Each section is charged once, and the charges follow the three rules above, to the grosz or cent.
+- Each section is charged once, and the charges follow [How the price is made](#how-the-price-is-made), to the grosz or cent.
 - A price in the other currency is converted at the given rate. Without a rate, it gets no quote.
-- No share of a toll or a fare is more than the whole. The total is the sum of the charges, and is never negative.
+- No share of a toll or a fare is more than the whole, converted and rounded in the same way. The total is the sum of the charges, and is never negative.
 
 For a job's refusals:
 - A job is refused just when one of the reasons in [src/refusals.stet](src/refusals.stet) is true of it. The reason that's given is true, and so is the pallet, country or number that it names.
-- "Too long" is about the rows that this library finds. Unless the load is ordinary, it doesn't mean that no other rows would fit. A trailer that's longer by the stated excess takes the load, and no shorter one does.
+- A load that's refused as too long gets a plan on a trailer that's longer by the stated excess, and is refused on any shorter one.
 
 For every trip's quote:
 - Each customer's pallets are in the plan exactly once, in the stacks of their own job. The rows add up to no more than the trailer's length, each stack is within its height, and the loads are within its payload.
 - Each customer's charges are in their load's currency, and their weights, freight and fuel adjustment are those of their own job. They have no charge for a section after their last. Their total is the sum of their charges, and is neither negative nor more than their own job's.
 - Each currency that a customer is in has one total, złoty first, which is the sum of those customers' totals.
-- Each toll and fare is shared by the rule above, to the grosz or cent. Together, the customers never pay more of one than the whole truck does. If they pay in both currencies, their shares are worth no more than it at the exact rate.
+- Each toll and fare is shared by [the rule for trips](#a-trip-for-several-customers), to the grosz or cent. Together, the customers never pay more of one than the whole truck would in their currency. If they pay in both currencies, their shares are worth no more than the whole at the exact rate.
 - If two trips differ only in their currencies, and both get a quote, they have the same plan and the same weights.
 
 For a trip's refusals:
-- The reason that's given is true, and so is the customer or number that it names. "Too long" is about the rows that this library finds. "Too large" means that the loads' counts, or their own jobs' totals in one currency, add up to more than 64 bits hold.
-- A trip gets no quote while any other reason is true of it.
+- The reason that's given is true, and so is the customer or number that it names.
+- A trip is always refused if one of the reasons is true of it, apart from "too large to work out". That refusal comes only if an own job gets it, or if the trip's chargeable weights, or its own jobs' totals in one currency, add up to more than 64 bits hold.
 
 Greedy stacking, weighing and pricing a job never overflow or panic.
 
 ### Where the proofs stop
 
-They cover calls that return. For a trip they don't say that the rows are the shortest. For a load that isn't ordinary they don't say that the plan is a short one, so one that stacked nothing, or had needless rows, would satisfy them. The searches for rows and for an ordinary load's stacks aren't proved to finish, or not to panic, and nor is the sharing of tolls. These are checked on every call:
-- Each row's stacks fit within its length and the trailer's width. The check is proved against the pallets' own sizes.
+Only an ordinary load's plan is proved to be the shortest. Any other load's plan could stack nothing, or have needless rows, and a trip's rows could be longer than they need be. For those, "too long" means only that the rows that this library found are too long, and **the goods may still fit**.
+
+The proofs cover calls that give an answer. They don't rule out a hang or a panic in the searches for rows and for an ordinary load's stacks, or in the sharing of tolls.
+
+These are checked on every call, and the program panics if one doesn't hold:
+- Each row's stacks fit within its length and the trailer's width.
 - An ordinary load's rows are exactly as long as the length that the search worked out. What's proved is that no plan is shorter than that.
-- On a trip, no stack is in a row nearer the doors than one that comes off before it. The check is proved against that rule.
+- On a trip, no stack is in a row nearer the doors than one that comes off before it.
 - A trip is no longer than its own jobs' rows end to end.
 
-So a bug in a search could cause a panic or a hang, or needlessly long rows for a trip or for a load that isn't ordinary, but not a plan that doesn't fit or can't be unloaded.
+So a bug in a search can't give a plan that doesn't fit or can't be unloaded. It could overcharge a load that isn't ordinary, or refuse such a load or a trip that would fit.
 
 These are only tested:
 - The searches finish without a panic, on pallets of any size, and on loads of up to 2,000.

@@ -38,3 +38,36 @@ README.md or NOTES.md allows each of these, but each could hurt a user. They use
 - Odd JSON: repeated, unknown and null fields, numbers as text or with exponents, a byte order mark, the wrong encoding, deep nesting, and a file that's empty, cut short or given twice over. Ids and names with line breaks, escapes and commas.
 - A link, a pipe and a folder as input, and a full or closed output.
 - Large loads. The slowest single job was 24,000 cartons with a load limit, at 31 s.
+
+## 2027-01-08, a second review, of what the first left out
+
+I found no wrong price, no plan that breaks a rule, and no panic. There's one small bug, which gives an error and no quote. The slow trip above is still there, and took 14 s this time.
+
+### Bug: `null` is wrong input in some optional fields, and NOTES.md says that it counts as left out
+
+**Input:** the demo's job with `"trailer": null`.
+
+    sed 's/"trailer": {.*}/"trailer": null/' demo/job.json | tmp/main demo/rates.json
+
+**Right answer:** the demo's quote of 1290.69 PLN, as when `trailer` is left out. NOTES.md says that `null` "counts as left out, as for any optional field", and README.md calls `trailer` optional.
+
+**What it did:** exit 2, with `partload: in the job: "trailer": is null`. It's the same for a trip's `trailer`, a trailer's `length_cm` and a pallet's `floor_only`. `null` does count as left out in `max_load_kg`, `toll`, `pln_per_eur`, `last_section` and a load's `currency`.
+
+### For the owner to decide
+
+README.md or NOTES.md allows each of these. They use the demo's rates and the default trailer. In 1 and 2, the pallets are unstackable, 100 cm high and 200 kg.
+
+1. **Should a load be refused, or charged for more floor, when the program's own trip plan for it is shorter?** Of 1,978 drawn loads in five to eight common pallet sizes whose rows fit as a trip's, 260 were longer as a job, by up to 40 cm, and 24 of those were too long.
+   - Take seven each of 120 × 120, 120 × 100 and 114 × 114 cm, six of 60 × 40 and five of 80 × 60. As a job, or as one customer's trip, they're refused as 2 cm too long. With the 120 × 120s under a second customer's name, they fit in 13.42 m.
+   - Take five each of 120 × 120 and 120 × 100 cm, six of 110 × 110, seven of 80 × 60 and eight of 60 × 40, as one customer's trip. The printout says that the whole trip takes 11.10 m, and charges that customer for 11.50 m. On the demo's route, that's 69.31 PLN more.
+2. **Should a trip be refused when it fits with one more stop?** Eight customers have one size each: four of 240 × 80 cm, four of 110 × 110, eight of 120 × 80, seven of 80 × 60, one of 60 × 40, two of 120 × 100, three of 114 × 114 and one of 120 × 120. If all come off at the end, it's refused as 8 cm too long. If the first comes off earlier, it fits in 13.54 m, in rows that would do for both trips.
+3. **Should "unstackable" also keep a pallet off the top of another?** An unstackable machine of 900 kg is put on a stackable euro pallet of 20 kg, unless it's marked `floor_only` too. A customer who says "don't stack" may mean both.
+4. **Should an id be refused if it's printed as two?** NOTES.md allows the direction mark U+200E, but the printout drops it. So one pallet with the id `"a,\u200e b"` is printed as `a, b`, byte for byte like a stack of two.
+
+### What I tried
+
+- 3,000 drawn loads of 13 to 80 pallets, with marks, load limits, long items and many ties. I read each plan back and checked the stacking rules, rules 11 to 13, and that no row is longer than it needs to be. Each load also went as a trip of one customer, and of two to six in two orders (rule 24).
+- The library from another project, added as README.md says. Its three calls gave the demo's answers, and its claims are proved there too. A caller couldn't write or change a stack's pallets, give a size of 0, or put bands out of order.
+- The rates file: a repeated country, an empty or null table, equal bands, a weight on a band's edge, rates in euros, decimal commas, thousands points, and diesel just under its base price or nearly free.
+- The command line: files swapped, missing or too many, and `--trip` forgotten, misplaced or given with a job. A toll on a ferry and a fare on a road are both wrong input.
+- Speed: 500 customers, a route of 2,000 tolls for 60 customers, 16,000 upright tubes, and trips of 60 pallets built to be slow each took under a second. Tall stacks are slow if they have a load limit: 8,000 stackable sheets of 120 × 80 × 1 cm and 2 kg took 0.14 s with none, 13 s with one of 1000 kg that's never reached, and 23 s with one of 500 kg.

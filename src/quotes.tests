@@ -194,3 +194,18 @@ test "forty pallets of two kinds are only refused if their least floor is too lo
   expect quote_for_500_km(pallets, Trailer { length_cm: 1000 }).charged() == (1000, 17_500, 2266)
   expect quote_for_500_km(pallets, Trailer { length_cm: 999 }) fails :too_long(1)
 }
+
+test "a kilogram more on two pallets doesn't cost a load its least floor" {
+  var pallets = copies(13, low) + copies(13, tall)
+  pallets[0].weight_kg = 201
+  pallets[13].weight_kg = 201
+  expect quote_for_500_km(pallets).charged() == (680, 11_900, 1648)
+}
+
+test "forty pallets of two sizes get their least floor, though no two weigh the same" {
+  var pallets = copies(20, low) + copies(20, tall)
+  for at in 0..40 { pallets[at].weight_kg = 181 + at }
+  expect quote_for_500_km(pallets).charged() == (1000, 17_500, 2266)
+  expect quote_for_500_km(pallets, Trailer { length_cm: 1000 }).charged() == (1000, 17_500, 2266)
+  expect quote_for_500_km(pallets, Trailer { length_cm: 990 }) fails :too_long(10)
+}

@@ -83,6 +83,10 @@ pub spec fn Pallet.is_no_stricter_than(self, other: Pallet) -> Bool {
     and (other.floor_only or not @floor_only)
 }
 
+pub spec fn has_no_load_limit(pallets: [Pallet]) -> Bool {
+  every pallet in pallets { pallet.max_load_kg is none }
+}
+
 pub fn Pallet.footprint(self) -> Footprint {
   claim @has_sides(result.long_cm, result.short_cm)
 

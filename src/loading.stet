@@ -4,7 +4,7 @@ must only panic explicitly
 
 part proofs/fairness
 
-import ./cargo { Centimetres, Pallet, Trailer, total_weight }
+import ./cargo { Centimetres, Pallet, Trailer, has_no_load_limit, total_weight }
 import ./refusals { Refusal }
 import ./rows { Row, can_carry, form_rows, needs_at_least, times_placed }
 import ./stack_search { can_search, is_ordinary, tightest_stacking }
@@ -227,4 +227,16 @@ pub proof fn excess_length_is_exact(pallets: [Pallet], trailer: Trailer, length_
     (arrange(pallets, Trailer { ..trailer, length_cm }) succeeds)
       == (length_cm >= trailer.length_cm + excess_cm)
   }
+}
+
+spec fn differ_only_in_weights(one: [Pallet], other: [Pallet]) -> Bool {
+  one.size == other.size and every at, pallet in one {
+    other[at] == Pallet { ..pallet, weight_kg: other[at].weight_kg }
+  }
+}
+
+// If no pallet has a load limit, the weights never change the floor that an ordinary load takes.
+pub proof fn weights_change_no_floor(one: [Pallet], other: [Pallet], trailer: Trailer) {
+  require is_ordinary(one), has_no_load_limit(one), differ_only_in_weights(one, other)
+  claim floor_needed(one, trailer) == floor_needed(other, trailer)
 }

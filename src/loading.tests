@@ -235,6 +235,20 @@ test "one more pallet never shortens an ordinary load" (load: OrdinaryLoad, choi
   expect floor_of(pallets) >= floor_of(pallets[..at] + pallets[at + 1..])
 }
 
+// The same pallets with no load limits, and each with a weight of its own.
+fn weighed(pallets: [Pallet], seed: u64) -> List<Pallet> {
+  var rng = random.new(seed)
+  pallets.map(pallet => Pallet { ..pallet, weight_kg: 1 + rng.below(900), max_load_kg: none })
+}
+
+test "with no load limit, weights never change an ordinary load's floor" {
+  seed = u64(each(0..20))
+  pallets = weighed(standard_load(seed, each([4, 4, 4], [4, 4, 5], [5, 27, 8], [13, 13, 14])), seed)
+  alike = pallets.map(pallet => Pallet { ..pallet, weight_kg: 200 })
+  expect floor_of(pallets) == floor_of(alike)
+  expect arrange(pallets.reversed(), endless) == arrange(pallets, endless)
+}
+
 test "an ordinary load has no two stacks that could make one" (load: OrdinaryLoad) {
   plan = arrange(pallets_from(load.sketches()), endless)
   groups = plan.rows.flat_map(row => row.stacks.map(stack => stack.pallets))

@@ -4,7 +4,7 @@
 
 part proofs/stack_search
 
-import ./cargo { Centimetres, Footprint, Pallet }
+import ./cargo { Centimetres, Footprint, Pallet, has_no_load_limit }
 import ./rows { Row, can_carry, needs_at_least, times_placed }
 import ./selections {
   Kind, Split, are_cheapest, are_distinct, cheapest_splits, costs_at_most, count_in, is_selection,
@@ -14,10 +14,18 @@ import ./stacks {
   Stack, in_order, is_permitted_order, join_first_with_room, keeps_stacking_rules, times_stacked,
 }
 
-// They differ only in their ids, or in which side is called the length.
-spec fn are_of_one_kind(one: Pallet, other: Pallet) -> Bool {
+// They differ only in their ids, in which side is called the length, or in their weights if no
+// pallet of the load has a load limit.
+spec fn are_of_one_kind(one: Pallet, other: Pallet, load: [Pallet]) -> Bool {
   one.has_sides(other.length_cm, other.width_cm)
-    and one == Pallet { ..other, id: one.id, length_cm: one.length_cm, width_cm: one.width_cm }
+    and (one.weight_kg == other.weight_kg or has_no_load_limit(load))
+    and one == Pallet {
+      ..other,
+      id: one.id,
+      length_cm: one.length_cm,
+      width_cm: one.width_cm,
+      weight_kg: one.weight_kg,
+    }
 }
 
 // The loads that are promised the least floor: up to 12 pallets, or up to 40 of three kinds.
@@ -27,9 +35,9 @@ pub spec fn is_ordinary(pallets: [Pallet]) -> Bool {
     any second in pallets {
       any third in pallets {
         every pallet in pallets {
-          are_of_one_kind(pallet, first)
-            or are_of_one_kind(pallet, second)
-            or are_of_one_kind(pallet, third)
+          are_of_one_kind(pallet, first, pallets)
+            or are_of_one_kind(pallet, second, pallets)
+            or are_of_one_kind(pallet, third, pallets)
         }
       }
     }

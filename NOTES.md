@@ -18,7 +18,7 @@
 12. No two stacks are left on the floor whose pallets could make one.
 13. I never pay for a row whose stacks would all fit in another row's spare width.
 14. No plan has a pallet whose id is blank or reads as two.
-15. No permitted stacking and rows of an ordinary load take less floor than I'm charged for. A load is ordinary if it has up to 12 pallets, or up to 40 of at most three kinds. Pallets are of one kind if they differ only in their ids, or in which side is called the length.
+15. No permitted stacking and rows of an ordinary load take less floor than I'm charged for. A load is ordinary if it has up to 12 pallets, or up to 40 of at most three kinds. Pallets are of one kind if they differ only in their ids, or in which side is called the length. If no pallet of the load has a `max_load_kg`, they may differ in weight too.
 16. An ordinary load is refused as too long only if that least length exceeds the trailer, and the excess is counted from it.
 17. Neither a stricter mark nor one more pallet ever shortens my load, if it's ordinary both before and after.
 18. An ordinary load is answered within two seconds, however small its pallets are.
@@ -34,9 +34,11 @@ On a trip, a load's own job is its pallets on its sections, in the load's curren
 25. A trip of up to 60 pallets, with sides of 60 cm or more, is answered within two seconds, on any trailer.
 26. Each customer's charges are all in their own currency, and add up to their total.
 27. A customer's currency changes nobody's weights, and nothing in the plan.
+28. If no pallet has a load limit, the weights never change the floor that an ordinary load takes.
 
 ## Other rules that a user would notice
 - If several plans for an ordinary load are equally short, any will do that keeps the rules above.
+- Any `max_load_kg` makes weight count in all of that load's kinds, even one that's never reached, or is on an unstackable pallet. Another customer's doesn't.
 - A load that isn't ordinary needn't get the least length. It's stacked greedily, and if it's large and varied, its rows are searched in batches. No change may make such a load longer, or noticeably slower.
 - Any pallet may be turned a quarter turn. No clearance is added, so give the trailer's usable sizes.
 - An unstackable pallet may ride on top of another. Only `floor_only` keeps a pallet on the floor.

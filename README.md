@@ -111,7 +111,7 @@ Add it with `stet add DIR haulier/partload`, where DIR is this folder, and `impo
 An *ordinary* load gets the least floor length of any permitted stacking and rows. That's every load of:
 
 - up to 12 pallets, or
-- up to 40 pallets of at most three kinds. Pallets are of one kind if they differ only in their ids, or in which side is called the length. So two that differ by a kilogram are of two kinds.
+- up to 40 pallets of at most three kinds. Pallets are of one kind if they differ only in their ids, or in which side is called the length. If no pallet of the load has a `max_load_kg`, they may differ in weight too. If any has, two that differ by a kilogram are of two kinds.
 
 Other loads are stacked greedily, so a person may find a tighter plan, and a stricter mark or one more pallet can lower the price. For the stacks that are made, the rows are the shortest possible when there are up to 14 stacks, or up to 40 of four sizes. Loads too varied for that are searched in batches. On 100 loads of 20 different stacks, with sides from 60 to 160 cm, the rows were 1.7% longer than the shortest on average, and 5.1% at worst. That isn't a limit, and some loads are 20% longer. Thirteen unstackable crates of 100 × 160 to 172 cm, and thirteen of 100 × 73 to 85 cm, fit in pairs in 13.00 m, but are refused at 14.84 m.
 
@@ -143,6 +143,7 @@ For every plan of one load, alone or in a quote:
 For every ordinary load, on any trailer:
 - No stacking and rows that keep those rules take less floor than its plan. If it's refused as too long, the excess is counted from that least length.
 - Its plan never gets shorter when a pallet is added, is marked unstackable or floor-only, or has its load limit lowered.
+- If no pallet has a load limit, the weights never change the floor that it takes.
 
 For every quote:
 - Its plan is the one that `arrange` gives.

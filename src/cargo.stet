@@ -67,7 +67,8 @@ pub spec fn Pallet.width_in_row(self, row_cm: Int) -> Int {
   min(@length_cm, @width_cm)
 }
 
-// It's the same pallet, and its marks and load limit permit all that the other's do.
+// It's the same pallet, or a lighter one, and its marks and load limit permit all that the other's
+// do.
 pub spec fn Pallet.is_no_stricter_than(self, other: Pallet) -> Bool {
   if @max_load_kg is some(limit) and not (other.max_load_kg is some(kg) and kg <= limit) {
     return false
@@ -75,10 +76,12 @@ pub spec fn Pallet.is_no_stricter_than(self, other: Pallet) -> Bool {
 
   self == Pallet {
     ..other,
+    weight_kg: @weight_kg,
     stackable: @stackable,
     floor_only: @floor_only,
     max_load_kg: @max_load_kg,
   }
+    and @weight_kg <= other.weight_kg
     and (@stackable or not other.stackable)
     and (other.floor_only or not @floor_only)
 }
@@ -93,7 +96,7 @@ pub fn Pallet.footprint(self) -> Footprint {
   Footprint { long_cm: max(@length_cm, @width_cm), short_cm: min(@length_cm, @width_cm) }
 }
 
-// What's left without its id, and with its long side as its length. That's its kind.
+// What's left without its id, and with its long side as its length.
 pub fn Pallet.unlabelled(self) -> Pallet {
   footprint = @footprint()
   Pallet { ..self, id: "", length_cm: footprint.long_cm, width_cm: footprint.short_cm }

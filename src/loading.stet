@@ -7,7 +7,7 @@ part proofs/fairness
 import ./cargo { Centimetres, Pallet, Trailer, has_no_load_limit, total_weight }
 import ./refusals { Refusal }
 import ./rows { Row, can_carry, form_rows, needs_at_least, times_placed }
-import ./stack_search { can_search, is_ordinary, tightest_stacking }
+import ./stack_search { can_search, is_ordinary, load_to_search, tightest_stacking }
 import ./stacks { stack_up, times_stacked }
 
 // The rows run from the front wall, with no gaps.
@@ -142,7 +142,9 @@ fn greedy_rows(pallets: [Pallet], width_cm: Centimetres, roof_cm: Centimetres) -
 }
 
 fn tightest_rows(pallets: [Pallet], width_cm: Centimetres, roof_cm: Centimetres) -> List<Row> {
-  stacking = tightest_stacking(pallets, width_cm, roof_cm)
+  searched = load_to_search(pallets)
+  stacking = tightest_stacking(searched, width_cm, roof_cm)
+  proof stricter_needs_as_much(stacking.floor_length_cm, searched, pallets, width_cm, roof_cm)
 
   // So few stacks, or stacks of so few sizes, make one batch and get their shortest rows.
   rows = form_rows(stacking.stack_up(pallets, roof_cm), width_cm)
@@ -236,7 +238,20 @@ spec fn differ_only_in_weights(one: [Pallet], other: [Pallet]) -> Bool {
 }
 
 // If no pallet has a load limit, the weights never change the floor that an ordinary load takes.
-pub proof fn weights_change_no_floor(one: [Pallet], other: [Pallet], trailer: Trailer) {
+// These are the rows that `floor_needed` measures, for a plan or a refusal.
+pub proof fn weights_change_no_floor(
+  one: [Pallet],
+  other: [Pallet],
+  width_cm: Centimetres,
+  roof_cm: Centimetres,
+) {
   require is_ordinary(one), has_no_load_limit(one), differ_only_in_weights(one, other)
-  claim floor_needed(one, trailer) == floor_needed(other, trailer)
+  require every pallet in one { pallet.height_cm <= roof_cm and pallet.goes_into(width_cm) }
+  claim if best_rows(one, width_cm, roof_cm) returns first {
+    if best_rows(other, width_cm, roof_cm) returns second {
+      first.sum(row => row.length_cm) == second.sum(row => row.length_cm)
+    }
+  }
+
+  prove load_to_search(one) == load_to_search(other)
 }

@@ -44,6 +44,26 @@ pub spec fn is_ordinary(pallets: [Pallet]) -> Bool {
   }
 }
 
+// Only a load limit goes by weight. If the load has none, the search takes each pallet as a
+// kilogram, so that weight tells no kinds apart.
+fn as_searched(pallet: Pallet, load: [Pallet]) -> Pallet {
+  has_limit = load.any(each => each.max_load_kg is not none)
+  Pallet { ..pallet, weight_kg: if has_limit { pallet.weight_kg } else { 1 } }
+}
+
+pub spec fn stand_for(searched: [Pallet], pallets: [Pallet]) -> Bool {
+  searched.size == pallets.size and every at, pallet in pallets {
+    searched[at]
+      == if has_no_load_limit(pallets) { Pallet { ..pallet, weight_kg: 1 } } else { pallet }
+  }
+}
+
+pub fn load_to_search(pallets: [Pallet]) -> List<Pallet> {
+  claim stand_for(result, pallets)
+
+  pallets.map(pallet => as_searched(pallet, pallets))
+}
+
 // The work grows exponentially with a load's variety. These have at most 4,096 selections.
 pub fn can_search(pallets: [Pallet]) -> Bool {
   claim if is_ordinary(pallets) { result }
@@ -51,8 +71,9 @@ pub fn can_search(pallets: [Pallet]) -> Bool {
   if pallets.size <= 12 { return true }
   if pallets.size > 40 { return false }
 
-  kinds = kinds_of(pallets)
-  proof no_fourth_kind(kinds, pallets)
+  searched = load_to_search(pallets)
+  kinds = kinds_of(searched)
+  proof no_fourth_kind(kinds, searched, pallets)
   kinds.size <= 3
 }
 
@@ -236,7 +257,8 @@ pub fn tightest_stacking(
   Stacking { groups, floor_length_cm: shortest.cost }
 }
 
-// Gives each pallet a place that a group has for its kind. Alike ones go in the order of their ids.
+// Gives each pallet a place that a group has for its kind. Those of a kind go from the heaviest,
+// and then in the order of their ids.
 fn Stacking.share_out(self, pallets: [Pallet]) -> List<List<Pallet>> {
   claim every pallet: Pallet {
     result.sum(share => share.count_of(pallet)) == pallets.count_of(pallet)
@@ -254,7 +276,8 @@ fn Stacking.share_out(self, pallets: [Pallet]) -> List<List<Pallet>> {
       shares.sum(share => share.count_of(other)) == queue[..done].count_of(other)
     }
 
-    at = places[pallet.unlabelled()].pop() else panic("the search leaves a place for every pallet")
+    kind = as_searched(pallet, pallets).unlabelled()
+    at = places[kind].pop() else panic("the search leaves a place for every pallet")
     shares[at].push(pallet)
   }
 

@@ -54,7 +54,7 @@ spec fn row_without(row: Row, pallet: Pallet, width_cm: Int, roof_cm: Int) -> Ro
   Row { ..row, stacks: row.stacks.with_item_at(at, stack.without(level)) }
 }
 
-// Any number of the pallets may have stricter marks.
+// Any number of the pallets may have stricter marks, or be heavier.
 pub proof fn stricter_marks_never_shorten(loose: [Pallet], strict: [Pallet], trailer: Trailer) {
   require is_ordinary(loose), are_loosened(loose, strict)
   claim if arrange(strict, trailer) returns plan {
@@ -67,6 +67,29 @@ pub proof fn stricter_marks_never_shorten(loose: [Pallet], strict: [Pallet], tra
     rows = all_loosened(plan.rows, loose, strict, strict.size, width_cm, roof_cm)
     prove loose[..strict.size] + strict[strict.size..] == loose
     plan_is_no_longer(loose, trailer, rows)
+  }
+}
+
+proof fn stricter_needs_as_much(
+  length_cm: Int,
+  loose: [Pallet],
+  strict: [Pallet],
+  width_cm: Int,
+  roof_cm: Int,
+) {
+  require are_loosened(loose, strict), needs_at_least(length_cm, loose, width_cm, roof_cm)
+  claim needs_at_least(length_cm, strict, width_cm, roof_cm)
+
+  prove every rows: List<Row> {
+    if can_carry(rows, strict, width_cm, roof_cm) { length_cm <= rows.sum(row => row.length_cm) }
+  } by {
+    prove loose[..strict.size] + strict[strict.size..] == loose
+    prove can_carry(
+      all_loosened(rows, loose, strict, strict.size, width_cm, roof_cm),
+      loose,
+      width_cm,
+      roof_cm,
+    )
   }
 }
 

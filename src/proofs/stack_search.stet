@@ -1,17 +1,20 @@
 // Why no permitted stack, row or plan escapes the search.
 part of stack_search
 
-proof fn no_fourth_kind(kinds: [Kind], pallets: [Pallet]) {
-  require pallets.size > 12, are_distinct(kinds)
-  require every kind in kinds { selections.count_of_kind(pallets, kind.pallet) >= 1 }
+proof fn no_fourth_kind(kinds: [Kind], searched: [Pallet], pallets: [Pallet]) {
+  require pallets.size > 12, stand_for(searched, pallets), are_distinct(kinds)
+  require every kind in kinds { selections.count_of_kind(searched, kind.pallet) >= 1 }
   claim if is_ordinary(pallets) { kinds.size <= 3 }
 
   if kinds.size > 3 {
-    a = pallets.first_where(pallet => pallet.unlabelled() == kinds[0].pallet) else never
-    b = pallets.first_where(pallet => pallet.unlabelled() == kinds[1].pallet) else never
-    c = pallets.first_where(pallet => pallet.unlabelled() == kinds[2].pallet) else never
-    d = pallets.first_where(pallet => pallet.unlabelled() == kinds[3].pallet) else never
-    prove pallets.has(a) and pallets.has(b) and pallets.has(c) and pallets.has(d)
+    a = searched.find_where(pallet => pallet.unlabelled() == kinds[0].pallet) else never
+    b = searched.find_where(pallet => pallet.unlabelled() == kinds[1].pallet) else never
+    c = searched.find_where(pallet => pallet.unlabelled() == kinds[2].pallet) else never
+    d = searched.find_where(pallet => pallet.unlabelled() == kinds[3].pallet) else never
+    prove pallets.has(pallets[a])
+      and pallets.has(pallets[b])
+      and pallets.has(pallets[c])
+      and pallets.has(pallets[d])
   }
 }
 

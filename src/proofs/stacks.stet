@@ -60,12 +60,12 @@ pub spec fn Stack.without(self, level: Int) -> Stack {
   Stack { pallets: @pallets.without(level) }
 }
 
-// So does easing a pallet's marks.
+// So does easing a pallet's marks, or making it lighter.
 pub spec fn Stack.loosened(self, level: Int, pallet: Pallet) -> Stack {
   require 0 <= level < @pallets.size, pallet.is_no_stricter_than(@pallets[level])
   claim result.pallets == @pallets.with_item_at(level, pallet)
 
   pallets = @pallets.with_item_at(level, pallet)
-  prove every from in 0..=pallets.size { weight_from(pallets, from) == weight_from(@pallets, from) }
+  prove every from in 0..=pallets.size { weight_from(pallets, from) <= weight_from(@pallets, from) }
   Stack { pallets }
 }

@@ -11,19 +11,6 @@ fn width_taken(lots: [Lot], length_cm: Centimetres) -> i128 {
   lots.sum(lot => i128(lot.count) * lot.footprint.across(length_cm))
 }
 
-fn fits_in_row(lots: [Lot], length_cm: Centimetres, width_cm: Centimetres) -> Bool {
-  lots.all(lot => lot.footprint.short_cm <= length_cm) and width_taken(lots, length_cm) <= width_cm
-}
-
-// Returns none if the lots can't stand side by side, however they're turned.
-fn shortest_row(lots: [Lot], width_cm: Centimetres) -> Centimetres? {
-  if lots.sum(lot => i128(lot.count) * lot.footprint.short_cm) > width_cm { return none }
-
-  present = lots.filter(lot => lot.count > 0)
-  sides = present.map(lot => lot.footprint.short_cm) + present.map(lot => lot.footprint.long_cm)
-  sides.filter(side => fits_in_row(present, side, width_cm)).min()
-}
-
 // A selection takes some stacks from each lot. Its number has a digit for each lot, which is the
 // count that it takes. So taking one selection out of another subtracts their numbers.
 pub fn selection(lots: [Lot], number: Int) -> List<Lot> {
@@ -42,86 +29,104 @@ pub fn selection_count(lots: [Lot]) -> Int {
   product
 }
 
-// Changes a selection to the one with the next number. That's much faster than dividing.
-pub fn count_up(edit selected: List<Lot>, lots: [Lot]) {
-  for at, lot in lots {
-    if selected[at].count < lot.count {
-      selected[at].count += 1
-      return
-    }
-
-    selected[at].count = 0
-  }
-}
-
-// The shortest row of each selection, by its number.
-pub fn row_lengths(lots: [Lot], width_cm: Centimetres) -> List<Centimetres?> {
-  var lengths = List<Centimetres?>(), selected = selection(lots, 0)
-  for _ in 0..selection_count(lots) {
-    lengths.push(shortest_row(selected, width_cm))
-    count_up(edit selected, lots)
+// The numbers of the selections that can be taken out of one, in rising order.
+fn parts_of(lots: [Lot], whole: [Lot]) -> List<Int> {
+  var parts = List.filled(selection_count(whole), 0), found = 1, one_stack = 1
+  for digit, lot in whole {
+    for at in 0..found * lot.count { parts[found + at] = parts[at] + one_stack }
+    found *= lot.count + 1
+    one_stack *= lots[digit].count + 1
   }
 
-  lengths
+  parts
 }
 
-// Lists the selections that fit in one row, and are made of `base` and any part of `spare`, in
-// rising order. One that's too wide is never added to, so the work goes by how many fit.
-pub fn list_rows(
-  edit rows: List<Int>,
-  lots: [Lot],
-  lengths: [Centimetres?],
-  base: Int,
-  spare: [Lot],
-) {
-  rows.clear()
-  rows.push(base)
-  var one_stack = 1
-  for digit, lot in lots {
+// A selection, and the width that it takes in a row.
+pub data Fit { number: Int, taken_cm: Int }
+
+// The selections that fit in a row of this length, in rising order. One that's too wide is never
+// added to, so the work goes by how many fit.
+pub fn fits_in_row(lots: [Lot], length_cm: Centimetres, width_cm: Int) -> List<Fit> {
+  var fits: List<Fit> = [Fit { number: 0, taken_cm: 0 }], one_stack = 1
+  for lot in lots {
+    across_cm = lot.footprint.across(length_cm)
     var first = 0
-    for _ in 0..spare[digit].count {
-      end = rows.size
+    for _ in 0..lot.count {
+      end = fits.size
+      if first == end or lot.footprint.short_cm > length_cm { break }
       for at in first..end {
-        if lengths[rows[at] + one_stack] is not none { rows.push(rows[at] + one_stack) }
+        Fit { number, taken_cm } = fits[at]
+        if across_cm > width_cm - taken_cm { continue }
+        fits.push(Fit { number: number + one_stack, taken_cm: taken_cm + across_cm })
       }
 
-      if rows.size == end { break }
       first = end
     }
 
     one_stack *= lot.count + 1
   }
+
+  fits
 }
 
-// The shortest arrangement of a selection: its length, and the selection in its first row.
-data Best { length_cm: i128, first_row: Int }
+// A row is as long as a side of one of its stacks, or it could be shorter.
+pub fn sides_of(lots: [Lot]) -> Set<Centimetres> {
+  Set.of(lots.flat_map(lot => [lot.footprint.short_cm, lot.footprint.long_cm]))
+}
 
-// Arranges every selection, as one row plus the best arrangement of the smaller one that's left.
+// The shortest row of each selection, by its number, or none if it can't stand side by side.
+pub fn row_lengths(lots: [Lot], width_cm: Centimetres) -> List<Centimetres?> {
+  var lengths = List<Centimetres?>.filled(selection_count(lots), none)
+  for length_cm in reverse sides_of(lots).keys().sorted() {
+    for fit in fits_in_row(lots, length_cm, width_cm) { lengths[fit.number] = length_cm }
+  }
+
+  lengths
+}
+
+// The floor length of a selection that has no arrangement yet. It's more than any rows add up to.
+pub const unarranged: i128 = 1 << 120
+
+// `floors` has the shortest floor length that's known for each selection. This tries a selection as
+// a row after each part of what it leaves. Stacks that the row could take for free aren't left, as
+// moving one into it never makes an arrangement longer.
+pub fn try_last_row(edit floors: [i128], lots: [Lot], lengths: [Centimetres?], row: Int) {
+  row_cm = lengths[row] else return
+  var left = selection(lots, selection_count(lots) - 1 - row), one_stack = 1
+  for digit, lot in lots {
+    if left[digit].count > 0 and lengths[row + one_stack] == row_cm { left[digit].count = 0 }
+    one_stack *= lot.count + 1
+  }
+
+  for rest in parts_of(lots, left) {
+    floors[rest + row] = min(floors[rest + row], floors[rest] + row_cm)
+  }
+}
+
+// The rows that a selection's shortest arrangements can end with, in rising order.
+pub fn last_rows(floors: [i128], lots: [Lot], lengths: [Centimetres?], number: Int) -> List<Int> {
+  parts_of(lots, selection(lots, number)).filter(row => {
+    lengths[row] is some(row_cm) and floors[number - row] + row_cm == floors[number]
+  })
+}
+
+// Arranges every selection, by trying each row in rising order. So the rows before one can't have a
+// later lot than it does.
 fn shortest_patterns(lots: [Lot], width_cm: Centimetres) -> List<Pattern> {
   lengths = row_lengths(lots, width_cm)
-  var best: List<Best> = [Best { length_cm: 0, first_row: 0 }], first_rows = List<Int>()
-  for last_lot in lots {
-    one_stack = best.size
-    var others = selection(lots, 0)
-    for number in one_stack..one_stack * (last_lot.count + 1) {
-      // Some row has to hold a stack of the selection's last lot, so only those rows are tried.
-      list_rows(edit first_rows, lots, lengths, one_stack, others)
-      count_up(edit others, lots)
-
-      var shortest: Best? = none
-      for first_row in first_rows {
-        length_cm = best[number - first_row].length_cm + (lengths[first_row] else continue)
-        if shortest is some(known) and known.length_cm < length_cm { continue }
-        shortest = Best { length_cm, first_row }
-      }
-
-      best.push(shortest else panic("each stack fits in a row of its own"))
+  var floors = List.filled(lengths.size, unarranged)
+  floors[0] = 0
+  for last in 0..lots.size {
+    so_far = lots[..last + 1]
+    for row in selection_count(lots[..last])..selection_count(so_far) {
+      try_last_row(edit floors, so_far, lengths, row)
     }
   }
 
-  var patterns = List<Pattern>(), left = best.size - 1
+  var patterns = List<Pattern>(), left = floors.size - 1
   while left > 0 {
-    row = best[left].first_row
+    row = last_rows(floors, lots, lengths, left).last()
+      else panic("each stack fits in a row of its own")
     length_cm = lengths[row] else panic("each row that was chosen fits")
     patterns.push(Pattern { lots: selection(lots, row), length_cm })
     left -= row

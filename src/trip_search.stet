@@ -3,8 +3,8 @@
 // later one, with all that's between them.
 import ./cargo { Centimetres, Footprint }
 import ./row_search {
-  Lot, Pattern, batch_limit, count_up, list_rows, row_lengths, selection, selection_count,
-  take_batch,
+  Lot, Pattern, batch_limit, fits_in_row, last_rows, row_lengths, selection, selection_count,
+  sides_of, take_batch, try_last_row, unarranged,
 }
 
 // A stage is a selection of one batch, with all of the earlier batches. Its number is the
@@ -32,91 +32,94 @@ fn Batch.between(self, earlier: Int, later: Int) -> List<Lot> {
   if number > 0 { selection(@lots, number) } else { [] }
 }
 
-// The width that each selection takes in a row of this length. A stack that's too long for the row
-// counts as wider than the trailer.
-fn Batch.widths(self, length_cm: Centimetres, width_cm: Centimetres) -> List<i128> {
-  var widths: List<i128> = [0]
-  for lot in @lots {
-    across_cm = if lot.footprint.short_cm <= length_cm {
-      i128(lot.footprint.across(length_cm))
-    } else {
-      i128(width_cm) + 1
-    }
-
-    for one_fewer in 0..widths.size * lot.count { widths.push(widths[one_fewer] + across_cm) }
-  }
-
-  widths
-}
-
-// The shortest arrangement of a stage: its length, and the stage before its last row.
-data Best { length_cm: i128, previous: Int }
-
-fn keep_shorter(edit known: Best?, offered: Best) {
-  if known is some(best) and best.length_cm <= offered.length_cm { return }
-  known = offered
-}
-
-// A row that holds all from some stage to the end of the batches so far, and may take more.
-data OpenRow { taken_cm: i128, best: Best }
+// A row that holds all from the stage `from` to the end of the batches so far, and may take more.
+// `floor_cm` is the length of the shortest arrangement that ends with it.
+data OpenRow { from: Int, taken_cm: Int, floor_cm: i128 }
 
 // The open rows of one length, from the narrowest. Each one's arrangement is shorter than the last
 // one's, since otherwise it would never be chosen.
 data OpenRows { length_cm: Centimetres, rows: List<OpenRow> }
 
-// The shortest arrangement whose last row has taken no more of the width than this.
-fn OpenRows.shortest_within(self, room_cm: i128) -> Best? {
+// The row with the shortest arrangement, of those that have taken no more of the width than this.
+fn OpenRows.shortest_within(self, room_cm: Int) -> OpenRow? {
   count = @rows.partition_point(row => row.taken_cm <= room_cm)
-  @rows[..count].last()?.best
+  @rows[..count].last()
 }
 
 fn OpenRows.offer(edit self, row: OpenRow) {
-  length_cm = row.best.length_cm
-  if @shortest_within(row.taken_cm) is some(known) and known.length_cm <= length_cm { return }
-  @rows.retain(other => other.taken_cm < row.taken_cm or other.best.length_cm < length_cm)
+  if @shortest_within(row.taken_cm) is some(known) and known.floor_cm <= row.floor_cm { return }
+  @rows.retain(other => other.taken_cm < row.taken_cm or other.floor_cm < row.floor_cm)
   @rows.insert(@rows.partition_point(other => other.taken_cm < row.taken_cm), row)
 }
 
 // Moves past a batch. A row that's open takes all of it, and a new one may start at any stage.
-fn OpenRows.pass(edit self, batch: Batch, best: [Best], width_cm: Centimetres) {
-  widths = batch.widths(@length_cm, width_cm)
-  for edit row in @rows { row.taken_cm += widths[widths.size - 1] }
-  @rows.retain(row => row.taken_cm <= width_cm)
-  for rest, taken_cm in widths {
-    if taken_cm > width_cm { continue }
-    previous = batch.end - rest
-    length_cm = best[previous].length_cm + @length_cm
-    @offer(OpenRow { taken_cm, best: Best { length_cm, previous } })
+fn OpenRows.pass(edit self, batch: Batch, floors: [i128], width_cm: Centimetres, may_start: Bool) {
+  if @rows.is_empty() and not may_start { return }
+
+  fits = fits_in_row(batch.lots, @length_cm, width_cm)
+  widest = fits[fits.size - 1]
+  if widest.number < batch.end - batch.start { @rows.clear() }
+  @rows.retain(row => row.taken_cm <= width_cm - widest.taken_cm)
+  for edit row in @rows { row.taken_cm += widest.taken_cm }
+  if not may_start { return }
+
+  for fit in fits {
+    from = batch.end - fit.number
+    @offer(OpenRow { from, taken_cm: fit.taken_cm, floor_cm: floors[from] + @length_cm })
   }
 }
 
+// The shortest floor length of each stage so far. If an open row gives it that length, `open_from`
+// has the stage at which that row starts.
+data Stages { floors: List<i128> = [0], open_from: List<Int?> = [none] }
+
 // Arranges each of a batch's stages. Its last row was either open already, or is all of this batch.
-fn add_stages(edit best: List<Best>, batch: Batch, open: [OpenRows], width_cm: Centimetres) {
+fn Stages.add(edit self, batch: Batch, open: [OpenRows], width_cm: Centimetres) {
   lengths = row_lengths(batch.lots, width_cm)
-  var in_open_row = List<Best?>.filled(lengths.size, none)
+  var floors = List.filled(lengths.size, unarranged)
+  floors[0] = @floors[batch.start]
+
+  var in_open_row = List<OpenRow?>.filled(lengths.size, none)
   for rows in open {
-    for number, taken_cm in batch.widths(rows.length_cm, width_cm) {
-      keep_shorter(
-        edit in_open_row[number],
-        rows.shortest_within(width_cm - taken_cm) else continue,
-      )
+    least_cm = rows.rows.last()?.floor_cm else continue
+    for fit in fits_in_row(batch.lots, rows.length_cm, width_cm) {
+      if floors[fit.number] <= least_cm { continue }
+      row = rows.shortest_within(width_cm - fit.taken_cm) else continue
+      if floors[fit.number] <= row.floor_cm { continue }
+      floors[fit.number] = row.floor_cm
+      in_open_row[fit.number] = row
     }
   }
 
-  var selected = selection(batch.lots, 0), last_rows = List<Int>()
+  for row in 1..lengths.size { try_last_row(edit floors, batch.lots, lengths, row) }
+
+  @floors.extend(floors[1..])
   for number in 1..lengths.size {
-    count_up(edit selected, batch.lots)
-    list_rows(edit last_rows, batch.lots, lengths, 0, selected)
-
-    var shortest = copy in_open_row[number]
-    for last_row in last_rows[1..] {
-      previous = batch.start + number - last_row
-      length_cm = best[previous].length_cm + (lengths[last_row] else continue)
-      keep_shorter(edit shortest, Best { length_cm, previous })
-    }
-
-    best.push(shortest else panic("each stack fits in a row of its own"))
+    row = in_open_row[number]
+    @open_from.push(if row?.floor_cm == floors[number] { row?.from } else { none })
   }
+}
+
+// The stage before the last row of this one's shortest arrangement.
+fn Stages.previous(self, stage: Int, batches: [Batch], width_cm: Centimetres) -> Int {
+  if @open_from[stage] is some(from) { return from }
+
+  batch = batches[batches.partition_point(each => each.end < stage)]
+  lengths = row_lengths(batch.lots, width_cm)
+  rows = last_rows(@floors[batch.start..], batch.lots, lengths, stage - batch.start)
+  stage - (rows.first() else panic("each stack fits in a row of its own"))
+}
+
+// The sides of the stacks that a row could hold, if it starts in the first of these batches.
+fn sides_in_reach(batches: [Batch], width_cm: Centimetres) -> Set<Centimetres> {
+  var sides = sides_of(batches[0].lots), taken_cm: i128 = 0
+  for batch in batches[1..] {
+    sides.add_all(sides_of(batch.lots))
+    taken_cm += batch.lots.sum(lot => i128(lot.count) * lot.footprint.short_cm)
+    if taken_cm >= width_cm { break }
+  }
+
+  sides
 }
 
 // Returns rows that have one place for each footprint, with none in a row before one of an earlier
@@ -137,18 +140,21 @@ pub fn find_trip_patterns(
   }
 
   var open = sides.map(length_cm => OpenRows { length_cm, rows: [] })
-  var best: List<Best> = [Best { length_cm: 0, previous: 0 }]
+  var stages = Stages {}
   batches = batches_of(stops, max_selections)
-  for batch in batches {
-    add_stages(edit best, batch, open, width_cm)
-    for edit rows in open { rows.pass(batch, best, width_cm) }
+  for at, batch in batches {
+    stages.add(batch, open, width_cm)
+    in_reach = sides_in_reach(batches[at..], width_cm)
+    for edit rows in open {
+      rows.pass(batch, stages.floors, width_cm, in_reach.has(rows.length_cm))
+    }
   }
 
-  var patterns = List<Pattern>(), stage = best.size - 1
+  var patterns = List<Pattern>(), stage = stages.floors.size - 1
   while stage > 0 {
-    previous = best[stage].previous
+    previous = stages.previous(stage, batches, width_cm)
     lots = batches.flat_map(batch => batch.between(previous, stage))
-    length_cm = Int(best[stage].length_cm - best[previous].length_cm)
+    length_cm = Int(stages.floors[stage] - stages.floors[previous])
     patterns.push(Pattern { lots, length_cm })
     stage = previous
   }

@@ -1,11 +1,13 @@
 import random
-import ./cargo { Kilograms }
+import ./cargo { Centimetres, Kilograms }
 import ./fuel { Diesel }
 import ./money { ExchangeRate, Price }
+import ./quotes { Quote }
 import ./rates { Band, PerKm }
 import ./route { Ferry, Kilometres, Road, Share }
 import ./samples { Sketch, Step, euro, pallets_from, unstackable }
 
+const demo_job: Str = embed "../demo/job.json"
 const demo_rates: Str = embed "../demo/rates.json"
 
 fn rates_of_demo() -> Rates { json.decode_strict<Rates>(demo_rates) }
@@ -209,6 +211,49 @@ test "customers in both currencies never pay more of a toll than the whole truck
   // Quoted twice and cut together, they'd pay 50.00 PLN and 11.63 EUR, which is worth 50.009 PLN.
   halves = trip_of([load("A", 17), load("B", 17).paying(:eur)], [road(500, 100)])
   expect quoted(Trip { ..halves, trailer: Trailer { payload_kg: 23_800 } }).shares(0) == [50, 11.62]
+}
+
+// A count of unstackable pallets, and their length and width.
+type Goods = (u8, Centimetres, Centimetres)
+
+// Quotes the goods as a job, and as a trip of one customer.
+fn quoted_both_ways(
+  goods: [Goods],
+  route: [Section],
+  trailer: Trailer = Trailer {},
+) -> (Quote, TripQuote) {
+  var pallets = List<Pallet>()
+  for (count, length_cm, width_cm) in goods {
+    for _ in 0..count {
+      pallets.push(Pallet { ..unstackable(euro("p{pallets.size}", 100, 200)), length_cm, width_cm })
+    }
+  }
+
+  job = Job { currency: :pln, pallets, route, trailer }
+  trip = Trip { ..trip_of([Load { customer: "A", pallets }], route), trailer }
+  (quote(job, rates_of_demo()), quoted(trip))
+}
+
+test "a trip's only customer is charged for the floor that its plan takes" {
+  (job, trip) = quoted_both_ways(
+    [(5, 120, 120), (5, 120, 100), (6, 110, 110), (7, 80, 60), (8, 60, 40)],
+    json.decode_strict<Job>(demo_job).route,
+  )
+
+  expect trip.plan.floor_length_cm == 1110 and trip.bills[0].floor_length_cm == 1110
+  expect job.plan.floor_length_cm == 1110 and job.weights.chargeable_kg == 19_425
+  expect job.total == 3852.26 and trip.totals == [pln(3852.26)]
+}
+
+test "a load isn't refused when a trip's rows for it would fit" {
+  (job, trip) = quoted_both_ways(
+    [(7, 120, 120), (7, 120, 100), (7, 114, 114), (6, 60, 40), (5, 80, 60)],
+    [road(500)],
+  )
+
+  expect job.plan.floor_length_cm == 1342 and trip.plan.floor_length_cm == 1342
+  expect job.weights.chargeable_kg == 23_485 and trip.bills[0].weights == job.weights
+  expect job.total == 2266 and trip.totals == [pln(2266)]
 }
 
 type Sketches = List<Sketch> where 1 <= it.size <= 5

@@ -148,6 +148,11 @@ pub fn quote_trip(trip: Trip, prices: Rates) -> TripQuote fails TripRefusal {
     result.plan.floor_length_cm <= result.bills.sum(bill => bill.floor_length_cm)
   }
 
+  // A customer who has the trip to themselves is charged for just the floor that its plan takes.
+  claim if succeeds and trip.loads.size == 1 {
+    every bill in result.bills { bill.floor_length_cm == result.plan.floor_length_cm }
+  }
+
   // The reason that's given is true, and there's no quote while one is. The exception is that a
   // trip's total may fit where the sum of its own jobs' wouldn't.
   claim if fails TripRefusal(refusal) { trips.is_true_of_trip(refusal, trip, prices) }

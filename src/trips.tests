@@ -256,6 +256,26 @@ test "a load isn't refused when a trip's rows for it would fit" {
   expect job.total == 2266 and trip.totals == [pln(2266)]
 }
 
+// Up to six each of nine sizes, with sides from 40 to 160 cm, which take several batches.
+fn varied_goods(seed: u64) -> List<Goods> {
+  var rng = random.new(seed)
+  List.filled_by(9, _ => (u8(1 + rng.below(6)), 40 + 5 * rng.below(25), 40 + 5 * rng.below(25)))
+}
+
+// The floor that a trip's search finds for each seed's goods. A job mustn't take more.
+const trip_floors = [1180, 1540, 1435, 1830, 1025, 1785, 1910, 1585, 1830, 2110, 1720, 980]
+
+test "any load takes the same floor as a job and as a trip, and no more than is recorded" {
+  seed = each(0..trip_floors.size)
+  (job, trip) = quoted_both_ways(
+    varied_goods(u64(seed)),
+    [:ferry(Ferry { name: "Ystad", fare: pln(500) })],
+    Trailer { length_cm: 10_000 },
+  )
+  expect trip.plan.floor_length_cm == job.plan.floor_length_cm
+  expect job.plan.floor_length_cm <= trip_floors[seed]
+}
+
 type Sketches = List<Sketch> where 1 <= it.size <= 5
 
 data DrawnLoad { sketches: Sketches, last_section: Step?, currency: Currency? }

@@ -35,11 +35,12 @@ On a trip, a load's own job is its pallets on its sections, in the load's curren
 26. Each customer's charges are all in their own currency, and add up to their total.
 27. A customer's currency changes nobody's weights, and nothing in the plan.
 28. If no pallet has a load limit, the weights never change the floor that an ordinary load takes.
+29. A customer who has the trip to themselves is charged for just the floor that its plan takes.
 
 ## Other rules that a user would notice
 - If several plans for an ordinary load are equally short, any will do that keeps the rules above.
 - Any `max_load_kg` makes weight count in all of that load's kinds, even one that's never reached, or is on an unstackable pallet. Another customer's doesn't.
-- A load that isn't ordinary needn't get the least length. It's stacked greedily, and if it's large and varied, its rows are searched in batches. No change may make such a load longer, or noticeably slower.
+- A load that isn't ordinary needn't get the least length. It's stacked greedily, and if it's large and varied, its rows are searched in batches, and then again as a trip's are. No change may make such a load longer, or noticeably slower.
 - Any pallet may be turned a quarter turn. No clearance is added, so give the trailer's usable sizes.
 - An unstackable pallet may ride on top of another. Only `floor_only` keeps a pallet on the floor.
 - A heavy pallet may go on a light stackable one, within any load limit.

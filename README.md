@@ -90,7 +90,7 @@ A load may have its own `currency`, `PLN` or `EUR`, and otherwise has the trip's
 
 A load's *own job* is its pallets on its sections, in its currency and on the trip's trailer.
 
-- **The plan** keeps each own job's stacks, and loads may share a row. Row 1 is at the front wall, and no stack is in a row nearer the doors than one that comes off before it.
+- **The plan** keeps each own job's stacks, and loads may share a row. A trip of one customer has just the rows of their own job. Row 1 is at the front wall, and no stack is in a row nearer the doors than one that comes off before it.
 - **Weights, freight and the fuel adjustment** are those of the own job, even in a shared row.
 - **A toll or a fare** is shared among the loads aboard. Each counts its chargeable weight, up to the payload, and pays that over the payload, or over the sum of the counts if that's greater. If the rounded shares would add up to more than the whole, they're all rounded down. If those aboard pay in both currencies, that goes by the shares' exact worth, so another customer's currency can move a share by a grosz or a cent.
 - **Each charge** is converted straight into the customer's currency. An exchange rate is needed only if some own job needs it.
@@ -159,6 +159,7 @@ For a job's refusals:
 For every trip's quote:
 - Each customer's pallets are in the plan exactly once, in the stacks of their own job. The rows add up to no more than the trailer's length, each stack is within its height, and the loads are within its payload.
 - Each customer's charges are in their load's currency, and their weights, freight and fuel adjustment are those of their own job. They have no charge for a section after their last. Their total is the sum of their charges, and is neither negative nor more than their own job's.
+- A customer who has the trip to themselves is charged for just the floor that its plan takes.
 - Each currency that a customer is in has one total, złoty first, which is the sum of those customers' totals.
 - Each toll and fare is shared by [the rule for trips](#a-trip-for-several-customers), to the grosz or cent. Together, the customers never pay more of one than the whole truck would in their currency. If they pay in both currencies, their shares are worth no more than the whole at the exact rate.
 - If two trips differ only in their currencies, and both get a quote, they have the same plan and the same weights.

@@ -6,7 +6,7 @@ part proofs/fairness
 
 import ./cargo { Centimetres, Pallet, Trailer, has_no_load_limit, total_weight }
 import ./refusals { Refusal }
-import ./rows { Row, can_carry, form_rows, needs_at_least, times_placed }
+import ./rows { Row, can_carry, form_rows, needs_at_least, regroup_rows, times_placed }
 import ./stack_search { can_search, is_ordinary, load_to_search, tightest_stacking }
 import ./stacks { stack_up, times_stacked }
 
@@ -126,19 +126,23 @@ fn obstacle(pallets: [Pallet], trailer: Trailer) -> Refusal? {
 
 fn floor_length(rows: [Row]) -> i128 { rows.sum(row => i128(row.length_cm)) }
 
-// Stacks the pallets in two ways, and returns the rows of the one that takes less floor.
+// Stacks the pallets in two ways, and takes the one whose rows are shorter. Those are then
+// regrouped, if that saves floor.
 fn greedy_rows(pallets: [Pallet], width_cm: Centimetres, roof_cm: Centimetres) -> List<Row> {
   proved require every pallet in pallets {
     pallet.height_cm <= roof_cm and pallet.goes_into(width_cm)
   }
 
-  stacks = stack_up(pallets, roof_cm, :restricted)
+  var stacks = stack_up(pallets, roof_cm, :restricted)
+  var rows = form_rows(stacks, width_cm)
   other_stacks = stack_up(pallets, roof_cm, :large)
-  rows = form_rows(stacks, width_cm)
-  if other_stacks == stacks { return rows }
+  if other_stacks != stacks {
+    other_rows = form_rows(other_stacks, width_cm)
+    if floor_length(other_rows) < floor_length(rows) { (stacks, rows) = (other_stacks, other_rows) }
+  }
 
-  other_rows = form_rows(other_stacks, width_cm)
-  if floor_length(other_rows) < floor_length(rows) { other_rows } else { rows }
+  regrouped = regroup_rows(rows, stacks, width_cm)
+  if floor_length(regrouped) < floor_length(rows) { regrouped } else { rows }
 }
 
 fn tightest_rows(pallets: [Pallet], width_cm: Centimetres, roof_cm: Centimetres) -> List<Row> {

@@ -218,6 +218,21 @@ test "loads just past the limits take no more floor than they used to" {
     == [1120, 920, 1540, 1240, 860, 1240, 1240, 840]
 }
 
+test "a load of many batches has no needless row, and none that's longer than it needs to be" {
+  var rng = random.new(u64(each(0..12)))
+  pallets = on_the_floor(euros(45)).map(pallet => {
+    Pallet { ..pallet, length_cm: 20 + 20 * rng.below(20), width_cm: 10 + 10 * rng.below(16) }
+  })
+
+  rows = arrange(pallets, endless).rows
+  for at, row in rows {
+    expect not Row { ..row, length_cm: row.length_cm - 1 }.fits(245)
+    for other in rows[..at] + rows[at + 1..] {
+      expect not Row { ..row, stacks: row.stacks + other.stacks }.fits(245)
+    }
+  }
+}
+
 type Dozen = List<Sketch> where 2 <= it.size <= 12
 type Copies = Int where 1 <= it <= 13
 type OrdinaryLoad = varied(Dozen) | three_kinds([(Sketch, Copies); 3])

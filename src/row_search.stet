@@ -181,7 +181,7 @@ fn moves_to_empty(rows: [Pattern], emptied: Int, width_cm: Centimetres) -> List<
 
 // A batch knows nothing of the width that others left spare. No row gets longer here, and one pass
 // is enough, since those that stay only get fuller.
-fn drop_needless_rows(edit rows: List<Pattern>, width_cm: Centimetres) {
+pub fn drop_needless_rows(edit rows: List<Pattern>, width_cm: Centimetres) {
   var at = 0
   while at < rows.size {
     if moves_to_empty(rows, at, width_cm) is some(moves) {

@@ -1,7 +1,8 @@
 // Stands stacks side by side, in rows across the trailer.
 import ./cargo { Centimetres, Footprint, Pallet }
-import ./row_search { Pattern, find_patterns }
+import ./row_search { Pattern, drop_needless_rows, find_patterns }
 import ./stacks { Stack, times_stacked }
+import ./trip_search { find_trip_patterns }
 
 // Stacks from the left wall, with no gaps. The row's length decides which way each is turned.
 pub data Row { length_cm: Centimetres, stacks: List<Stack> }
@@ -53,8 +54,8 @@ pub fn free_places(patterns: [Pattern]) -> Map<Footprint, List<Int>> {
   places
 }
 
-// The search only proposes rows. A bug in it can cause a panic here, but never a wrong plan.
-pub fn form_rows(stacks: [Stack], width_cm: Centimetres) -> List<Row> {
+// A search only proposes rows. A bug in it can cause a panic here, but never a wrong plan.
+fn fill_rows(patterns: [Pattern], stacks: [Stack], width_cm: Centimetres) -> List<Row> {
   claim every pallet: Pallet {
     times_placed(result, pallet) == times_stacked(stacks, pallet)
   }
@@ -65,7 +66,6 @@ pub fn form_rows(stacks: [Stack], width_cm: Centimetres) -> List<Row> {
 
   claim every row in result { row.is_within(width_cm) }
 
-  patterns = find_patterns(stacks.map(stack => stack.footprint()), width_cm)
   var places = free_places(patterns)
   var rows = patterns.map(pattern => Row { length_cm: pattern.length_cm, stacks: [] })
   for done, stack in stacks {
@@ -83,6 +83,27 @@ pub fn form_rows(stacks: [Stack], width_cm: Centimetres) -> List<Row> {
 
   if not rows.all(row => row.fits(width_cm)) { panic("the search only proposes rows that fit") }
   rows
+}
+
+pub fn form_rows(stacks: [Stack], width_cm: Centimetres) -> List<Row> {
+  fill_rows(find_patterns(stacks.map(stack => stack.footprint()), width_cm), stacks, width_cm)
+}
+
+// Each row's footprints are kept next to each other, so that the trip's search does no worse than
+// these rows. Their order doesn't depend on that of the rows.
+pub fn footprints_of(rows: [Row]) -> List<Footprint> {
+  rows
+    .map(row => (row.length_cm, row.stacks.map(stack => stack.footprint())))
+    .sorted_by(((length_cm, row)) => (length_cm, row.map(each => (each.long_cm, each.short_cm))))
+    .flat_map(((_, row)) => row)
+}
+
+// Searches again for the stacks of these rows, as a trip does. That search cuts its batches in
+// other places, and its rows may span them, so they can be shorter.
+pub fn regroup_rows(rows: [Row], stacks: [Stack], width_cm: Centimetres) -> List<Row> {
+  var patterns = find_trip_patterns([footprints_of(rows)], width_cm)
+  drop_needless_rows(edit patterns, width_cm)
+  fill_rows(patterns, stacks, width_cm)
 }
 
 // It's as long, and each of its stacks has the same pallets and takes the same space.

@@ -1,7 +1,7 @@
 // Puts several customers' stacks in rows that can be unloaded in order from the rear doors.
-import ./cargo { Centimetres, Footprint, Pallet }
+import ./cargo { Centimetres, Pallet }
 import ./loading { Plan }
-import ./rows { free_places, times_placed }
+import ./rows { footprints_of, free_places, times_placed }
 import ./stacks { Stack, times_stacked }
 import ./trip_search { find_trip_patterns }
 
@@ -82,18 +82,6 @@ fn can_unload(rows: [TripRow]) -> Bool {
   true
 }
 
-// The footprints of loads that come off together. Each own row's are kept next to each other, so
-// that the search does no worse than those rows. Their order doesn't depend on that of the loads.
-fn footprints_of(loads: [OwnPlan]) -> List<Footprint> {
-  own_rows = loads.flat_map(load => load.plan.rows.map(row => {
-    (row.length_cm, row.stacks.map(stack => stack.footprint()))
-  }))
-
-  own_rows
-    .sorted_by(((length_cm, row)) => (length_cm, row.map(each => (each.long_cm, each.short_cm))))
-    .flat_map(((_, row)) => row)
-}
-
 fn OwnPlan.stacks(self) -> List<TripStack> {
   claim every placed in result { @has(placed) }
   claim every customer: Text {
@@ -124,28 +112,39 @@ fn stacks_of(loads: [OwnPlan]) -> List<TripStack> {
 
 pub fn floor_length(rows: [TripRow]) -> i128 { rows.sum(row => i128(row.length_cm)) }
 
-// Returns rows from the front wall. The search only proposes them, so a bug in it can cause a panic
-// here, but never a wrong plan.
-pub fn share_rows(loads: [OwnPlan], width_cm: Centimetres) -> List<TripRow> {
-  claim every customer: Text {
+// The rows hold each of the loads' stacks once, and no other.
+spec fn carry_just(rows: [TripRow], loads: [OwnPlan]) -> Bool {
+  (every customer: Text {
     every pallet: Pallet {
-      times_carried(result, customer, pallet) == times_planned(loads, customer, pallet)
+      times_carried(rows, customer, pallet) == times_planned(loads, customer, pallet)
     }
-  }
-
-  claim every row in result {
-    every placed in row.stacks {
-      any load in loads { load.has(placed) }
+  })
+    and every row in rows {
+      every placed in row.stacks {
+        any load in loads { load.has(placed) }
+      }
     }
-  }
+}
 
-  claim every row in result { row.is_within(width_cm) }
-  claim has_nothing_blocked(result)
-  claim result.sum(row => row.length_cm) <= loads.sum(load => load.plan.floor_length_cm)
+fn OwnPlan.rows(self) -> List<TripRow> {
+  claim carry_just(result, [self])
+  claim result.sum(row => row.length_cm) == @plan.rows.sum(row => row.length_cm)
+
+  @plan.rows.map(row => {
+    stacks =
+      row.stacks.map(stack => TripStack { customer: @customer, last_section: @last_section, stack })
+    TripRow { length_cm: row.length_cm, stacks }
+  })
+}
+
+fn search_rows(loads: [OwnPlan], width_cm: Centimetres) -> List<TripRow> {
+  claim carry_just(result, loads)
 
   // The patterns run from the doors, so each footprint's first places go to those that leave first.
   in_order = loads.sorted_by(load => load.last_section)
-  stops = in_order.chunks_by(load => load.last_section).map(stop => footprints_of(stop))
+  stops = in_order
+    .chunks_by(load => load.last_section)
+    .map(stop => footprints_of(stop.flat_map(load => load.plan.rows)))
   patterns = find_trip_patterns(stops, width_cm)
   var places = free_places(patterns)
   var rows =
@@ -167,6 +166,22 @@ pub fn share_rows(loads: [OwnPlan], width_cm: Centimetres) -> List<TripRow> {
     rows[rows.size - 1 - from_doors].stacks.push(placed)
   }
 
+  rows
+}
+
+// Returns rows from the front wall. The search only proposes them, so a bug in it can cause a panic
+// here, but never a wrong plan.
+pub fn share_rows(loads: [OwnPlan], width_cm: Centimetres) -> List<TripRow> {
+  claim carry_just(result, loads)
+  claim every row in result { row.is_within(width_cm) }
+  claim has_nothing_blocked(result)
+  claim result.sum(row => row.length_cm) <= loads.sum(load => load.plan.floor_length_cm)
+  claim if loads is [only] {
+    result.sum(row => row.length_cm) == only.plan.rows.sum(row => row.length_cm)
+  }
+
+  // A lone load keeps the rows that it's charged for. Searching them once more could shorten them.
+  rows = if loads is [only] { only.rows() } else { search_rows(loads, width_cm) }
   if not rows.all(row => row.fits(width_cm)) { panic("the search only proposes rows that fit") }
   if not can_unload(rows) { panic("the search keeps the stops in order") }
   if floor_length(rows) > loads.sum(load => i128(load.plan.floor_length_cm)) {

@@ -1,5 +1,5 @@
 import random
-import ./cargo { Pallet, Trailer }
+import ./cargo { Footprint, Pallet, Trailer }
 import ./loading { arrange }
 import ./models { Drop, from_the_doors }
 import ./samples { Sketch, Step, euro, pallets_from, unstackable }

@@ -249,6 +249,8 @@ fn plan_trip(trip: Trip, loads: [OwnPlan]) -> TripPlan {
     result.floor_length_cm <= loads.sum(load => load.plan.floor_length_cm)
   }
 
+  claim if succeeds and loads is [only] { result.floor_length_cm == only.plan.floor_length_cm }
+
   claim if fails TripRefusal(refusal) {
     match refusal {
       :too_heavy(excess_kg) =>

@@ -1,5 +1,6 @@
 // These tests run the real main on a simulated machine.
 import server/scenarios { CommandResult, run_command, write_file }
+import ./cargo { Pallet }
 import ./money { Currency, Money }
 import ./route { Road, Section }
 import ./samples { euro, unstackable }
@@ -169,9 +170,7 @@ test "an exchange rate that's left out isn't guessed" with scenarios {
 
 // Quotes for 500 km in Poland, for two pallets, of which the first is called "a".
 fn run_with_second_id(second_id: Str) -> CommandResult {
-  pallets = [euro("a", 100, 200), euro(second_id, 100, 200)]
-  job = Job { currency: :pln, pallets, route: [:road(Road { country: "PL", km: 500 })] }
-  run_command("rates", input: json.encode(job))
+  run_job([euro("a", 100, 200), euro(second_id, 100, 200)])
 }
 
 test "an id that's blank, or reads as two, exits with 1" with scenarios {
@@ -360,6 +359,40 @@ test "a refused trip exits with 1, and gets no price" with scenarios {
     expect run_trip([load("A", 1, -1)])
       == stopped(1, "refused: customer A: the route has no section -1")
     expect run_trip([load("A", 0)]) == stopped(1, "refused: customer A: the load has no pallets")
+  })
+}
+
+fn run_job(pallets: [Pallet]) -> CommandResult {
+  job = Job { currency: :pln, pallets, route: [:road(Road { country: "PL", km: 500 })] }
+  run_command("rates", input: json.encode(job))
+}
+
+const not_all_tried = ", but not every plan was tried"
+
+test "a load that's too long says so if not every plan was tried" with scenarios {
+  with_tool(() => {
+    certain = "the load's rows are 240 cm longer than the trailer"
+    expect run_job(load("A", 40).pallets) == stopped(1, "refused: {certain}")
+    expect run_trip([load("A", 40)]) == stopped(1, "refused: customer A: {certain}")
+
+    uncertain = "the load's rows are 280 cm longer than the trailer{not_all_tried}"
+    expect run_job(load("A", 41).pallets) == stopped(1, "refused: {uncertain}")
+    expect run_trip([load("A", 41)]) == stopped(1, "refused: customer A: {uncertain}")
+
+    // These would fit in 13.00 m, with each tall pallet on a low one.
+    low = List.filled_by(26, at => Pallet { ..euro("low{at}", 80, 200), width_cm: 100 })
+    tall = List.filled_by(26, at => euro("tall{at}", 160, 200))
+    expect run_job(low + tall)
+      == stopped(1, "refused: the load's rows are 140 cm longer than the trailer{not_all_tried}")
+  })
+}
+
+test "a trip that's too long says so if not every plan was tried" with scenarios {
+  with_tool(() => {
+    expect run_trip([load("A", 20), load("B", 20)])
+      == stopped(1, "refused: the trip's rows are 240 cm longer than the trailer")
+    expect run_trip([load("A", 20), load("B", 21)])
+      == stopped(1, "refused: the trip's rows are 280 cm longer than the trailer{not_all_tried}")
   })
 }
 

@@ -84,13 +84,14 @@ pub fn quote(job: Job, prices: Rates) -> Quote fails Refusal {
     every refusal: Refusal { not quotes.is_true_of_job(refusal, job, prices) }
   }
 
-  // An ordinary load is charged for, or refused for, no more floor than it needs.
+  // An ordinary load is charged for no more floor than it needs.
   claim if succeeds {
     loading.is_least_if_ordinary(result.plan.floor_length_cm, job.pallets, job.trailer)
   }
 
+  // "Too long" means that no permitted plan fits.
   claim if fails :too_long(excess_cm) {
-    loading.is_least_if_ordinary(job.trailer.length_cm + excess_cm, job.pallets, job.trailer)
+    loading.is_least(job.trailer.length_cm + excess_cm, job.pallets, job.trailer)
   }
 
   quotes.quote(job, prices)
@@ -108,13 +109,14 @@ pub fn arrange(pallets: [Pallet], trailer: Trailer) -> Plan fails Refusal {
     every refusal: Refusal { not loading.is_true_of_load(refusal, pallets, trailer) }
   }
 
-  // An ordinary load is charged for, or refused for, no more floor than it needs.
+  // An ordinary load is charged for no more floor than it needs.
   claim if succeeds {
     loading.is_least_if_ordinary(result.floor_length_cm, pallets, trailer)
   }
 
+  // "Too long" means that no permitted plan fits.
   claim if fails :too_long(excess_cm) {
-    loading.is_least_if_ordinary(trailer.length_cm + excess_cm, pallets, trailer)
+    loading.is_least(trailer.length_cm + excess_cm, pallets, trailer)
   }
 
   loading.arrange(pallets, trailer)

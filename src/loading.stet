@@ -74,9 +74,12 @@ pub spec fn floor_needed(pallets: [Pallet], trailer: Trailer) -> Int {
   best_rows(pallets, trailer.width_cm, trailer.height_cm).sum(row => row.length_cm)
 }
 
+pub spec fn is_least(length_cm: Int, pallets: [Pallet], trailer: Trailer) -> Bool {
+  needs_at_least(length_cm, pallets, trailer.width_cm, trailer.height_cm)
+}
+
 pub spec fn is_least_if_ordinary(length_cm: Int, pallets: [Pallet], trailer: Trailer) -> Bool {
-  not is_ordinary(pallets)
-    or needs_at_least(length_cm, pallets, trailer.width_cm, trailer.height_cm)
+  not is_ordinary(pallets) or is_least(length_cm, pallets, trailer)
 }
 
 pub spec fn is_true_of_load(refusal: Refusal, pallets: [Pallet], trailer: Trailer) -> Bool {
@@ -205,14 +208,13 @@ pub fn arrange(pallets: [Pallet], trailer: Trailer) -> Plan {
     every refusal: Refusal { not is_true_of_load(refusal, pallets, trailer) }
   }
 
-  // An ordinary load is charged for, or refused for, no more floor than it needs.
+  // An ordinary load is charged for no more floor than it needs.
   claim if succeeds {
     is_least_if_ordinary(result.floor_length_cm, pallets, trailer)
   }
 
-  claim if fails :too_long(excess_cm) {
-    is_least_if_ordinary(trailer.length_cm + excess_cm, pallets, trailer)
-  }
+  // "Too long" means that no permitted plan fits.
+  claim if fails :too_long(excess_cm) { is_least(trailer.length_cm + excess_cm, pallets, trailer) }
 
   if obstacle(pallets, trailer) is some(refusal) { fail refusal }
 

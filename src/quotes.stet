@@ -4,7 +4,7 @@ must only panic explicitly
 
 import json { Json }
 import ./cargo { Pallet, Trailer }
-import ./loading { Plan, arrange, floor_needed, is_least_if_ordinary, is_true_of_load }
+import ./loading { Plan, arrange, floor_needed, is_least, is_least_if_ordinary, is_true_of_load }
 import ./money { Amount, Currency, Exchange }
 import ./rates { Rates }
 import ./refusals { Refusal, is_too_large }
@@ -112,13 +112,14 @@ pub fn quote(job: Job, rates: Rates) -> Quote {
     every refusal: Refusal { not is_true_of_job(refusal, job, rates) }
   }
 
-  // An ordinary load is charged for, or refused for, no more floor than it needs.
+  // An ordinary load is charged for no more floor than it needs.
   claim if succeeds {
     is_least_if_ordinary(result.plan.floor_length_cm, job.pallets, job.trailer)
   }
 
+  // "Too long" means that no permitted plan fits.
   claim if fails :too_long(excess_cm) {
-    is_least_if_ordinary(job.trailer.length_cm + excess_cm, job.pallets, job.trailer)
+    is_least(job.trailer.length_cm + excess_cm, job.pallets, job.trailer)
   }
 
   if job.route.is_empty() { fail Refusal.no_route }

@@ -1,6 +1,7 @@
 import random
 import ./cargo { Centimetres, Kilograms }
 import ./fuel { Diesel }
+import ./models { Drop, from_the_doors }
 import ./money { ExchangeRate, Price }
 import ./quotes { Quote }
 import ./rates { Band, PerKm }
@@ -216,12 +217,7 @@ test "customers in both currencies never pay more of a toll than the whole truck
 // A count of unstackable pallets, and their length and width.
 type Goods = (u8, Centimetres, Centimetres)
 
-// Quotes the goods as a job, and as a trip of one customer.
-fn quoted_both_ways(
-  goods: [Goods],
-  route: [Section],
-  trailer: Trailer = Trailer {},
-) -> (Quote, TripQuote) {
+fn pallets_of(goods: [Goods]) -> List<Pallet> {
   var pallets = List<Pallet>()
   for (count, length_cm, width_cm) in goods {
     for _ in 0..count {
@@ -229,6 +225,16 @@ fn quoted_both_ways(
     }
   }
 
+  pallets
+}
+
+// Quotes the goods as a job, and as a trip of one customer.
+fn quoted_both_ways(
+  goods: [Goods],
+  route: [Section],
+  trailer: Trailer = Trailer {},
+) -> (Quote, TripQuote) {
+  pallets = pallets_of(goods)
   job = Job { currency: :pln, pallets, route, trailer }
   trip = Trip { ..trip_of([Load { customer: "A", pallets }], route), trailer }
   (quote(job, rates_of_demo()), quoted(trip))
@@ -274,6 +280,24 @@ test "any load takes the same floor as a job and as a trip, and no more than is 
   )
   expect trip.plan.floor_length_cm == job.plan.floor_length_cm
   expect job.plan.floor_length_cm <= trip_floors[seed]
+}
+
+test "a trip is only called too long if no rows of its stacks would fit" {
+  var rng = random.new(u64(each(0..4)))
+  (sizes, count) = each((14, 1), (4, 10), (16, 1), (6, 5))
+  loads = List.filled_by(sizes, at => {
+    pallets = pallets_of([(u8(count), 60 + rng.below(101), 60 + rng.below(101))])
+    Load { customer: "C{at}", pallets, last_section: if at == 0 { 1 + rng.below(2) } else { 2 } }
+  })
+
+  drops = loads.flat_map(each => each.pallets.map(pallet => {
+    Drop { footprint: pallet.footprint(), last_section: each.last_section else 2 }
+  }))
+
+  trailer = Trailer { length_cm: from_the_doors(drops) - 1 }
+  (trip, rates) = (Trip { ..trip_of(loads, [road(100), road(100)]), trailer }, rates_of_demo())
+  expect quote_trip(trip, rates) fails refusal
+    and (refusal is not :too_long(_) or refusal == :too_long(1))
 }
 
 type Sketches = List<Sketch> where 1 <= it.size <= 5

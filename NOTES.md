@@ -36,6 +36,7 @@ On a trip, a load's own job is its pallets on its sections, in the load's curren
 27. A customer's currency changes nobody's weights, and nothing in the plan.
 28. If no pallet has a load limit, the weights never change the floor that an ordinary load takes.
 29. A customer who has the trip to themselves is charged for just the floor that its plan takes.
+30. "Too long", without the ending "but not every plan was tried", means that no permitted plan fits. On a trip, a permitted plan keeps each own job's stacks.
 
 ## Other rules that a user would notice
 - If several plans for an ordinary load are equally short, any will do that keeps the rules above.

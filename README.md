@@ -98,7 +98,7 @@ A load's *own job* is its pallets on its sections, in its currency and on the tr
 
 ## The library
 
-Add it with `stet add DIR haulier/partload`, where DIR is this folder, and `import haulier/partload`. `partload.quote(job, rates)` returns a `Quote`, and `partload.arrange(pallets, trailer)` just the `Plan`. Both fail with a `Refusal`. `partload.quote_trip(trip, rates)` returns a `TripQuote`, with a `Bill` for each customer in its own `currency`, and `totals`, a `Money` for each currency. It fails with a `TripRefusal`. [partload.stet](partload.stet) lists the types, and [demo/one_pallet.stet](demo/one_pallet.stet) is a whole program.
+Add it with `stet add DIR haulier/partload`, where DIR is this folder, and `import haulier/partload`. `partload.quote(job, rates)` returns a `Quote`, and `partload.arrange(pallets, trailer)` just the `Plan`. Both fail with a `Refusal`. `partload.quote_trip(trip, rates)` returns a `TripQuote`, with a `Bill` for each customer in its own `currency`, and `totals`, a `Money` for each currency. It fails with a `TripRefusal`. In both kinds of refusal, `too_long` means that no permitted plan fits, and `maybe_too_long` that [not every plan was tried](#how-short-the-plan-is). [partload.stet](partload.stet) lists the types, and [demo/one_pallet.stet](demo/one_pallet.stet) is a whole program.
 
 ## How the price is made
 
@@ -116,6 +116,8 @@ An *ordinary* load gets the least floor length of any permitted stacking and row
 Other loads are stacked greedily, so a person may find a tighter plan, and a stricter mark or one more pallet can lower the price. For the stacks that are made, the rows are the shortest possible when there are up to 14 stacks, or up to 40 of four sizes. Loads too varied for that are searched in batches. On 100 loads of 20 different stacks, with sides from 60 to 160 cm, the rows were 1.7% longer than the shortest on average, and 5.1% at worst. That isn't a limit, and some loads are 20% longer. Thirteen unstackable crates of 100 × 160 to 172 cm, and thirteen of 100 × 73 to 85 cm, fit in pairs in 13.00 m, but are refused at 14.84 m.
 
 A trip of up to 14 stacks, or up to 40 of four footprints, gets the shortest rows in which nothing is blocked in. So does a larger one, if the stacks that come off at each stop are within those limits. Other trips are searched in batches, and are never longer than their own jobs' rows end to end.
+
+A refusal as too long ends with ", but not every plan was tried" if the load isn't ordinary, and then **the goods may still fit**. A trip's own refusal ends that way too, unless every load is ordinary and the trip has up to 14 stacks, or up to 40 of at most four footprints. That goes by those limits alone, however plain it is that the goods can't fit. Without the ending, no permitted plan fits. On a trip, a permitted plan keeps each own job's stacks.
 
 ## Speed
 

@@ -83,8 +83,12 @@ pub spec fn is_least_if_ordinary(length_cm: Int, pallets: [Pallet], trailer: Tra
 }
 
 pub spec fn is_true_of_load(refusal: Refusal, pallets: [Pallet], trailer: Trailer) -> Bool {
-  :too_long(excess_cm) = refusal else return is_obstacle(refusal, pallets, trailer)
-  excess_cm > 0 and floor_needed(pallets, trailer) == trailer.length_cm + excess_cm
+  match refusal {
+    :too_long(excess_cm) | :maybe_too_long(excess_cm) => excess_cm > 0
+      and floor_needed(pallets, trailer) == trailer.length_cm + excess_cm
+      and (refusal is :too_long(_)) == is_ordinary(pallets)
+    else => is_obstacle(refusal, pallets, trailer)
+  }
 }
 
 fn obstacle(pallets: [Pallet], trailer: Trailer) -> Refusal? {
@@ -220,7 +224,11 @@ pub fn arrange(pallets: [Pallet], trailer: Trailer) -> Plan {
 
   rows = best_rows(pallets, trailer.width_cm, trailer.height_cm)
   length_cm = floor_length(rows)
-  if length_cm > trailer.length_cm { fail Refusal.too_long(length_cm - trailer.length_cm) }
+  if length_cm > trailer.length_cm {
+    excess_cm = length_cm - trailer.length_cm
+    if can_search(pallets) { fail Refusal.too_long(excess_cm) }
+    fail Refusal.maybe_too_long(excess_cm)
+  }
 
   // This comes last, so that it can't change which pallets share a stack, or the price.
   var plan = Plan { floor_length_cm: Int(length_cm), rows }
@@ -228,10 +236,10 @@ pub fn arrange(pallets: [Pallet], trailer: Trailer) -> Plan {
   plan
 }
 
-// A dispatcher who's told that a load is too long can load it on a trailer that's longer by that
-// much, and on none that's shorter.
+// A dispatcher who's told that a load is or may be too long gets a plan on a trailer that's longer
+// by that much, and on none that's shorter.
 pub proof fn excess_length_is_exact(pallets: [Pallet], trailer: Trailer, length_cm: Centimetres) {
-  claim if arrange(pallets, trailer) fails :too_long(excess_cm) {
+  claim if arrange(pallets, trailer) fails :too_long(excess_cm) | :maybe_too_long(excess_cm) {
     (arrange(pallets, Trailer { ..trailer, length_cm }) succeeds)
       == (length_cm >= trailer.length_cm + excess_cm)
   }

@@ -11,7 +11,7 @@ test "a standard trailer takes 34 euro pallets, or 68 in two tiers" {
   expect arrange(on_the_floor(euros(34)), Trailer {}).floor_length_cm == 1360
   expect arrange(on_the_floor(euros(35)), Trailer {}) fails :too_long(40)
   expect arrange(euros(68), Trailer {}).floor_length_cm == 1360
-  expect arrange(euros(69), Trailer {}) fails :too_long(40)
+  expect arrange(euros(69), Trailer {}) fails :maybe_too_long(40)
 }
 
 test "a pallet may fill the trailer exactly, and is refused if it's any larger" {
@@ -110,10 +110,27 @@ test "a load is refused just when its rows are too long" (first: Sketch, rest: L
   pallets = pallets_from([first] + rest)
   plan = arrange(pallets, endless)
   expect arrange(pallets.reversed(), Trailer { ..endless, length_cm: plan.floor_length_cm }) == plan
-  expect arrange(pallets, Trailer {
-    ..endless,
-    length_cm: plan.floor_length_cm - 1,
-  }) fails :too_long(1)
+
+  short = Trailer { ..endless, length_cm: plan.floor_length_cm - 1 }
+  reason: Refusal = if can_search(pallets) { :too_long(1) } else { :maybe_too_long(1) }
+  expect arrange(pallets, short) fails refusal and refusal == reason
+}
+
+test "only an ordinary load is surely too long, however short the trailer" {
+  stub = Trailer { length_cm: 1 }
+  varied = List.filled_by(13, at => euro("P{at}", 100 + at))
+  expect arrange(varied[..12], stub) fails :too_long(_)
+  expect arrange(varied, stub) fails :maybe_too_long(_)
+
+  three_kinds = List.filled_by(39, at => euro("P{at}", 100 + at % 3, 200 + at))
+  expect arrange(three_kinds + [euro("x", 102)], stub) fails :too_long(_)
+  expect arrange(three_kinds + [euro("x", 103)], stub) fails :maybe_too_long(_)
+
+  // With a load limit on any pallet, weight tells the others' kinds apart too.
+  limited = [Pallet { ..euro("x"), max_load_kg: 9000, stackable: each(true, false) }]
+  two_weights = euros(20) + [euro("y", 100, 301)]
+  expect arrange(limited + two_weights, stub) fails :too_long(_)
+  expect arrange(limited + two_weights + [euro("z", 100, 302)], stub) fails :maybe_too_long(_)
 }
 
 test "the order within stacks doesn't depend on the job's" (first: Sketch, rest: List<Sketch>) {
@@ -332,5 +349,5 @@ test "the largest numbers don't overflow" {
     Pallet { ..euro("P{at}", most), length_cm: most, width_cm: most - at }
   })
 
-  expect arrange(pallets, trailer) fails :too_long(_)
+  expect arrange(pallets, trailer) fails :maybe_too_long(_)
 }

@@ -8,7 +8,8 @@ pub type Refusal =
   | too_tall(id: Text)
   | too_wide(id: Text)
   | too_heavy(excess_kg: i128)
-  | too_long(excess_cm: i128)
+  | too_long(excess_cm: i128)        // No permitted plan fits.
+  | maybe_too_long(excess_cm: i128)  // The plan that was found doesn't fit, but another may.
   | no_route
   | unknown_country(country: Text)
   | above_rate_table(country: Text, chargeable_kg: Int)
@@ -29,6 +30,8 @@ pub Refusal is Shown {
       :too_wide(id) => "pallet {id} is wider than the trailer, whichever way it's turned"
       :too_heavy(excess_kg) => "the load is {excess_kg} kg over the trailer's payload"
       :too_long(excess_cm) => "the load's rows are {excess_cm} cm longer than the trailer"
+      :maybe_too_long(excess_cm) =>
+        "the load's rows are {excess_cm} cm longer than the trailer, but not every plan was tried"
       :no_route => "the route has no sections"
       :unknown_country(country) => "the rates have no table for {country}"
       :above_rate_table(country, kg) => "the table for {country} has no rate for {kg} kg"
@@ -45,7 +48,8 @@ pub type TripRefusal =
   | no_section(customer: Text, section: Int)
   | own_job(customer: Text, reason: Refusal)
   | too_heavy(excess_kg: i128)
-  | too_long(excess_cm: i128)
+  | too_long(excess_cm: i128)        // No permitted rows of the own jobs' stacks fit.
+  | maybe_too_long(excess_cm: i128)  // The plan that was found doesn't fit, but another may.
   | number_too_large
 
 pub TripRefusal is Shown {
@@ -58,6 +62,8 @@ pub TripRefusal is Shown {
       :own_job(customer, reason) => "customer {customer}: {reason}"
       :too_heavy(excess_kg) => "the trip is {excess_kg} kg over the trailer's payload"
       :too_long(excess_cm) => "the trip's rows are {excess_cm} cm longer than the trailer"
+      :maybe_too_long(excess_cm) =>
+        "the trip's rows are {excess_cm} cm longer than the trailer, but not every plan was tried"
       :number_too_large => Refusal.number_too_large.text()
     }
   }

@@ -66,7 +66,7 @@ pub fn load_to_search(pallets: [Pallet]) -> List<Pallet> {
 
 // The work grows exponentially with a load's variety. These have at most 4,096 selections.
 pub fn can_search(pallets: [Pallet]) -> Bool {
-  claim if is_ordinary(pallets) { result }
+  claim result == is_ordinary(pallets)
 
   if pallets.size <= 12 { return true }
   if pallets.size > 40 { return false }
@@ -74,6 +74,7 @@ pub fn can_search(pallets: [Pallet]) -> Bool {
   searched = load_to_search(pallets)
   kinds = kinds_of(searched)
   proof no_fourth_kind(kinds, searched, pallets)
+  proof three_kinds_are_ordinary(kinds, searched, pallets)
   kinds.size <= 3
 }
 

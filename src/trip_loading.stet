@@ -110,6 +110,12 @@ fn stacks_of(loads: [OwnPlan]) -> List<TripStack> {
   loads.flat_map(load => load.stacks())
 }
 
+// The trips that are promised the shortest rows: up to 14 stacks, or up to 40 of four footprints.
+pub fn has_few_stacks(loads: [OwnPlan]) -> Bool {
+  footprints = stacks_of(loads).map(placed => placed.stack.footprint())
+  footprints.size <= 14 or (footprints.size <= 40 and Set.of(footprints).size <= 4)
+}
+
 pub fn floor_length(rows: [TripRow]) -> i128 { rows.sum(row => i128(row.length_cm)) }
 
 // The rows hold each of the loads' stacks once, and no other.

@@ -14,8 +14,10 @@ import ./rates { Rates }
 import ./refusals { TripRefusal, is_too_large }
 import ./route { Section }
 import ./rows { times_placed }
+import ./stack_search { can_search, is_ordinary }
 import ./trip_loading {
-  OwnPlan, TripRow, floor_length, has_nothing_blocked, share_rows, times_carried, times_planned,
+  OwnPlan, TripRow, floor_length, has_few_stacks, has_nothing_blocked, share_rows, times_carried,
+  times_planned,
 }
 
 // It goes on at the start, and comes off after its last section, counted from 1, or else at the
@@ -163,6 +165,10 @@ spec fn shared_length(loads: [OwnPlan], trailer: Trailer) -> Int {
   share_rows(loads, trailer.width_cm).sum(row => row.length_cm)
 }
 
+spec fn Trip.tries_every_plan(self, loads: [OwnPlan]) -> Bool {
+  has_few_stacks(loads) and every load in @loads { is_ordinary(load.pallets) }
+}
+
 // Whether this is a true reason to refuse the trip.
 pub spec fn is_true_of_trip(refusal: TripRefusal, trip: Trip, rates: Rates) -> Bool {
   trailer = trip.trailer
@@ -172,9 +178,10 @@ pub spec fn is_true_of_trip(refusal: TripRefusal, trip: Trip, rates: Rates) -> B
       is_true_of_own_job(refusal, load, trip, rates)
     }
     :too_heavy(excess_kg) => excess_kg > 0 and trip.weight() == trailer.payload_kg + excess_kg
-    :too_long(excess_cm) => excess_cm > 0
+    :too_long(excess_cm) | :maybe_too_long(excess_cm) => excess_cm > 0
       and trip.own_quotes(rates) returns loads
       and shared_length(plans_of(loads), trailer) == trailer.length_cm + excess_cm
+      and (refusal is :too_long(_)) == trip.tries_every_plan(plans_of(loads))
     :number_too_large => trip.own_quotes(rates) returns loads
       and (is_too_large(loads.sum(own => own.quote.share.kg))
         or is_too_large(quoted_in(:pln, loads))
@@ -255,8 +262,9 @@ fn plan_trip(trip: Trip, loads: [OwnPlan]) -> TripPlan {
     match refusal {
       :too_heavy(excess_kg) =>
         excess_kg > 0 and trip.weight() == trip.trailer.payload_kg + excess_kg
-      :too_long(excess_cm) =>
-        excess_cm > 0 and shared_length(loads, trip.trailer) == trip.trailer.length_cm + excess_cm
+      :too_long(excess_cm) | :maybe_too_long(excess_cm) => excess_cm > 0
+        and shared_length(loads, trip.trailer) == trip.trailer.length_cm + excess_cm
+        and (refusal is :too_long(_)) == trip.tries_every_plan(loads)
       else => false
     }
   }
@@ -270,7 +278,12 @@ fn plan_trip(trip: Trip, loads: [OwnPlan]) -> TripPlan {
 
   rows = share_rows(loads, trailer.width_cm)
   length_cm = floor_length(rows)
-  if length_cm > trailer.length_cm { fail TripRefusal.too_long(length_cm - trailer.length_cm) }
+  if length_cm > trailer.length_cm {
+    excess_cm = length_cm - trailer.length_cm
+    tried_every_plan = has_few_stacks(loads) and trip.loads.all(load => can_search(load.pallets))
+    if tried_every_plan { fail TripRefusal.too_long(excess_cm) }
+    fail TripRefusal.maybe_too_long(excess_cm)
+  }
 
   prove every at, load in trip.loads {
     every pallet: Pallet {

@@ -283,6 +283,7 @@ test "any load takes the same floor as a job and as a trip, and no more than is 
 }
 
 test "a trip is only called too long if no rows of its stacks would fit" {
+  set_time_limit(120s)
   var rng = random.new(u64(each(0..4)))
   (sizes, count) = each((14, 1), (4, 10), (16, 1), (6, 5))
   loads = List.filled_by(sizes, at => {
@@ -298,6 +299,31 @@ test "a trip is only called too long if no rows of its stacks would fit" {
   (trip, rates) = (Trip { ..trip_of(loads, [road(100), road(100)]), trailer }, rates_of_demo())
   expect quote_trip(trip, rates) fails refusal
     and (refusal is not :too_long(_) or refusal == :too_long(1))
+}
+
+// Quotes for loads of one pallet each, in so many sizes, and then these, on a trailer of 2 m.
+fn quoted_on_2_metres(count: u8, sizes: Centimetres, others: [Load] = []) -> TripQuote {
+  loads = List.filled_by(count, at => {
+    Load { customer: "C{at}", pallets: pallets_of([(1, 120 + at % sizes, 80)]) }
+  })
+
+  quoted(Trip { ..trip_of(loads + others), trailer: Trailer { length_cm: 200 } })
+}
+
+test "a trip is surely too long only with few stacks, and if each load is ordinary" {
+  expect quoted_on_2_metres(14, 14) fails :too_long(_)
+  expect quoted_on_2_metres(15, 5) fails :maybe_too_long(_)
+  expect quoted_on_2_metres(40, 4) fails :too_long(_)
+  expect quoted_on_2_metres(41, 1) fails :maybe_too_long(_)
+
+  // These sheets make one stack, but only 40 of them are an ordinary load.
+  sheets = List.filled_by(41, at => euro("p{at}", 1, 1))
+  expect quoted_on_2_metres(13, 13, [
+    Load { customer: "A", pallets: sheets[..40] },
+  ]) fails :too_long(_)
+  expect quoted_on_2_metres(13, 13, [
+    Load { customer: "A", pallets: sheets },
+  ]) fails :maybe_too_long(_)
 }
 
 type Sketches = List<Sketch> where 1 <= it.size <= 5

@@ -33,3 +33,12 @@ expect_quote() {
 boxes='30 + n % 13, 15 + n % 14, 15 + n % 11'
 expect_quote 12 1360 "$boxes" '"stackable": true'
 [ "$(tail -n 1 out)" = 'Trip total  94605.50 PLN' ]
+
+# The work goes by how many selections of a load make a stack, and how many fit in a row. So these
+# have few or many of each. In the last ones, each pallet of a load can stand on the next.
+expect_quote 12 99000 "$boxes" '"stackable": false'
+expect_quote 12 200000 '110 + n * 7 % 50, 60 + n * 11 % 50, 100' '"stackable": true'
+expect_quote 40 99000 '30 + n % 3, 15 + n % 3, 15' '"stackable": true'
+expect_quote 12 99000 '30 + n % 12, 15 + n % 12, 5' '"stackable": true, "max_load_kg": 50'
+expect_quote 12 99000 '150 + n % 12, 130 + n % 12, 24' '"stackable": true'
+expect_quote 12 99000 '130 + n % 12, 100 + n % 12, 50' '"stackable": true'

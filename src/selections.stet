@@ -74,11 +74,11 @@ pub spec fn count_in(kinds: [Kind], number: Int, pallet: Pallet) -> Int {
   if kind.pallet == pallet { higher + number % (kind.count + 1) } else { higher }
 }
 
-// Whether no digit of the part is more than that of the whole.
-pub spec fn is_part(kinds: [Kind], part: Int, whole: Int) -> Bool {
-  kind = kinds.first() else return part == 0
+// Whether the load has enough pallets for both selections at once, so that no digit carries.
+pub spec fn go_together(kinds: [Kind], one: Int, other: Int) -> Bool {
+  kind = kinds.first() else return one == 0 and other == 0
   radix = kind.count + 1
-  part % radix <= whole % radix and is_part(kinds[1..], part / radix, whole / radix)
+  one % radix + other % radix < radix and go_together(kinds[1..], one / radix, other / radix)
 }
 
 pub fn selection(kinds: [Kind], number: Size) -> List<Pallet> {
@@ -96,97 +96,178 @@ pub fn selection_count(kinds: [Kind]) -> Size {
   (kind.count + 1) * selection_count(kinds[1..])
 }
 
-// The selections that can be taken out of one, from the empty one to itself.
-fn parts_of(kinds: [Kind], whole: Size) -> List<Size> {
-  claim every part: Size {
-    if is_part(kinds, part, whole) { result.has(part) }
+spec fn is_rising(numbers: [Size]) -> Bool {
+  every one in 0..numbers.size {
+    every other in one + 1..numbers.size { numbers[one] < numbers[other] }
   }
-
-  kind = kinds.first() else return [0]
-  radix = kind.count + 1
-  var parts = List<Size>()
-  rests = parts_of(kinds[1..], whole / radix)
-  for at, rest in rests {
-    invariant every part: Size {
-      if part % radix <= whole % radix and rests[..at].has(part / radix) { parts.has(part) }
-    }
-
-    for count in 0..whole % radix + 1 {
-      invariant every part: Size {
-        if part % radix < count and part / radix == rest { parts.has(part) }
-      }
-
-      parts.push(count + radix * rest)
-    }
-  }
-
-  parts
 }
 
-// A way to split a selection: what its pieces cost in all, and the first of them.
+// They're just the selections that go together with the piece, in rising order.
+spec fn are_rests_of(rests: [Size], kinds: [Kind], piece: Int) -> Bool {
+  is_rising(rests) and every rest: Size { rests.has(rest) == go_together(kinds, piece, rest) }
+}
+
+pub spec fn lists_rests(lists: [List<Size>], kinds: [Kind]) -> Bool {
+  lists.size == last_number(kinds) + 1
+    and every piece, rests in lists { are_rests_of(rests, kinds, piece) }
+}
+
+// Gives each number a new lowest digit, in each way up to `most`.
+fn with_digits(numbers: [Size], radix: Size, most: Size) -> List<Size> {
+  proved require is_rising(numbers), most < radix
+  claim is_rising(result)
+  claim every number: Size {
+    result.has(number) == (number % radix <= most and numbers.has(number / radix))
+  }
+
+  var longer = List<Size>()
+  longer.reserve(numbers.size * (most + 1))
+  for at, higher in numbers {
+    invariant is_rising(longer)
+    invariant every number: Size {
+      longer.has(number) == (number % radix <= most and numbers[..at].has(number / radix))
+    }
+
+    for digit in 0..most + 1 {
+      invariant is_rising(longer) and every number in longer { number < digit + radix * higher }
+      invariant every number: Size {
+        longer.has(number)
+          == ((number % radix <= most and numbers[..at].has(number / radix))
+            or (number % radix < digit and number / radix == higher))
+      }
+
+      longer.push(digit + radix * higher)
+    }
+  }
+
+  longer
+}
+
+// For each selection, lists those that can be made of the pallets that it leaves.
+pub fn list_rests(kinds: [Kind]) -> List<List<Size>> {
+  claim lists_rests(result, kinds)
+
+  kind = kinds.first() else return [[0]]
+  radix = kind.count + 1
+  higher = list_rests(kinds[1..])
+  List.filled_by(selection_count(kinds), piece => {
+    with_digits(higher[piece / radix], radix, kind.count - piece % radix)
+  })
+}
+
+// A way to split a selection: what its pieces cost in all, and the lowest of their numbers.
 pub data Split { cost: i128, first_piece: Size }
 
 pub spec fn costs_at_most(splits: [Split?], number: Int, cost: Int) -> Bool {
   0 <= number < splits.size and splits[number] is some(split) and split.cost <= cost
 }
 
-// No split can be bettered by another first piece, followed by the split of what that leaves.
+// No split can be bettered by this piece, with the split of what that leaves.
+spec fn is_tried(kinds: [Kind], splits: [Split?], piece: Size, cost: Centimetres) -> Bool {
+  every rest, split in splits {
+    if go_together(kinds, piece, rest) and split is some(known) {
+      costs_at_most(splits, piece + rest, cost + known.cost)
+    }
+  }
+}
+
 pub spec fn are_cheapest(kinds: [Kind], costs: [Centimetres?], splits: [Split?]) -> Bool {
-  costs_at_most(splits, 0, 0) and splits.size <= costs.size and every whole in 1..splits.size {
-    every piece in 1..=whole {
-      if is_part(kinds, piece, whole)
-          and costs[piece] is some(cost)
-          and splits[whole - piece] is some(rest) {
-        costs_at_most(splits, whole, cost + rest.cost)
-      }
+  costs_at_most(splits, 0, 0) and splits.size == costs.size and every piece in 1..costs.size {
+    if costs[piece] is some(cost) { is_tried(kinds, splits, piece, cost) }
+  }
+}
+
+// The splits when nothing can be a piece.
+pub fn no_splits(count: Size) -> List<Split?> {
+  List.filled_by(count, number => if number == 0 {
+    Split { cost: 0, first_piece: 0 }
+  } else {
+    none
+  })
+}
+
+spec fn is_no_dearer(splits: [Split?], before: [Split?]) -> Bool {
+  splits.size == before.size and every number, split in before {
+    if split is some(was) { costs_at_most(splits, number, was.cost) }
+  }
+}
+
+// Each split that's cheaper than before is the piece, with the split of one of its rests.
+spec fn gains_only_by(
+  splits: [Split?],
+  before: [Split?],
+  rests: [Size],
+  piece: Size,
+  cost: Centimetres,
+) -> Bool {
+  every number, split in splits {
+    if split is some(now) and not costs_at_most(before, number, now.cost) {
+      number >= piece
+        and rests.has(number - piece)
+        and costs_at_most(splits, number - piece, now.cost - cost)
     }
   }
 }
 
-// Tries each first piece, with the cheapest split of the smaller selection that it leaves.
-fn cheapest_split(kinds: [Kind], costs: [Centimetres?], smaller: [Split?]) -> Split? {
-  require smaller.size < costs.size
-  claim every piece in 1..=smaller.size {
-    if is_part(kinds, piece, smaller.size)
-        and costs[piece] is some(cost)
-        and smaller[smaller.size - piece] is some(rest) {
-      result is some(split) and split.cost <= cost + rest.cost
+spec fn is_tried_with(splits: [Split?], rests: [Size], piece: Size, cost: Centimetres) -> Bool {
+  every rest in rests {
+    if splits.get(rest) is some(some(known)) {
+      costs_at_most(splits, piece + rest, cost + known.cost)
     }
   }
+}
 
-  whole = smaller.size
-  var cheapest: Split? = none
-  parts = parts_of(kinds, whole)
-  for at, first_piece in parts {
-    invariant every piece in 1..=whole {
-      if parts[..at].has(piece)
-          and costs[piece] is some(cost)
-          and smaller[whole - piece] is some(rest) {
-        cheapest is some(split) and split.cost <= cost + rest.cost
+// Tries a piece with the split of each rest. Those rise, so a split can have the piece many times.
+fn try_piece(edit splits: List<Split?>, rests: [Size], piece: Size, cost: Centimetres) {
+  proved require is_rising(rests), piece >= 1
+  claim is_no_dearer(splits, old splits)
+  claim gains_only_by(splits, old splits, rests, piece, cost)
+  claim is_tried_with(splits, rests, piece, cost)
+
+  for at, rest in rests {
+    invariant is_no_dearer(splits, old splits)
+    invariant gains_only_by(splits, old splits, rests[..at], piece, cost)
+    invariant is_tried_with(splits, rests[..at], piece, cost)
+
+    others = splits[rest] else continue
+    first_piece = if rest == 0 { piece } else { min(piece, others.first_piece) }
+    split = Split { cost: others.cost + cost, first_piece }
+    if splits[piece + rest] is some(known)
+        and (known.cost, known.first_piece) <= (split.cost, first_piece) {
+      continue
+    }
+
+    splits[piece + rest] = split
+  }
+}
+
+// `splits` has each selection's cheapest split, or none if it can't be made of pieces. This brings
+// it up to date, when what each costs as one piece falls from `was` to `now`. A selection that
+// can't be a piece has no cost. Only the pieces whose cost has changed are tried.
+pub fn lower_costs(
+  edit splits: List<Split?>,
+  kinds: [Kind],
+  rests: [List<Size>],
+  was: [Centimetres?],
+  now: [Centimetres?],
+) {
+  proved require lists_rests(rests, kinds), are_cheapest(kinds, was, splits), now.size == was.size
+  claim are_cheapest(kinds, now, splits)
+
+  for piece in 1..now.size {
+    invariant costs_at_most(splits, 0, 0) and splits.size == now.size
+    invariant every other in 1..now.size {
+      if (if other < piece { now[other] } else { was[other] }) is some(cost) {
+        is_tried(kinds, splits, other, cost)
       }
     }
 
-    if first_piece == 0 { continue }
-    first_cost = costs[first_piece] else continue
-    rest = smaller[whole - first_piece] else continue
-    cost = rest.cost + first_cost
-    if cheapest is some(known) and known.cost <= cost { continue }
-    cheapest = Split { cost, first_piece }
+    if now[piece] is some(cost) and was[piece] != cost {
+      spec before = splits
+      try_piece(edit splits, rests[piece], piece, cost)
+      proof pieces_stay_tried(kinds, splits, before, rests[piece], piece, cost)
+    }
   }
-
-  cheapest
-}
-
-// Takes what each selection costs as one piece, or none if it can't be one. Returns the cheapest
-// split of each, or none if it can't be made of pieces.
-pub fn cheapest_splits(kinds: [Kind], costs: [Centimetres?]) -> List<Split?> {
-  require costs.size >= 1
-  claim result.size == costs.size and are_cheapest(kinds, costs, result)
-
-  var splits: List<Split?> = [Split { cost: 0, first_piece: 0 }]
-  while splits.size < costs.size { splits.push(cheapest_split(kinds, costs, splits)) }
-
-  splits
 }
 
 pub fn pieces_of(splits: [Split?], whole: Size) -> List<Size> {

@@ -7,8 +7,9 @@ part proofs/stack_search
 import ./cargo { Centimetres, Footprint, Pallet, has_no_load_limit }
 import ./rows { Row, can_carry, needs_at_least, times_placed }
 import ./selections {
-  Kind, Split, are_cheapest, are_distinct, cheapest_splits, costs_at_most, count_in, is_selection,
-  kinds_of, last_number, number_of, pieces_of, selection, selection_count,
+  Kind, Split, are_cheapest, are_distinct, costs_at_most, count_in, is_selection, kinds_of,
+  last_number, list_rests, lists_rests, lower_costs, no_splits, number_of, pieces_of, selection,
+  selection_count,
 }
 import ./stacks {
   Stack, in_order, is_permitted_order, join_first_with_room, keeps_stacking_rules, times_stacked,
@@ -130,7 +131,7 @@ fn row_lengths(kinds: [Kind]) -> List<Centimetres> {
     sides.push_unique(kind.pallet.width_cm)
   }
 
-  sides
+  sides.sorted()
 }
 
 // A row, with each of its stacks as a selection.
@@ -185,9 +186,15 @@ fn offer_row(
 }
 
 // The shortest row that holds each selection, or none if no row does. A row of a given length holds
-// it if its narrowest split into stacks fits between the walls.
-fn shortest_layouts(kinds: [Kind], width_cm: Centimetres, roof_cm: Centimetres) -> List<Layout?> {
-  proved require are_distinct(kinds)
+// it if its narrowest split into stacks fits between the walls. The lengths are tried from the
+// shortest, so a stack's width only falls, and it's tried just for its own two sides.
+fn shortest_layouts(
+  kinds: [Kind],
+  rests: [List<Size>],
+  width_cm: Centimetres,
+  roof_cm: Centimetres,
+) -> List<Layout?> {
+  proved require are_distinct(kinds), lists_rests(rests, kinds)
   require selection_count(kinds) <= 4096
   claim has_every_row(result, kinds, width_cm, roof_cm)
 
@@ -195,15 +202,18 @@ fn shortest_layouts(kinds: [Kind], width_cm: Centimetres, roof_cm: Centimetres) 
     List.filled_by(selection_count(kinds), number => stack_footprint(kinds, number, roof_cm))
   sides = row_lengths(kinds)
   var layouts = List<Layout?>.filled(footprints.size, none)
+  var widths = List<Centimetres?>.filled(footprints.size, none), splits = no_splits(footprints.size)
   for at, length_cm in sides {
+    invariant widths.size == footprints.size and are_cheapest(kinds, widths, splits)
     invariant every row: Row {
       if could_load(row, kinds, width_cm, roof_cm) and sides[..at].has(row.length_cm) {
         is_matched(row, kinds, layouts)
       }
     }
 
-    widths = footprints.map(footprint => width_in_row(footprint, length_cm))
-    splits = cheapest_splits(kinds, widths)
+    narrower = footprints.map(footprint => width_in_row(footprint, length_cm))
+    lower_costs(edit splits, kinds, rests, widths, narrower)
+    widths = narrower
     offer_row(edit layouts, splits, length_cm, width_cm)
     prove every row: Row {
       if could_load(row, kinds, width_cm, roof_cm) and row.length_cm == length_cm {
@@ -235,9 +245,11 @@ pub fn tightest_stacking(
   claim needs_at_least(result.floor_length_cm, pallets, width_cm, roof_cm)
 
   kinds = kinds_of(pallets)
-  layouts = shortest_layouts(kinds, width_cm, roof_cm)
+  rests = list_rests(kinds)
+  layouts = shortest_layouts(kinds, rests, width_cm, roof_cm)
   lengths = layouts.map(layout => layout?.length_cm)
-  splits = cheapest_splits(kinds, lengths)
+  var splits = no_splits(lengths.size)
+  lower_costs(edit splits, kinds, rests, List.filled(lengths.size, none), lengths)
   load = splits.size - 1
   shortest = splits[load] else panic("each pallet fits in a row of its own")
   prove every rows: List<Row> {

@@ -7,7 +7,7 @@ pub data Lot { footprint: Footprint, count: Size }
 // What stands in one row, and the floor length that the row takes.
 pub data Pattern { lots: List<Lot>, length_cm: Centimetres }
 
-fn width_taken(lots: [Lot], length_cm: Centimetres) -> i128 {
+pub fn width_taken(lots: [Lot], length_cm: Centimetres) -> i128 {
   lots.sum(lot => i128(lot.count) * lot.footprint.across(length_cm))
 }
 

@@ -4,7 +4,7 @@
 import ./cargo { Centimetres, Footprint }
 import ./row_search {
   Lot, Pattern, batch_limit, fits_in_row, last_rows, row_lengths, selection, selection_count,
-  sides_of, take_batch, try_last_row, unarranged,
+  sides_of, take_batch, try_last_row, unarranged, width_taken,
 }
 
 // A stage is a selection of one batch, with all of the earlier batches. Its number is the
@@ -52,20 +52,49 @@ fn OpenRows.offer(edit self, row: OpenRow) {
   @rows.insert(@rows.partition_point(other => other.taken_cm < row.taken_cm), row)
 }
 
-// Moves past a batch. A row that's open takes all of it, and a new one may start at any stage.
-fn OpenRows.pass(edit self, batch: Batch, floors: [i128], width_cm: Centimetres, may_start: Bool) {
-  if @rows.is_empty() and not may_start { return }
+// The others are made as long as these.
+fn OpenRows.offer_all(edit self, others: OpenRows) {
+  extra_cm = @length_cm - others.length_cm
+  for row in others.rows { @offer(OpenRow { ..row, floor_cm: row.floor_cm + extra_cm }) }
+}
 
-  fits = fits_in_row(batch.lots, @length_cm, width_cm)
-  widest = fits[fits.size - 1]
-  if widest.number < batch.end - batch.start { @rows.clear() }
-  @rows.retain(row => row.taken_cm <= width_cm - widest.taken_cm)
-  for edit row in @rows { row.taken_cm += widest.taken_cm }
-  if not may_start { return }
+// A row only stays open past a batch if it takes all of it.
+fn OpenRows.pass(edit self, batch: Batch, width_cm: Centimetres) {
+  if batch.lots.any(lot => lot.footprint.short_cm > @length_cm) { @rows.clear() }
+  batch_cm = width_taken(batch.lots, @length_cm)
+  @rows.retain(row => row.taken_cm + batch_cm <= width_cm)
+  for edit row in @rows { row.taken_cm += Int(batch_cm) }
+}
 
-  for fit in fits {
-    from = batch.end - fit.number
-    @offer(OpenRow { from, taken_cm: fit.taken_cm, floor_cm: floors[from] + @length_cm })
+// The rows of this length that start at some stage of the batch.
+fn Batch.new_rows(self, length_cm: Centimetres, floors: [i128], width_cm: Centimetres) -> OpenRows {
+  var rows = OpenRows { length_cm, rows: [] }
+  for fit in fits_in_row(@lots, length_cm, width_cm) {
+    from = @end - fit.number
+    rows.offer(OpenRow { from, taken_cm: fit.taken_cm, floor_cm: floors[from] + length_cm })
+  }
+
+  rows
+}
+
+// Opens the batch's new rows of these lengths. All that are longer than any of its stacks turn them
+// the same way, so those are worked out once.
+fn Batch.open_rows(
+  self,
+  edit open: List<OpenRows>,
+  lengths: Set<Centimetres>,
+  floors: [i128],
+  width_cm: Centimetres,
+) {
+  longest_cm = @lots.map(lot => lot.footprint.long_cm).max() else panic("a batch has a stack")
+  lengthwise = @new_rows(longest_cm, floors, width_cm)
+  for edit rows in open {
+    if not lengths.has(rows.length_cm) { continue }
+    if rows.length_cm < longest_cm {
+      rows.offer_all(@new_rows(rows.length_cm, floors, width_cm))
+    } else {
+      rows.offer_all(lengthwise)
+    }
   }
 }
 
@@ -144,10 +173,8 @@ pub fn find_trip_patterns(
   batches = batches_of(stops, max_selections)
   for at, batch in batches {
     stages.add(batch, open, width_cm)
-    in_reach = sides_in_reach(batches[at..], width_cm)
-    for edit rows in open {
-      rows.pass(batch, stages.floors, width_cm, in_reach.has(rows.length_cm))
-    }
+    for edit rows in open { rows.pass(batch, width_cm) }
+    batch.open_rows(edit open, sides_in_reach(batches[at..], width_cm), stages.floors, width_cm)
   }
 
   var patterns = List<Pattern>(), stage = stages.floors.size - 1

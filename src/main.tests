@@ -349,6 +349,37 @@ test "a load's currency has to be PLN or EUR, or left out" with scenarios {
   })
 }
 
+const demo_trailer = `{ "length_cm": 1360, "width_cm": 245, "height_cm": 270, "payload_kg": 24000 }`
+
+test "null counts as left out for the trailer, its fields and floor_only" with scenarios {
+  with_tool(() => {
+    as_demo = CommandResult { stdout: demo_quote }
+    for given in [demo_trailer, "1360", "245", "270", "24000"] {
+      expect run_edited(given, "null") == as_demo
+    }
+
+    all_null = `{ "length_cm": null, "width_cm": null, "height_cm": null, "payload_kg": null }`
+    expect run_edited(demo_trailer, all_null) == as_demo
+    expect run_edited(`"tiles",`, `"tiles", "floor_only": null,`) == as_demo
+
+    trip = demo_trip.replace(`"loads"`, `"trailer": null, "loads"`)
+    expect run_command("--trip rates", input: trip) == CommandResult { stdout: demo_trip_quote }
+  })
+}
+
+test "null is wrong input in a required field, or an unknown one" with scenarios {
+  with_tool(() => {
+    expect run_edited(`"stackable": true`, `"stackable": null`)
+      == stopped(2, `in the job: "pallets[0].stackable": is null`)
+    expect run_edited("800", "null") == stopped(2, `in the job: "pallets[0].weight_kg": is null`)
+    expect run_command("rates", input: demo_job.cut_text(`"route"`).0 + `"route": null }`)
+      == stopped(2, `in the job: "route": is null`)
+
+    unknown = run_edited(`"tiles",`, `"tiles", "flooronly": null,`)
+    expect unknown.exit_code == 2 and unknown.stderr.contains("flooronly isn't allowed")
+  })
+}
+
 test "a refused trip exits with 1, and gets no price" with scenarios {
   with_tool(() => {
     expect run_trip(List.filled_by(35, at => load("C{at}", 1)))

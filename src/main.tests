@@ -380,6 +380,53 @@ test "null is wrong input in a required field, or an unknown one" with scenarios
   })
 }
 
+// The path of each field in some JSON, at any depth.
+fn field_paths(tree: json.Tree, path: List<Text>) -> List<List<Text>> {
+  var paths = List<List<Text>>()
+  match tree {
+    :list(items) => for at, item in items { paths.append(field_paths(item, path + ["{at}"])) }
+    :object(fields) => for at, name in fields.names {
+      paths.push(path + [name])
+      paths.append(field_paths(fields.values[at], path + [name]))
+    }
+    else => {}
+  }
+
+  paths
+}
+
+test "null in any field of the demo's files does what leaving it out does" with scenarios {
+  set_time_limit(120s)
+  trip = demo_trip
+    .replace(`"loads"`, `"trailer": ` + demo_trailer + `, "loads"`)
+    .replace(`"Drukpol",`, `"Drukpol", "currency": "EUR",`)
+  (file, text, command) = each(
+    ("job", demo_job, "rates job"),
+    ("job", trip[..], "--trip rates job"),
+    ("rates", demo_rates, "rates job"),
+  )
+
+  whole = json.parse(text).tree()
+  with_tool(() => {
+    for path in field_paths(whole, []) {
+      // A country's name isn't a field.
+      if path.size == 2 and path[0] == "countries" { continue }
+
+      var edited = copy whole
+      steps = path.map(step => step[..])
+      expect edited.put_at(steps, :null)
+      write_file(file, edited.json())
+      with_null = run_command(command)
+
+      expect edited.remove_at(steps) is not none
+      write_file(file, edited.json())
+      left_out = run_command(command)
+      expect (path, with_null.exit_code, with_null.stdout)
+        == (path, left_out.exit_code, left_out.stdout)
+    }
+  })
+}
+
 test "a refused trip exits with 1, and gets no price" with scenarios {
   with_tool(() => {
     expect run_trip(List.filled_by(35, at => load("C{at}", 1)))

@@ -50,7 +50,7 @@ On a trip, a load's own job is its pallets on its sections, in the load's curren
 - Tolls and fares are shared by chargeable weight over payload, up to the whole. Jobs that are quoted one at a time know nothing of each other, so their shares can add up to more than the whole.
 - On a trip, each load that's aboard on a section counts its chargeable weight, up to the payload. Its share is that over the payload, or over the sum of those counts if that's greater. If the rounded shares add up to more than the rounded whole, all of that toll's or fare's shares are rounded down instead.
 - If those aboard on a section all pay in one currency, the whole is converted to it and rounded, whatever the loads that are already off pay in. If they pay in both, their shares' exact worth is compared with the toll or the fare as it's given.
-- A load's `currency` of `null` counts as left out, as for any optional field.
+- `null` counts as left out in every optional field of a job, a trip and the rates. Anywhere else it's wrong input, and that includes a country's table.
 - The trip's currency is only the default for its loads. If no load has it, it gets no total and needs no exchange rate.
 - A section after every load's last isn't priced, so it needs no rate table and no exchange rate.
 - A trip is refused if it has no loads, if a customer's name is blank or repeated, if the route doesn't have a load's last section, if a load's own job is refused, or if the loads together are too heavy or too long. A name is blank by the same rule as an id. The refusal counts the loads from 1.

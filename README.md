@@ -29,7 +29,7 @@ prints
 
 With no second file, it reads the job from standard input. It exits with 1 if the load is refused, 2 if an input is wrong, and 3 if output was lost.
 
-[demo/job.json](demo/job.json) and [demo/rates.json](demo/rates.json) show every field, with made-up prices. Sizes are whole centimetres, and weights whole kilograms. Tolls and fares are what the whole truck pays. These may be left out:
+[demo/job.json](demo/job.json) and [demo/rates.json](demo/rates.json) show every field, with made-up prices. Sizes are whole centimetres, and weights whole kilograms. Tolls and fares are what the whole truck pays. These may be left out, or be `null`:
 
 | Field | Meaning | If left out |
 |-|-|-|

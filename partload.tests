@@ -33,6 +33,11 @@ test "both calls refuse a load that exceeds the caller's own trailer" {
   expect quote(job, json.decode_strict<Rates>(demo_rates)) fails refusal and refusal == reason
 }
 
+test "a job reads back as it was written" (pallet: Pallet, trailer: Trailer) {
+  job = Job { currency: :pln, pallets: [pallet], route: [], trailer }
+  expect json.decode_strict<Job>(json.encode(job)) == job
+}
+
 const demo_trip: Str = embed "demo/trip.json"
 
 test "a trip is planned and quoted, or refused" {

@@ -2,6 +2,8 @@
 
 must not panic
 
+part cargo_input
+
 pub type Centimetres = Int where it >= 1
 pub type Kilograms = Int where it >= 1
 

@@ -1,7 +1,7 @@
 # Notes
 
 ## Open questions about the spec
-- **How are the shares of a toll or a fare rounded when those aboard pay in both currencies?** Cutting two printouts together can break rule 21: halves of 100.00 PLN would be 50.00 PLN and 11.63 EUR, which are worth 100.009 PLN at 4.30. Taken as: the rounded shares are added up at their exact worth, and if that's more than the toll or the fare, they're all rounded down, here to 50.00 PLN and 11.62 EUR. So one customer's currency never changes another's fraction, but can move their share by a grosz or a cent, either way.
+None.
 
 ## Rules that must always hold
 1. Every pallet is placed exactly once.
@@ -23,7 +23,7 @@
 17. Neither a stricter mark nor one more pallet ever shortens my load, if it's ordinary both before and after.
 18. An ordinary load is answered within two seconds, however small its pallets are.
 
-On a trip, a load's own job is its pallets on its sections, in the load's currency and on the trip's trailer. Rules 7, 8, 11 to 13 and 15 to 18 are about that job, and the others about the trip too.
+On a trip, a load's own job is its pallets on its sections, in the load's currency and on the trip's trailer. Rules 7, 8, 11 to 13, 15 to 18 and 28 are about that job, and the others about the trip too.
 
 19. Every customer's pallets are placed once, within the trailer and the stacking rules. Each load keeps its own job's stacks, so no stack holds two customers' goods.
 20. Nothing is blocked in by goods that stay on: no stack is in a row nearer the doors than one that comes off before it.
@@ -49,7 +49,8 @@ On a trip, a load's own job is its pallets on its sections, in the load's curren
 - A part-filled row is charged in full, so one euro pallet takes 0.8 loading metres.
 - Tolls and fares are shared by chargeable weight over payload, up to the whole. Jobs that are quoted one at a time know nothing of each other, so their shares can add up to more than the whole.
 - On a trip, each load that's aboard on a section counts its chargeable weight, up to the payload. Its share is that over the payload, or over the sum of those counts if that's greater. If the rounded shares add up to more than the rounded whole, all of that toll's or fare's shares are rounded down instead.
-- If those aboard on a section all pay in one currency, the whole is converted to it and rounded, whatever the loads that are already off pay in. If they pay in both, their shares' exact worth is compared with the toll or the fare as it's given.
+- If those aboard on a section all pay in one currency, the whole is converted to it and rounded, whatever the loads that are already off pay in.
+- If those aboard pay in both currencies, the rounded shares are added up at their exact worth, and if that's more than the toll or the fare as it's given, they're all rounded down. Halves of 100.00 PLN at 4.30 are 50.00 PLN and 11.62 EUR, since with 11.63 they'd be worth 100.009 PLN. So one customer's currency never changes another's fraction, but can move their share by a grosz or a cent, either way.
 - `null` counts as left out in every optional field of a job, a trip and the rates. Anywhere else it's wrong input, and that includes a country's table.
 - The trip's currency is only the default for its loads. If no load has it, it gets no total and needs no exchange rate.
 - A section after every load's last isn't priced, so it needs no rate table and no exchange rate.

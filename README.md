@@ -108,12 +108,14 @@ Add it with `stet add DIR haulier/partload`, where DIR is this folder, and `impo
 
 ## How short the plan is
 
+Stacks stand side by side in rows across the trailer. Pallets never stand one behind another in a row, even beside a long item, so a pipe of 1200 × 40 cm has just two euro pallets beside it.
+
 An *ordinary* load gets the least floor length of any permitted stacking and rows. That's every load of:
 
 - up to 12 pallets, or
 - up to 40 pallets of at most three kinds. Pallets are of one kind if they differ only in their ids, or in which side is called the length. If no pallet of the load has a `max_load_kg`, they may differ in weight too. If any has, two that differ by a kilogram are of two kinds.
 
-Other loads are stacked greedily, so a person may find a tighter plan, and a stricter mark or one more pallet can lower the price. For the stacks that are made, the rows are the shortest possible when there are up to 14 stacks, or up to 40 of four sizes. Loads too varied for that are searched in batches. On 100 loads of 20 different stacks, with sides from 60 to 160 cm, the rows were 1.7% longer than the shortest on average, and 5.1% at worst. That isn't a limit, and some loads are 20% longer. Thirteen unstackable crates of 100 × 160 to 172 cm, and thirteen of 100 × 73 to 85 cm, fit in pairs in 13.00 m, but are refused at 14.84 m.
+Other loads are stacked greedily, so a person may find a tighter plan, and a stricter mark or one more pallet can lower the price. For the stacks that are made, the rows are the shortest possible when there are up to 14 stacks, or up to 40 of four sizes. Loads too varied for that are searched in batches, and then again as a trip is, which can only shorten them. On 100 loads of 20 different stacks, with sides from 60 to 160 cm, the first search's rows were 1.7% longer than the shortest on average, and 5.1% at worst. That isn't a limit, even with both searches. Thirteen unstackable crates of 100 × 160 to 172 cm, and thirteen of 100 × 73 to 85 cm, fit in pairs in 13.00 m, but are refused at 14.60 m.
 
 A trip of up to 14 stacks, or up to 40 of four footprints, gets the shortest rows in which nothing is blocked in. So does a larger one, if the stacks that come off at each stop are within those limits. Other trips are searched in batches, and are never longer than their own jobs' rows end to end.
 
@@ -121,15 +123,18 @@ A refusal as too long ends with ", but not every plan was tried" if the load isn
 
 ## Speed
 
-An ordinary load takes up to 0.1 s, however small its pallets are. Of the others, those with small, varied stacks take the longest, since so many sets of them fit in a row. These times are for loads with randomly drawn sides.
+An ordinary load takes about 0.02 s, however small its pallets are. Of the others, those with small, varied stacks are slow, since so many sets of them fit in a row. These times are for loads with randomly drawn sides.
 
 | Load | Half or none stackable | All stackable |
 |-|-|-|
 | 40 pallets, 60 to 160 cm | up to 0.02 s | under 0.01 s |
-| 40 boxes, 20 to 60 cm | up to 0.05 s | under 0.01 s |
-| 500 boxes, 20 to 60 cm | 0.3 to 0.6 s | 0.1 s |
+| 40 boxes, 20 to 60 cm | up to 0.1 s | under 0.01 s |
+| 500 boxes, 20 to 60 cm | up to 0.7 s | 0.2 s |
+| 2,000 boxes, 20 to 60 cm | up to 2 s | 0.6 s |
 
-A trip of up to 60 pallets, with sides of 60 cm or more, takes up to 0.8 s on any trailer. The slowest are five loads of 12 different pallets. One of 2,000 pallets that all differ takes 1 to 3 s.
+**Thousands of thin pallets with a load limit are slow.** With one, 2,000 stackable sheets of 1 cm take about 7 s, and 8,000 take 30 to 45 s. Without one, they take under half a second.
+
+A trip of up to 60 pallets, with sides of 60 cm or more, takes up to 0.3 s on any trailer. One of 2,000 such pallets takes up to 3 s, and one of 2,000 boxes up to 6 s, however they're shared among its customers.
 
 ## What's proved
 
@@ -156,7 +161,8 @@ For every quote:
 
 For a job's refusals:
 - A job is refused just when one of the reasons in [src/refusals.stet](src/refusals.stet) is true of it. The reason that's given is true, and so is the pallet, country or number that it names.
-- A load that's refused as too long gets a plan on a trailer that's longer by the stated excess, and is refused on any shorter one.
+- A load gets "too long" with no ending only if no permitted plan fits. It gets the ending just when it isn't ordinary.
+- A load that's refused as too long, with the ending or without, gets a plan on a trailer that's longer by the stated excess, and is refused on any shorter one.
 
 For every trip's quote:
 - Each customer's pallets are in the plan exactly once, in the stacks of their own job. The rows add up to no more than the trailer's length, each stack is within its height, and the loads are within its payload.
@@ -168,19 +174,20 @@ For every trip's quote:
 
 For a trip's refusals:
 - The reason that's given is true, and so is the customer or number that it names.
+- Its own "too long" gets the ending just when some load isn't ordinary, or its stacks are found to be past the limits. Counting the stacks and their footprints is only tested.
 - A trip is always refused if one of the reasons is true of it, apart from "too large to work out". That refusal comes only if an own job gets it, or if the trip's chargeable weights, or its own jobs' totals in one currency, add up to more than 64 bits hold.
 
 Greedy stacking, weighing and pricing a job never overflow or panic.
 
 ### Where the proofs stop
 
-Only an ordinary load's plan is proved to be the shortest. Any other load's plan could stack nothing, or have needless rows, and a trip's rows could be longer than they need be. For those, "too long" means only that the rows that this library found are too long, and **the goods may still fit**.
+Only an ordinary load's plan is proved to be the shortest. Any other load's plan could stack nothing, or have needless rows, and a trip's rows could be longer than they need be. For those, what's proved of a refusal is only that the rows that this library found are too long.
 
 The proofs cover calls that give an answer. They don't rule out a hang or a panic in the searches for rows and for an ordinary load's stacks, or in the sharing of tolls.
 
 These are checked on every call, and the program panics if one doesn't hold:
 - Each row's stacks fit within its length and the trailer's width.
-- An ordinary load's rows are exactly as long as the length that the search worked out. What's proved is that no plan is shorter than that.
+- An ordinary load's rows are exactly as long as the length that the search worked out. What's proved is that no plan is shorter than that, and that without a load limit it doesn't depend on the weights.
 - On a trip, no stack is in a row nearer the doors than one that comes off before it.
 - A trip is no longer than its own jobs' rows end to end.
 
@@ -189,13 +196,14 @@ So a bug in a search can't give a plan that doesn't fit or can't be unloaded. It
 These are only tested:
 - The searches finish without a panic, on pallets of any size, and on loads of up to 2,000.
 - Ordinary loads get the same length as from a model that tries every stacking, and the slowest are answered within two seconds.
-- Twenty-four loads just past those limits keep their recorded lengths.
+- Twenty-four loads just past those limits keep their recorded lengths, and twelve more varied ones are no longer than theirs.
 - No row is longer than its pallets need, or has stacks that would all fit in another's spare width.
 - The rows are the shortest for their stacks, against brute force for up to seven stacks, and against a second model for 14 different stacks and for 40 of four sizes.
 - No two stacks could be made into one, in any order of their pallets. A stack whose weight is already low isn't reordered.
 - The order of the job's pallets doesn't change the plan. Their ids only decide which of two identical pallets goes where.
 - A trip's rows are the shortest that can be unloaded, against brute force for up to six stacks, and against a second model for 14 different stacks and for 40 of four footprints.
+- A trip's "too long" with no ending means that no permitted rows of its stacks fit, against that second model.
 - The order of a trip's loads changes no price and no floor length.
-- Trips are answered without a panic, for pallets of any size and at any prices, and the slowest of 60 pallets within two seconds.
+- Trips are answered without a panic, for pallets of any size and at any prices, the slowest of 60 pallets within two seconds, and seven of 2,000 pallets in ordinary loads within ten.
 - Reading the files, the exit codes, and the words of each refusal.
 - The printed quote. Three are compared whole, in złoty and euros. Generated ones are read back, to see that each pallet is there once, the rows fit and the charges add up. Three trips' quotes are compared whole, one of them in both currencies.

@@ -89,7 +89,8 @@ pub const unarranged: i128 = 1 << 120
 
 // `floors` has the shortest floor length that's known for each selection. This tries a selection as
 // a row after each part of what it leaves. Stacks that the row could take for free aren't left, as
-// moving one into it never makes an arrangement longer.
+// moving one into it never makes an arrangement longer. That gives a row with a higher number, so
+// the rows have to be tried in rising order.
 pub fn try_last_row(edit floors: [i128], lots: [Lot], lengths: [Centimetres?], row: Int) {
   row_cm = lengths[row] else return
   var left = selection(lots, selection_count(lots) - 1 - row), one_stack = 1

@@ -10,7 +10,7 @@ cat > rates.json <<'END'
   "countries": { "PL": [{ "up_to_kg": 30000, "per_km": 4 }] } }
 END
 
-# Seconds of processor time, for each quote. They take about a tenth of a second.
+# Seconds of processor time, for each quote. They take about 0.02 s.
 ulimit -t 2
 
 # Expects COUNT pallets of KINDS kinds, which are STACKABLE or not, to take METRES of floor.

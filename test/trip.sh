@@ -10,7 +10,7 @@ cat > rates.json <<'END'
   "countries": { "PL": [{ "up_to_kg": 100000, "per_km": 4 }] } }
 END
 
-# Seconds of processor time, for each quote. The slowest take up to 0.8 s.
+# Seconds of processor time, for each quote. The slowest take up to 0.3 s.
 ulimit -t 2
 
 # Quotes for loads of SIZE pallets, which come off at STOPS stops, on a trailer of this WIDTH.

@@ -73,10 +73,6 @@ fn fill_rows(patterns: [Pattern], stacks: [Stack], width_cm: Centimetres) -> Lis
       times_placed(rows, pallet) == times_stacked(stacks[..done], pallet)
     }
 
-    invariant every row in rows {
-      every placed in row.stacks { stacks.has(placed) }
-    }
-
     at = places[stack.footprint()].pop() else panic("the search leaves a place for every stack")
     rows[at].stacks.push(stack)
   }

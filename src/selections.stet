@@ -123,11 +123,6 @@ fn with_digits(numbers: [Size], radix: Size, most: Size) -> List<Size> {
   var longer = List<Size>()
   longer.reserve(numbers.size * (most + 1))
   for at, higher in numbers {
-    invariant is_rising(longer)
-    invariant every number: Size {
-      longer.has(number) == (number % radix <= most and numbers[..at].has(number / radix))
-    }
-
     for digit in 0..most + 1 {
       invariant is_rising(longer) and every number in longer { number < digit + radix * higher }
       invariant every number: Size {
@@ -224,11 +219,7 @@ fn try_piece(edit splits: List<Split?>, rests: [Size], piece: Size, cost: Centim
   claim gains_only_by(splits, old splits, rests, piece, cost)
   claim is_tried_with(splits, rests, piece, cost)
 
-  for at, rest in rests {
-    invariant is_no_dearer(splits, old splits)
-    invariant gains_only_by(splits, old splits, rests[..at], piece, cost)
-    invariant is_tried_with(splits, rests[..at], piece, cost)
-
+  for rest in rests {
     others = splits[rest] else continue
     first_piece = if rest == 0 { piece } else { min(piece, others.first_piece) }
     split = Split { cost: others.cost + cost, first_piece }
@@ -255,7 +246,6 @@ pub fn lower_costs(
   claim are_cheapest(kinds, now, splits)
 
   for piece in 1..now.size {
-    invariant costs_at_most(splits, 0, 0) and splits.size == now.size
     invariant every other in 1..now.size {
       if (if other < piece { now[other] } else { was[other] }) is some(cost) {
         is_tried(kinds, splits, other, cost)

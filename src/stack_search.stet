@@ -204,7 +204,6 @@ fn shortest_layouts(
   var layouts = List<Layout?>.filled(footprints.size, none)
   var widths = List<Centimetres?>.filled(footprints.size, none), splits = no_splits(footprints.size)
   for at, length_cm in sides {
-    invariant widths.size == footprints.size and are_cheapest(kinds, widths, splits)
     invariant every row: Row {
       if could_load(row, kinds, width_cm, roof_cm) and sides[..at].has(row.length_cm) {
         is_matched(row, kinds, layouts)

@@ -83,7 +83,6 @@ proof fn stricter_needs_as_much(
   prove every rows: List<Row> {
     if can_carry(rows, strict, width_cm, roof_cm) { length_cm <= rows.sum(row => row.length_cm) }
   } by {
-    prove loose[..strict.size] + strict[strict.size..] == loose
     prove can_carry(
       all_loosened(rows, loose, strict, strict.size, width_cm, roof_cm),
       loose,

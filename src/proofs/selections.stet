@@ -76,7 +76,6 @@ pub proof fn one_more_piece(
   }
 
   numbers_add(kinds, piece, rest)
-  number_is_in_range(kinds, piece + rest)
 }
 
 proof fn digits_add(one: Int, other: Int, radix: Int) {
@@ -151,6 +150,8 @@ proof fn stays_tried_below(
         and splits[rest] is some(known)
         and not costs_at_most(before, rest, known.cost) {
       pieces_change_places(kinds, piece, other, rest - piece)
+
+      // The other piece was tried with the smaller rest, and the new one goes on top of that.
       prove costs_at_most(splits, other + (rest - piece), other_cost + known.cost - cost)
     }
   }

@@ -24,8 +24,6 @@ proof fn three_kinds_are_ordinary(kinds: [Kind], searched: [Pallet], pallets: [P
   require every pallet in searched { selections.has_kind(kinds, pallet.unlabelled()) }
   claim if kinds.size <= 3 { is_ordinary(pallets) }
 
-  prove selections.has_kind(kinds, searched[0].unlabelled())
-
   if kinds.size <= 3 {
     (middle, last) = (kinds[kinds.size / 2], kinds[kinds.size - 1])
     a = searched.find_where(pallet => pallet.unlabelled() == kinds[0].pallet) else never

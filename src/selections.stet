@@ -158,7 +158,7 @@ pub spec fn costs_at_most(splits: [Split?], number: Int, cost: Int) -> Bool {
 }
 
 // No split can be bettered by this piece, with the split of what that leaves.
-spec fn is_tried(kinds: [Kind], splits: [Split?], piece: Size, cost: Centimetres) -> Bool {
+spec fn is_tried(kinds: [Kind], splits: [Split?], piece: Int, cost: Int) -> Bool {
   every rest, split in splits {
     if go_together(kinds, piece, rest) and split is some(known) {
       costs_at_most(splits, piece + rest, cost + known.cost)

@@ -22,7 +22,7 @@ fn unit_of(currency: Currency) -> Int {
   if currency is :eur { 43 } else { 10 }
 }
 
-// The rule in NOTES.md, for the loads aboard. Returns the denominator, and each load's share.
+// The rule in README.md and NOTES.md. Returns the denominator, and the share of each load aboard.
 fn model_shares(cost: Money, aboard: [(Int, Currency)], payload_kg: Int) -> (Int, List<Int>) {
   of_kg = max(payload_kg, aboard.sum(load => load.0))
   whole = cost.amount.units * unit_of(cost.currency)

@@ -2,7 +2,7 @@
 import server/scenarios { CommandResult, run_command, write_file }
 import ./cargo { Pallet }
 import ./money { Currency, Money }
-import ./route { Road, Section }
+import ./route { Ferry, Road, Section }
 import ./samples { euro, unstackable }
 import ./trips { Load }
 
@@ -440,9 +440,12 @@ test "a refused trip exits with 1, and gets no price" with scenarios {
   })
 }
 
-fn run_job(pallets: [Pallet]) -> CommandResult {
-  job = Job { currency: :pln, pallets, route: [:road(Road { country: "PL", km: 500 })] }
-  run_command("rates", input: json.encode(job))
+fn run_job(
+  pallets: [Pallet],
+  sections: [Section] = [:road(Road { country: "PL", km: 500 })],
+  currency: Currency = :pln,
+) -> CommandResult {
+  run_command("rates", input: json.encode(Job { currency, pallets, route: sections }))
 }
 
 const not_all_tried = ", but not every plan was tried"
@@ -492,5 +495,127 @@ test "a customer's name can't add a line to a trip's quote" with scenarios {
   with_tool(() => {
     printed = run_trip([load("A\nTrip total  0.00 PLN", 1)]).stdout
     expect printed.lines().count(line => line.starts_with("Trip total")) == 1
+  })
+}
+
+// Expects a quote that has these lines in this order, among others, however its columns are spaced.
+fn expect_lines(outcome: CommandResult, lines: [Str]) {
+  expect outcome.exit_code == 0 and outcome.stderr == ""
+  printed = outcome.stdout.lines().map(line => line.words().list().join(" "))
+  expect printed.filter(line => lines.has(line)) == lines.map(line => Text(line))
+}
+
+test "pallets never stand one behind another, even beside a long pipe" with scenarios {
+  pipe = Pallet { ..unstackable(euro("pipe", 100, 200)), length_cm: 1200, width_cm: 40 }
+  with_tool(() => {
+    expect_lines(run_job([pipe] + load("A", 2).pallets), [
+      "By floor length, 12.00 m 21000 kg",
+      "Chargeable weight 21000 kg",
+      "Total 2266.00",
+    ])
+    expect_lines(run_job([pipe] + load("A", 3).pallets), [
+      "By floor length, 12.80 m 22400 kg",
+      "Chargeable weight 22400 kg",
+      "Total 2266.00",
+    ])
+    expect run_job([pipe] + load("A", 7).pallets)
+      == stopped(1, "refused: the load's rows are 40 cm longer than the trailer")
+  })
+}
+
+test "a heavy pallet may go on a light one that has no load limit" with scenarios {
+  foam = Pallet { ..euro("foam", 100, 20), width_cm: 100 }
+  press = unstackable(euro("press", 100, 1500))
+  with_tool(() => {
+    expect_lines(run_job([foam, press]), [
+      "1 100 × 120 cm foam, press",
+      "By floor length, 1.00 m 1750 kg",
+      "Chargeable weight 1750 kg",
+      "Total 824.00",
+    ])
+  })
+}
+
+test "an id may look like two, or look blank" with scenarios {
+  with_tool(() => {
+    pallet = unstackable(euro(each("a,\u{a0}b", "\u{200e}"), 100, 200))
+    expect_lines(run_job([pallet]), ["Total 566.50"])
+  })
+}
+
+test "a route of ferries alone needs no exchange rate for the rate tables" with scenarios {
+  ferry = Ferry { name: "Ystad", fare: Money { amount: 480, currency: :eur } }
+  with_tool(() => {
+    write_file("rates", demo_rates.replace(`"pln_per_eur": 4.30,`, ""))
+    expect_lines(run_job(load("A", 1).pallets, [:ferry(ferry)], :eur), [
+      "Charge Basis EUR",
+      "Ferry Ystad 1400/24000 of 480.00 EUR 28.00",
+      "Fuel adjustment 0.00",
+      "Total 28.00",
+    ])
+  })
+}
+
+test "a toll of nothing in the other currency still needs an exchange rate" with scenarios {
+  free = Road { country: "PL", km: 500, toll: Money { amount: 0, currency: :eur } }
+  with_tool(() => {
+    expect_lines(run_job(load("A", 1).pallets, [:road(free)]), [
+      "Toll PL 1400/24000 of 0.00 EUR 0.00",
+      "Total 566.50",
+    ])
+
+    write_file("rates", demo_rates.replace(`"pln_per_eur": 4.30,`, ""))
+    expect run_job(load("A", 1).pallets, [:road(free)])
+      == stopped(1, "refused: an amount has to be converted, and the rates have no pln_per_eur")
+  })
+}
+
+// Gives the demo's rates this JSON as their table for Poland.
+fn write_polish_table(bands: Str) {
+  var rates = json.parse(demo_rates).tree()
+  expect rates.put_at(["countries", "PL"], json.parse(bands).tree())
+  write_file("rates", rates.json())
+}
+
+test "a heavier band's rate is taken as given, even if it's cheaper" with scenarios {
+  with_tool(() => {
+    write_polish_table(`[{ "up_to_kg": 1500, "per_km": 2 }, { "up_to_kg": 3000, "per_km": 1 }]`)
+    expect_lines(run_job(load("A", 2).pallets), ["Chargeable weight 1400 kg", "Total 1030.00"])
+    expect_lines(run_job(load("A", 3).pallets), ["Chargeable weight 2100 kg", "Total 515.00"])
+  })
+}
+
+test "an empty rate table refuses the load, and a null one is wrong input" with scenarios {
+  with_tool(() => {
+    write_polish_table("[]")
+    expect run_job(load("A", 1).pallets)
+      == stopped(1, "refused: the table for PL has no rate for 1400 kg")
+
+    write_polish_table("null")
+    outcome = run_job(load("A", 1).pallets)
+    expect outcome.exit_code == 2 and outcome.stdout == ""
+  })
+}
+
+test "one customer's load limit doesn't change another's kinds" with scenarios {
+  var pallets = List.filled_by(13, at => Pallet { ..euro("low{at}", 80, 200), width_cm: 100 })
+    + List.filled_by(13, at => euro("tall{at}", 160, 200))
+  pallets[0].weight_kg = 201
+  pallets[13].weight_kg = 201
+  limited = Pallet { ..euro("p1", 100, 200), max_load_kg: 500 }
+  loads = [Load { customer: "A", pallets }, Load { customer: "B", pallets: [limited] }]
+  trip = Trip { currency: :pln, loads, route: [:road(Road { country: "PL", km: 500 })] }
+  with_tool(() => {
+    outcome = run_command("--trip rates", input: json.encode(trip))
+    expect_lines(outcome, [
+      "Floor length 7.20 m of 13.60 m",
+      "Customer A",
+      "By floor length, 6.80 m 11900 kg",
+      "Total 1648.00",
+      "Customer B",
+      "By floor length, 0.80 m 1400 kg",
+      "Total 566.50",
+    ])
+    expect outcome.stdout.ends_with("\nTrip total  2214.50 PLN\n")
   })
 }

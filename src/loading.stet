@@ -6,7 +6,9 @@ part proofs/fairness
 
 import ./cargo { Centimetres, Pallet, Trailer, has_no_load_limit, total_weight }
 import ./refusals { Refusal }
-import ./rows { Row, can_carry, form_rows, needs_at_least, regroup_rows, times_placed }
+import ./rows {
+  Row, can_carry, floor_length, form_rows, needs_at_least, regroup_rows, times_placed,
+}
 import ./stack_search { can_search, is_ordinary, load_to_search, tightest_stacking }
 import ./stacks { stack_up, times_stacked }
 
@@ -130,8 +132,6 @@ fn obstacle(pallets: [Pallet], trailer: Trailer) -> Refusal? {
   excess_kg = total_weight(pallets) - trailer.payload_kg
   if excess_kg > 0 { :too_heavy(excess_kg) } else { none }
 }
-
-fn floor_length(rows: [Row]) -> i128 { rows.sum(row => i128(row.length_cm)) }
 
 // Stacks the pallets in two ways, and takes the one whose rows are shorter. Those are then
 // regrouped, if that saves floor.

@@ -1,4 +1,7 @@
 // Stands stacks side by side, in rows across the trailer.
+
+part proofs/rows
+
 import ./cargo { Centimetres, Footprint, Pallet }
 import ./row_search { Pattern, drop_needless_rows, find_patterns }
 import ./stacks { Stack, times_stacked }
@@ -42,8 +45,10 @@ pub fn Row.fits(self, width_cm: Centimetres) -> Bool {
     and @stacks.sum(stack => i128(stack.footprint().across(@length_cm))) <= width_cm
 }
 
+pub fn floor_length(rows: [Row]) -> i128 { rows.sum(row => i128(row.length_cm)) }
+
 // For each footprint, lists the row of each place that the patterns have for it, last row first.
-pub fn free_places(patterns: [Pattern]) -> Map<Footprint, List<Int>> {
+fn free_places(patterns: [Pattern]) -> Map<Footprint, List<Int>> {
   var places = Map<Footprint, List<Int>>()
   for at, pattern in reverse patterns {
     for lot in pattern.lots {
@@ -54,7 +59,45 @@ pub fn free_places(patterns: [Pattern]) -> Map<Footprint, List<Int>> {
   places
 }
 
-// A search only proposes rows. A bug in it can cause a panic here, but never a wrong plan.
+// A row for each pattern, of a job's stacks or of a trip's.
+pub data Dealt<T: Owned> { length_cm: Centimetres, stacks: List<T> }
+
+// Gives each stack in turn the first free place that the patterns have for its footprint.
+pub fn deal<T: Owned + Copy + Equal>(
+  patterns: [Pattern],
+  stacks: [T],
+  footprint_of: fn(T) -> Footprint,
+) -> List<Dealt<T>> {
+  claim every stack: T {
+    result.sum(row => row.stacks.count_of(stack)) == stacks.count_of(stack)
+  }
+
+  claim every row in result {
+    every stack in row.stacks { stacks.has(stack) }
+  }
+
+  var places = free_places(patterns)
+  var rows = patterns.map(pattern => Dealt<T> { length_cm: pattern.length_cm, stacks: [] })
+  for done, stack in stacks {
+    invariant every other: T {
+      rows.sum(row => row.stacks.count_of(other)) == stacks[..done].count_of(other)
+    }
+
+    at = places[footprint_of(stack)].pop() else panic("the search leaves a place for every stack")
+    rows[at].stacks.push(stack)
+  }
+
+  rows
+}
+
+// A search only proposes rows. With this check, a bug in it can cause a panic, but never a plan
+// that doesn't fit.
+pub fn check_fit(rows: [Row], width_cm: Centimetres) {
+  claim every row in rows { row.is_within(width_cm) }
+
+  if not rows.all(row => row.fits(width_cm)) { panic("the search only proposes rows that fit") }
+}
+
 fn fill_rows(patterns: [Pattern], stacks: [Stack], width_cm: Centimetres) -> List<Row> {
   claim every pallet: Pallet {
     times_placed(result, pallet) == times_stacked(stacks, pallet)
@@ -66,18 +109,13 @@ fn fill_rows(patterns: [Pattern], stacks: [Stack], width_cm: Centimetres) -> Lis
 
   claim every row in result { row.is_within(width_cm) }
 
-  var places = free_places(patterns)
-  var rows = patterns.map(pattern => Row { length_cm: pattern.length_cm, stacks: [] })
-  for done, stack in stacks {
-    invariant every pallet: Pallet {
-      times_placed(rows, pallet) == times_stacked(stacks[..done], pallet)
-    }
-
-    at = places[stack.footprint()].pop() else panic("the search leaves a place for every stack")
-    rows[at].stacks.push(stack)
+  dealt = deal(patterns, stacks, stack => stack.footprint())
+  rows = dealt.map(row => Row { length_cm: row.length_cm, stacks: row.stacks })
+  prove every pallet: Pallet { times_placed(rows, pallet) == times_stacked(stacks, pallet) } by {
+    dealing_keeps_sum(dealt, stacks, stack => stack.pallets.count_of(pallet))
   }
 
-  if not rows.all(row => row.fits(width_cm)) { panic("the search only proposes rows that fit") }
+  check_fit(rows, width_cm)
   rows
 }
 

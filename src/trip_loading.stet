@@ -1,7 +1,7 @@
 // Puts several customers' stacks in rows that can be unloaded in order from the rear doors.
 import ./cargo { Centimetres, Pallet }
 import ./loading { Plan }
-import ./rows { footprints_of, free_places, times_placed }
+import ./rows { Row, check_fit, deal, dealing_keeps_sum, floor_length, footprints_of, times_placed }
 import ./stacks { Stack, times_stacked }
 import ./trip_search { find_trip_patterns }
 
@@ -11,15 +11,15 @@ pub data OwnPlan { customer: Text, last_section: Int, plan: Plan }
 // It comes off after its last section, counted from 1.
 pub data TripStack { customer: Text, last_section: Int, stack: Stack }
 
-// Stacks from the left wall, with no gaps. The row's length decides which way each is turned.
+// It's a Row whose stacks are labelled with their loads.
 pub data TripRow { length_cm: Centimetres, stacks: List<TripStack> }
 
+spec fn TripStack.times_holding(self, customer: Text, pallet: Pallet) -> Int {
+  if @customer == customer { @stack.pallets.count_of(pallet) } else { 0 }
+}
+
 spec fn times_among(stacks: [TripStack], customer: Text, pallet: Pallet) -> Int {
-  stacks.sum(placed => if placed.customer == customer {
-    placed.stack.pallets.count_of(pallet)
-  } else {
-    0
-  })
+  stacks.sum(placed => placed.times_holding(customer, pallet))
 }
 
 pub spec fn times_carried(rows: [TripRow], customer: Text, pallet: Pallet) -> Int {
@@ -58,11 +58,14 @@ pub spec fn has_nothing_blocked(rows: [TripRow]) -> Bool {
   }
 }
 
-fn TripRow.fits(self, width_cm: Centimetres) -> Bool {
-  claim result == @is_within(width_cm)
+// Labels make no difference to whether rows fit, or to the floor that they take.
+pub fn without_labels(rows: [TripRow]) -> List<Row> {
+  claim result.size == rows.size and every at, row in result {
+    row.length_cm == rows[at].length_cm
+      and every width_cm: Int { row.is_within(width_cm) == rows[at].is_within(width_cm) }
+  }
 
-  @stacks.all(placed => placed.stack.footprint().along(@length_cm) <= @length_cm)
-    and @stacks.sum(placed => i128(placed.stack.footprint().across(@length_cm))) <= width_cm
+  rows.map(row => Row { length_cm: row.length_cm, stacks: row.stacks.map(placed => placed.stack) })
 }
 
 // The rows run from the front wall.
@@ -81,42 +84,6 @@ fn can_unload(rows: [TripRow]) -> Bool {
 
   true
 }
-
-fn OwnPlan.stacks(self) -> List<TripStack> {
-  claim every placed in result { @has(placed) }
-  claim every customer: Text {
-    every pallet: Pallet {
-      times_among(result, customer, pallet)
-        == if @customer == customer { times_placed(@plan.rows, pallet) } else { 0 }
-    }
-  }
-
-  @plan.rows.flat_map(row => row.stacks.map(stack => {
-    TripStack { customer: @customer, last_section: @last_section, stack }
-  }))
-}
-
-fn stacks_of(loads: [OwnPlan]) -> List<TripStack> {
-  claim every placed in result {
-    any load in loads { load.has(placed) }
-  }
-
-  claim every customer: Text {
-    every pallet: Pallet {
-      times_among(result, customer, pallet) == times_planned(loads, customer, pallet)
-    }
-  }
-
-  loads.flat_map(load => load.stacks())
-}
-
-// The trips that are promised the shortest rows: up to 14 stacks, or up to 40 of four footprints.
-pub fn has_few_stacks(loads: [OwnPlan]) -> Bool {
-  footprints = stacks_of(loads).map(placed => placed.stack.footprint())
-  footprints.size <= 14 or (footprints.size <= 40 and Set.of(footprints).size <= 4)
-}
-
-pub fn floor_length(rows: [TripRow]) -> i128 { rows.sum(row => i128(row.length_cm)) }
 
 // The rows hold each of the loads' stacks once, and no other.
 spec fn carry_just(rows: [TripRow], loads: [OwnPlan]) -> Bool {
@@ -143,6 +110,38 @@ fn OwnPlan.rows(self) -> List<TripRow> {
   })
 }
 
+fn OwnPlan.stacks(self) -> List<TripStack> {
+  claim every placed in result { @has(placed) }
+  claim every customer: Text {
+    every pallet: Pallet {
+      times_among(result, customer, pallet)
+        == if @customer == customer { times_placed(@plan.rows, pallet) } else { 0 }
+    }
+  }
+
+  @rows().flat_map(row => row.stacks)
+}
+
+fn stacks_of(loads: [OwnPlan]) -> List<TripStack> {
+  claim every placed in result {
+    any load in loads { load.has(placed) }
+  }
+
+  claim every customer: Text {
+    every pallet: Pallet {
+      times_among(result, customer, pallet) == times_planned(loads, customer, pallet)
+    }
+  }
+
+  loads.flat_map(load => load.stacks())
+}
+
+// The trips that are promised the shortest rows: up to 14 stacks, or up to 40 of four footprints.
+pub fn has_few_stacks(loads: [OwnPlan]) -> Bool {
+  footprints = stacks_of(loads).map(placed => placed.stack.footprint())
+  footprints.size <= 14 or (footprints.size <= 40 and Set.of(footprints).size <= 4)
+}
+
 fn search_rows(loads: [OwnPlan], width_cm: Centimetres) -> List<TripRow> {
   claim carry_just(result, loads)
 
@@ -152,27 +151,18 @@ fn search_rows(loads: [OwnPlan], width_cm: Centimetres) -> List<TripRow> {
     .chunks_by(load => load.last_section)
     .map(stop => footprints_of(stop.flat_map(load => load.plan.rows)))
   patterns = find_trip_patterns(stops, width_cm)
-  var places = free_places(patterns)
-  var rows =
-    patterns.reversed().map(pattern => TripRow { length_cm: pattern.length_cm, stacks: [] })
   queue = stacks_of(in_order)
-  for done, placed in queue {
-    invariant every customer: Text {
-      every pallet: Pallet {
-        times_carried(rows, customer, pallet) == times_among(queue[..done], customer, pallet)
-      }
+  dealt = deal(patterns, queue, placed => placed.stack.footprint())
+  from_doors = dealt.map(row => TripRow { length_cm: row.length_cm, stacks: row.stacks })
+  prove every customer: Text {
+    every pallet: Pallet {
+      times_carried(from_doors, customer, pallet) == times_among(queue, customer, pallet)
     }
-
-    invariant every row in rows {
-      every each in row.stacks { queue.has(each) }
-    }
-
-    from_doors =
-      places[placed.stack.footprint()].pop() else panic("the search leaves a place for every stack")
-    rows[rows.size - 1 - from_doors].stacks.push(placed)
+  } by {
+    dealing_keeps_sum(dealt, queue, placed => placed.times_holding(customer, pallet))
   }
 
-  rows
+  from_doors.reversed()
 }
 
 // Returns rows from the front wall. The search only proposes them, so a bug in it can cause a panic
@@ -188,9 +178,10 @@ pub fn share_rows(loads: [OwnPlan], width_cm: Centimetres) -> List<TripRow> {
 
   // A lone load keeps the rows that it's charged for. Searching them once more could shorten them.
   rows = if loads is [only] { only.rows() } else { search_rows(loads, width_cm) }
-  if not rows.all(row => row.fits(width_cm)) { panic("the search only proposes rows that fit") }
+  plain = without_labels(rows)
+  check_fit(plain, width_cm)
   if not can_unload(rows) { panic("the search keeps the stops in order") }
-  if floor_length(rows) > loads.sum(load => i128(load.plan.floor_length_cm)) {
+  if floor_length(plain) > loads.sum(load => i128(load.plan.floor_length_cm)) {
     panic("the search does no worse than the loads' own rows")
   }
 

@@ -17,6 +17,8 @@ fn shown(loads: [OwnPlan]) -> List<Text> {
   })
 }
 
+fn shared_floor(loads: [OwnPlan]) -> i128 { floor_length(without_labels(share_rows(loads, 245))) }
+
 const single = unstackable(euro("p1"))
 const crate = Pallet { ..single, length_cm: 240, width_cm: 100 }
 
@@ -38,6 +40,8 @@ fn row_for(last_sections: [Int]) -> TripRow {
 
   TripRow { length_cm: 120, stacks }
 }
+
+fn TripRow.fits(self, width_cm: Centimetres) -> Bool { without_labels([self])[0].fits(width_cm) }
 
 test "the checks reject rows that block a stack, or that don't fit" {
   expect can_unload([row_for([2, 3]), row_for([2]), row_for([1, 2])])
@@ -82,7 +86,7 @@ test "a small trip gets the shortest rows for its stacks" (drawn: SmallLoads) {
     Drop { footprint: placed.stack.footprint(), last_section: placed.last_section }
   })
 
-  expect floor_length(share_rows(loads, 245)) == from_the_doors(drops)
+  expect shared_floor(loads) == from_the_doors(drops)
 }
 
 // Loads of up to four pallets that all differ, and come off together, so they take several batches.
@@ -111,13 +115,13 @@ test "trips that take several batches are shorter than their own rows" {
   trips = List.filled_by(4, seed => varied_loads(u64(seed)))
   expect trips.map(loads => loads.sum(load => load.plan.floor_length_cm))
     == [2395, 2140, 1695, 2080]
-  expect trips.map(loads => floor_length(share_rows(loads, 245))) == [1865, 1755, 1195, 1610]
+  expect trips.map(loads => shared_floor(loads)) == [1865, 1755, 1195, 1610]
 }
 
 test "a row of more than one batch is kept whole" {
   beams =
     List.filled_by(16, at => Pallet { ..single, id: "p{at}", length_cm: 600 - at, width_cm: 15 })
-  expect floor_length(share_rows([own("A", 1, beams), own("B", 1, [single])], 245)) == 680
+  expect shared_floor([own("A", 1, beams), own("B", 1, [single])]) == 680
 }
 
 type AnyPallets = List<(Pallet, Step)> where it.size <= 9

@@ -13,11 +13,11 @@ import ./quotes { Job, is_true_of_job, quote }
 import ./rates { Rates }
 import ./refusals { TripRefusal, is_too_large }
 import ./route { Section }
-import ./rows { times_placed }
+import ./rows { floor_length, times_placed }
 import ./stack_search { can_search, is_ordinary }
 import ./trip_loading {
-  OwnPlan, TripRow, floor_length, has_few_stacks, has_nothing_blocked, share_rows, times_carried,
-  times_planned,
+  OwnPlan, TripRow, has_few_stacks, has_nothing_blocked, share_rows, times_carried, times_planned,
+  without_labels,
 }
 
 // It goes on at the start, and comes off after its last section, counted from 1, or else at the
@@ -277,7 +277,7 @@ fn plan_trip(trip: Trip, loads: [OwnPlan]) -> TripPlan {
   if weight_kg > trailer.payload_kg { fail TripRefusal.too_heavy(weight_kg - trailer.payload_kg) }
 
   rows = share_rows(loads, trailer.width_cm)
-  length_cm = floor_length(rows)
+  length_cm = floor_length(without_labels(rows))
   if length_cm > trailer.length_cm {
     excess_cm = length_cm - trailer.length_cm
     tried_every_plan = has_few_stacks(loads) and trip.loads.all(load => can_search(load.pallets))

@@ -52,6 +52,16 @@ pub fn Footprint.across(self, row_cm: Centimetres) -> Centimetres {
   if @long_cm <= row_cm { @short_cm } else { @long_cm }
 }
 
+// The lengths that are worth trying for a row. It's as long as a side of one of its stacks, or it
+// could be shorter.
+pub fn sides_of(footprints: [Footprint]) -> Set<Centimetres> {
+  claim every footprint in footprints {
+    result.has(footprint.short_cm) and result.has(footprint.long_cm)
+  }
+
+  Set.of(footprints.flat_map(footprint => [footprint.short_cm, footprint.long_cm]))
+}
+
 pub spec fn Pallet.has_sides(self, one_cm: Int, other_cm: Int) -> Bool {
   (@length_cm == one_cm and @width_cm == other_cm)
     or (@length_cm == other_cm and @width_cm == one_cm)

@@ -1,4 +1,11 @@
-// Plans how a load goes on the trailer, or refuses it.
+// Plans how a load goes on the trailer, or refuses it. There are three searches:
+//
+// - An ordinary load gets its stacks from stack_search.stet, and then its rows from
+//   row_search.stet.
+// - Any other load is stacked greedily, and gets rows from row_search.stet. Those are regrouped by
+//   ordered_search.stet, if that saves floor.
+// - On a trip, each load is first planned as above. If there are several, trip_loading.stet then
+//   gives all their stacks to ordered_search.stet, in the order of the stops.
 
 must only panic explicitly
 

@@ -1,5 +1,7 @@
-// Finds which footprints to put side by side, so that the rows take the least floor length.
-import ./cargo { Centimetres, Footprint }
+// Finds which footprints to put side by side, so that the rows take the least floor length. They
+// may stand in any order, and each batch of them is searched by itself. It makes every load's first
+// rows (see loading.stet), and ordered_search.stet builds on its lots, selections and batches.
+import ./cargo { Centimetres, Footprint, sides_of }
 
 // A number of stacks that have the same footprint.
 pub data Lot { footprint: Footprint, count: Size }
@@ -13,7 +15,7 @@ pub fn width_taken(lots: [Lot], length_cm: Centimetres) -> i128 {
 
 // A selection takes some stacks from each lot. Its number has a digit for each lot, which is the
 // count that it takes. So taking one selection out of another subtracts their numbers.
-pub fn selection(lots: [Lot], number: Int) -> List<Lot> {
+pub fn selected_lots(lots: [Lot], number: Int) -> List<Lot> {
   var selected = List<Lot>(), rest = number
   for lot in lots {
     selected.push(Lot { ..lot, count: rest % (lot.count + 1) })
@@ -23,7 +25,7 @@ pub fn selection(lots: [Lot], number: Int) -> List<Lot> {
   selected
 }
 
-pub fn selection_count(lots: [Lot]) -> Int {
+pub fn lot_selection_count(lots: [Lot]) -> Int {
   var product = 1
   for lot in lots { product *= lot.count + 1 }
   product
@@ -31,7 +33,7 @@ pub fn selection_count(lots: [Lot]) -> Int {
 
 // The numbers of the selections that can be taken out of one, in rising order.
 fn parts_of(lots: [Lot], whole: [Lot]) -> List<Int> {
-  var parts = List.filled(selection_count(whole), 0), found = 1, one_stack = 1
+  var parts = List.filled(lot_selection_count(whole), 0), found = 1, one_stack = 1
   for digit, lot in whole {
     for at in 0..found * lot.count { parts[found + at] = parts[at] + one_stack }
     found *= lot.count + 1
@@ -69,15 +71,13 @@ pub fn fits_in_row(lots: [Lot], length_cm: Centimetres, width_cm: Int) -> List<F
   fits
 }
 
-// A row is as long as a side of one of its stacks, or it could be shorter.
-pub fn sides_of(lots: [Lot]) -> Set<Centimetres> {
-  Set.of(lots.flat_map(lot => [lot.footprint.short_cm, lot.footprint.long_cm]))
-}
+// The lengths that are worth trying for a row of these lots.
+pub fn sides_of_lots(lots: [Lot]) -> Set<Centimetres> { sides_of(lots.map(lot => lot.footprint)) }
 
 // The shortest row of each selection, by its number, or none if it can't stand side by side.
-pub fn row_lengths(lots: [Lot], width_cm: Centimetres) -> List<Centimetres?> {
-  var lengths = List<Centimetres?>.filled(selection_count(lots), none)
-  for length_cm in reverse sides_of(lots).keys().sorted() {
+pub fn shortest_row_of_each(lots: [Lot], width_cm: Centimetres) -> List<Centimetres?> {
+  var lengths = List<Centimetres?>.filled(lot_selection_count(lots), none)
+  for length_cm in reverse sides_of_lots(lots).keys().sorted() {
     for fit in fits_in_row(lots, length_cm, width_cm) { lengths[fit.number] = length_cm }
   }
 
@@ -93,7 +93,7 @@ pub const unarranged: i128 = 1 << 120
 // the rows have to be tried in rising order.
 pub fn try_last_row(edit floors: [i128], lots: [Lot], lengths: [Centimetres?], row: Int) {
   row_cm = lengths[row] else return
-  var left = selection(lots, selection_count(lots) - 1 - row), one_stack = 1
+  var left = selected_lots(lots, lot_selection_count(lots) - 1 - row), one_stack = 1
   for digit, lot in lots {
     if left[digit].count > 0 and lengths[row + one_stack] == row_cm { left[digit].count = 0 }
     one_stack *= lot.count + 1
@@ -106,7 +106,7 @@ pub fn try_last_row(edit floors: [i128], lots: [Lot], lengths: [Centimetres?], r
 
 // The rows that a selection's shortest arrangements can end with, in rising order.
 pub fn last_rows(floors: [i128], lots: [Lot], lengths: [Centimetres?], number: Int) -> List<Int> {
-  parts_of(lots, selection(lots, number)).filter(row => {
+  parts_of(lots, selected_lots(lots, number)).filter(row => {
     lengths[row] is some(row_cm) and floors[number - row] + row_cm == floors[number]
   })
 }
@@ -114,22 +114,26 @@ pub fn last_rows(floors: [i128], lots: [Lot], lengths: [Centimetres?], number: I
 // Arranges every selection, by trying each row in rising order. So the rows before one can't have a
 // later lot than it does.
 fn shortest_patterns(lots: [Lot], width_cm: Centimetres) -> List<Pattern> {
-  lengths = row_lengths(lots, width_cm)
+  lengths = shortest_row_of_each(lots, width_cm)
   var floors = List.filled(lengths.size, unarranged)
   floors[0] = 0
   for last in 0..lots.size {
     so_far = lots[..last + 1]
-    for row in selection_count(lots[..last])..selection_count(so_far) {
+    for row in lot_selection_count(lots[..last])..lot_selection_count(so_far) {
       try_last_row(edit floors, so_far, lengths, row)
     }
   }
 
+  // Any of the last rows gives the batch the same length. This takes the highest number, and the
+  // ordered search takes the lowest, only because each always has. The choice still has to stay,
+  // since it decides which plan is printed, and which row goes back to the next batch, which can
+  // change a price.
   var patterns = List<Pattern>(), left = floors.size - 1
   while left > 0 {
     row = last_rows(floors, lots, lengths, left).last()
       else panic("each stack fits in a row of its own")
     length_cm = lengths[row] else panic("each row that was chosen fits")
-    patterns.push(Pattern { lots: selection(lots, row), length_cm })
+    patterns.push(Pattern { lots: selected_lots(lots, row), length_cm })
     left -= row
   }
 
@@ -146,7 +150,7 @@ pub fn take_batch(edit waiting: List<Footprint>, max_selections: Int) -> List<Lo
       none => grown.push(Lot { footprint, count: 1 })
     }
 
-    if selection_count(grown) > max_selections { break }
+    if lot_selection_count(grown) > max_selections { break }
     lots = grown
     _ = waiting.pop()
   }

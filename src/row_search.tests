@@ -26,6 +26,10 @@ test "a row may touch both walls" {
   expect floor_length([euro, euro, euro], 239) == 200
 }
 
+test "of two equally short plans, the one that starts with the fuller row is chosen" {
+  expect find_patterns([euro; 5], 245).map(pattern => Int(pattern.length_cm)) == [120, 80]
+}
+
 test "wide stacks are paired with narrow ones" {
   wide = Footprint { long_cm: 160, short_cm: 100 }
   narrow = Footprint { long_cm: 100, short_cm: 80 }

@@ -5,7 +5,7 @@ part proofs/rows
 import ./cargo { Centimetres, Footprint, Pallet }
 import ./row_search { Pattern, drop_needless_rows, find_patterns }
 import ./stacks { Stack, times_stacked }
-import ./trip_search { find_trip_patterns }
+import ./ordered_search { find_ordered_patterns }
 
 // Stacks from the left wall, with no gaps. The row's length decides which way each is turned.
 pub data Row { length_cm: Centimetres, stacks: List<Stack> }
@@ -123,7 +123,7 @@ pub fn form_rows(stacks: [Stack], width_cm: Centimetres) -> List<Row> {
   fill_rows(find_patterns(stacks.map(stack => stack.footprint()), width_cm), stacks, width_cm)
 }
 
-// Each row's footprints are kept next to each other, so that the trip's search does no worse than
+// Each row's footprints are kept next to each other, so that the ordered search does no worse than
 // these rows. Their order doesn't depend on that of the rows.
 pub fn footprints_of(rows: [Row]) -> List<Footprint> {
   rows
@@ -132,10 +132,10 @@ pub fn footprints_of(rows: [Row]) -> List<Footprint> {
     .flat_map(((_, row)) => row)
 }
 
-// Searches again for the stacks of these rows, as a trip does. That search cuts its batches in
-// other places, and its rows may span them, so they can be shorter.
+// Gives the stacks of these rows to the ordered search. It cuts its batches in other places, and
+// its rows may span them, so they can be shorter.
 pub fn regroup_rows(rows: [Row], stacks: [Stack], width_cm: Centimetres) -> List<Row> {
-  var patterns = find_trip_patterns([footprints_of(rows)], width_cm)
+  var patterns = find_ordered_patterns([footprints_of(rows)], width_cm)
   drop_needless_rows(edit patterns, width_cm)
   fill_rows(patterns, stacks, width_cm)
 }

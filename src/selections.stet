@@ -81,19 +81,19 @@ pub spec fn go_together(kinds: [Kind], one: Int, other: Int) -> Bool {
   one % radix + other % radix < radix and go_together(kinds[1..], one / radix, other / radix)
 }
 
-pub fn selection(kinds: [Kind], number: Size) -> List<Pallet> {
+pub fn selected_pallets(kinds: [Kind], number: Size) -> List<Pallet> {
   claim every pallet: Pallet { result.count_of(pallet) == count_in(kinds, number, pallet) }
 
   kind = kinds.first() else return []
   radix = kind.count + 1
-  List.filled(number % radix, kind.pallet) + selection(kinds[1..], number / radix)
+  List.filled(number % radix, kind.pallet) + selected_pallets(kinds[1..], number / radix)
 }
 
-pub fn selection_count(kinds: [Kind]) -> Size {
+pub fn pallet_selection_count(kinds: [Kind]) -> Size {
   claim result == last_number(kinds) + 1 and result >= 1
 
   kind = kinds.first() else return 1
-  (kind.count + 1) * selection_count(kinds[1..])
+  (kind.count + 1) * pallet_selection_count(kinds[1..])
 }
 
 spec fn is_rising(numbers: [Size]) -> Bool {
@@ -145,7 +145,7 @@ pub fn list_rests(kinds: [Kind]) -> List<List<Size>> {
   kind = kinds.first() else return [[0]]
   radix = kind.count + 1
   higher = list_rests(kinds[1..])
-  List.filled_by(selection_count(kinds), piece => {
+  List.filled_by(pallet_selection_count(kinds), piece => {
     with_digits(higher[piece / radix], radix, kind.count - piece % radix)
   })
 }

@@ -1,15 +1,16 @@
 // Finds which pallets to stack together, so that their rows take the least floor length. It works
 // out which selections of a load make a stack, then the shortest row that holds each selection, and
-// then the shortest split of the whole load into rows.
+// then the shortest split of the whole load into rows. Only ordinary loads get it (see
+// loading.stet).
 
 part proofs/stack_search
 
-import ./cargo { Centimetres, Footprint, Pallet, has_no_load_limit }
+import ./cargo { Centimetres, Footprint, Pallet, has_no_load_limit, sides_of }
 import ./rows { Row, can_carry, needs_at_least, times_placed }
 import ./selections {
   Kind, Split, are_cheapest, are_distinct, costs_at_most, count_in, is_selection, kinds_of,
-  last_number, list_rests, lists_rests, lower_costs, no_splits, number_of, pieces_of, selection,
-  selection_count,
+  last_number, list_rests, lists_rests, lower_costs, no_splits, number_of, pieces_of,
+  selected_pallets, pallet_selection_count,
 }
 import ./stacks {
   Stack, in_order, is_permitted_order, join_first_with_room, keeps_stacking_rules, times_stacked,
@@ -101,7 +102,7 @@ fn stack_footprint(kinds: [Kind], number: Size, roof_cm: Centimetres) -> Footpri
     }
   }
 
-  group = selection(kinds, number)
+  group = selected_pallets(kinds, number)
   found = Stack.of_all(group, roof_cm)
   prove every stack: Stack {
     if could_stack(stack, kinds, roof_cm) and number_of(kinds, stack.pallets) == number {
@@ -119,19 +120,13 @@ fn width_in_row(footprint: Footprint?, row_cm: Centimetres) -> Centimetres? {
   if base.short_cm <= row_cm { base.across(row_cm) } else { none }
 }
 
-// A row is as long as a side of one of its pallets, or it could be shorter.
-fn row_lengths(kinds: [Kind]) -> List<Centimetres> {
+// The lengths that are worth trying for a row of these kinds, from the shortest.
+fn sides_of_kinds(kinds: [Kind]) -> List<Centimetres> {
   claim every kind in kinds {
     result.has(kind.pallet.length_cm) and result.has(kind.pallet.width_cm)
   }
 
-  var sides = List<Centimetres>()
-  for kind in kinds {
-    sides.push_unique(kind.pallet.length_cm)
-    sides.push_unique(kind.pallet.width_cm)
-  }
-
-  sides.sorted()
+  sides_of(kinds.map(kind => kind.pallet.footprint())).keys().sorted()
 }
 
 // A row, with each of its stacks as a selection.
@@ -195,12 +190,12 @@ fn shortest_layouts(
   roof_cm: Centimetres,
 ) -> List<Layout?> {
   proved require are_distinct(kinds), lists_rests(rests, kinds)
-  require selection_count(kinds) <= 4096
+  require pallet_selection_count(kinds) <= 4096
   claim has_every_row(result, kinds, width_cm, roof_cm)
 
   footprints =
-    List.filled_by(selection_count(kinds), number => stack_footprint(kinds, number, roof_cm))
-  sides = row_lengths(kinds)
+    List.filled_by(pallet_selection_count(kinds), number => stack_footprint(kinds, number, roof_cm))
+  sides = sides_of_kinds(kinds)
   var layouts = List<Layout?>.filled(footprints.size, none)
   var widths = List<Centimetres?>.filled(footprints.size, none), splits = no_splits(footprints.size)
   for at, length_cm in sides {
@@ -263,7 +258,7 @@ pub fn tightest_stacking(
   var groups = List<List<Pallet>>()
   for row in pieces_of(splits, load) {
     layout = layouts[row] else panic("each piece is a row")
-    groups.append(layout.stacks.map(stack => selection(kinds, stack)))
+    groups.append(layout.stacks.map(stack => selected_pallets(kinds, stack)))
   }
 
   Stacking { groups, floor_length_cm: shortest.cost }

@@ -3,7 +3,7 @@ import ./cargo { Centimetres, Pallet }
 import ./loading { Plan }
 import ./rows { Row, check_fit, deal, dealing_keeps_sum, floor_length, footprints_of, times_placed }
 import ./stacks { Stack, times_stacked }
-import ./trip_search { find_trip_patterns }
+import ./ordered_search { find_ordered_patterns }
 
 // A load as its own job arranges it.
 pub data OwnPlan { customer: Text, last_section: Int, plan: Plan }
@@ -150,7 +150,7 @@ fn search_rows(loads: [OwnPlan], width_cm: Centimetres) -> List<TripRow> {
   stops = in_order
     .chunks_by(load => load.last_section)
     .map(stop => footprints_of(stop.flat_map(load => load.plan.rows)))
-  patterns = find_trip_patterns(stops, width_cm)
+  patterns = find_ordered_patterns(stops, width_cm)
   queue = stacks_of(in_order)
   dealt = deal(patterns, queue, placed => placed.stack.footprint())
   from_doors = dealt.map(row => TripRow { length_cm: row.length_cm, stacks: row.stacks })

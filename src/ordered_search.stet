@@ -1,23 +1,24 @@
-// Finds the shortest rows for stacks that come off at several stops. It takes the stacks a batch at
-// a time, in the order of the stops, and a row may hold the end of one batch and the start of a
-// later one, with all that's between them.
-import ./cargo { Centimetres, Footprint }
+// Finds the shortest rows for groups of stacks that have to stay in order. A trip has a group for
+// each stop, and a load that isn't ordinary is searched again as one group (see loading.stet). It
+// takes the stacks a batch at a time, in the order given, and a row may hold the end of one batch
+// and the start of a later one, with all that's between them.
+import ./cargo { Centimetres, Footprint, sides_of }
 import ./row_search {
-  Lot, Pattern, batch_limit, fits_in_row, last_rows, row_lengths, selection, selection_count,
-  sides_of, take_batch, try_last_row, unarranged, width_taken,
+  Lot, Pattern, batch_limit, fits_in_row, last_rows, shortest_row_of_each, selected_lots,
+  lot_selection_count, sides_of_lots, take_batch, try_last_row, unarranged, width_taken,
 }
 
 // A stage is a selection of one batch, with all of the earlier batches. Its number is the
 // selection's plus `start`, so a batch's last stage is the next one's first.
 data Batch { lots: List<Lot>, start: Int, end: Int }
 
-fn batches_of(stops: [List<Footprint>], max_selections: Int) -> List<Batch> {
+fn batches_of(groups: [List<Footprint>], max_selections: Int) -> List<Batch> {
   var batches = List<Batch>(), start = 0
-  for footprints in stops {
+  for footprints in groups {
     var waiting = footprints.reversed()
     while not waiting.is_empty() {
       lots = take_batch(edit waiting, max_selections)
-      end = start + selection_count(lots) - 1
+      end = start + lot_selection_count(lots) - 1
       batches.push(Batch { lots, start, end })
       start = end
     }
@@ -29,7 +30,7 @@ fn batches_of(stops: [List<Footprint>], max_selections: Int) -> List<Batch> {
 // The batch's stacks that a later stage has, and an earlier one doesn't.
 fn Batch.between(self, earlier: Int, later: Int) -> List<Lot> {
   number = min(later, @end) - max(earlier, @start)
-  if number > 0 { selection(@lots, number) } else { [] }
+  if number > 0 { selected_lots(@lots, number) } else { [] }
 }
 
 // A row that holds all from the stage `from` to the end of the batches so far, and may take more.
@@ -104,7 +105,7 @@ data Stages { floors: List<i128> = [0], open_from: List<Int?> = [none] }
 
 // Arranges each of a batch's stages. Its last row was either open already, or is all of this batch.
 fn Stages.add(edit self, batch: Batch, open: [OpenRows], width_cm: Centimetres) {
-  lengths = row_lengths(batch.lots, width_cm)
+  lengths = shortest_row_of_each(batch.lots, width_cm)
   var floors = List.filled(lengths.size, unarranged)
   floors[0] = @floors[batch.start]
 
@@ -129,21 +130,22 @@ fn Stages.add(edit self, batch: Batch, open: [OpenRows], width_cm: Centimetres) 
   }
 }
 
-// The stage before the last row of this one's shortest arrangement.
+// The stage before the last row of this one's shortest arrangement. Of rows that tie, it takes the
+// lowest number. `shortest_patterns` takes the highest, and says why neither choice may change.
 fn Stages.previous(self, stage: Int, batches: [Batch], width_cm: Centimetres) -> Int {
   if @open_from[stage] is some(from) { return from }
 
   batch = batches[batches.partition_point(each => each.end < stage)]
-  lengths = row_lengths(batch.lots, width_cm)
+  lengths = shortest_row_of_each(batch.lots, width_cm)
   rows = last_rows(@floors[batch.start..], batch.lots, lengths, stage - batch.start)
   stage - (rows.first() else panic("each stack fits in a row of its own"))
 }
 
 // The sides of the stacks that a row could hold, if it starts in the first of these batches.
 fn sides_in_reach(batches: [Batch], width_cm: Centimetres) -> Set<Centimetres> {
-  var sides = sides_of(batches[0].lots), taken_cm: i128 = 0
+  var sides = sides_of_lots(batches[0].lots), taken_cm: i128 = 0
   for batch in batches[1..] {
-    sides.add_all(sides_of(batch.lots))
+    sides.add_all(sides_of_lots(batch.lots))
     taken_cm += batch.lots.sum(lot => i128(lot.count) * lot.footprint.short_cm)
     if taken_cm >= width_cm { break }
   }
@@ -152,25 +154,20 @@ fn sides_in_reach(batches: [Batch], width_cm: Centimetres) -> Set<Centimetres> {
 }
 
 // Returns rows that have one place for each footprint, with none in a row before one of an earlier
-// stop. They're the shortest possible if each stop's footprints make one batch. In any case, no
+// group. They're the shortest possible if each group's footprints make one batch. In any case, no
 // rows that take the footprints in the order given are shorter.
-pub fn find_trip_patterns(
-  stops: [List<Footprint>],
+pub fn find_ordered_patterns(
+  groups: [List<Footprint>],
   width_cm: Centimetres,
   max_selections: Int = batch_limit,
 ) -> List<Pattern> {
-  require every stop in stops { stop.all(footprint => footprint.short_cm <= width_cm) }
+  require every group in groups { group.all(footprint => footprint.short_cm <= width_cm) }
   require max_selections >= 2
 
-  // A row is as long as a side of one of its stacks, or it could be shorter.
-  var sides = Set<Centimetres>()
-  for stop in stops {
-    for footprint in stop { sides.extend([footprint.short_cm, footprint.long_cm]) }
-  }
-
+  sides = sides_of(groups.flat_map(group => group))
   var open = sides.map(length_cm => OpenRows { length_cm, rows: [] })
   var stages = Stages {}
-  batches = batches_of(stops, max_selections)
+  batches = batches_of(groups, max_selections)
   for at, batch in batches {
     stages.add(batch, open, width_cm)
     for edit rows in open { rows.pass(batch, width_cm) }

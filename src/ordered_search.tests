@@ -6,13 +6,17 @@ const euro = Footprint { long_cm: 120, short_cm: 80 }
 const crate = Footprint { long_cm: 240, short_cm: 100 }
 
 fn lengths(stops: [List<Footprint>]) -> List<Int> {
-  find_trip_patterns(stops, 245).map(pattern => Int(pattern.length_cm))
+  find_ordered_patterns(stops, 245).map(pattern => Int(pattern.length_cm))
 }
 
 test "stacks of several stops share a row, unless one that comes off between them can't" {
   expect lengths([[euro], [euro], [euro]]) == [120]
   expect lengths([[euro], [crate], [euro]]) == [80, 100, 80]
   expect lengths([[euro], [euro], [crate]]) == [80, 100]
+}
+
+test "of two equally short plans, the one that ends with the emptier row is chosen" {
+  expect lengths([List.filled(5, euro)]) == [120, 80]
 }
 
 test "euro pallets take 0.4 loading metres each, even if each has a stop of its own" {
@@ -25,7 +29,7 @@ fn floor_length(drops: [Drop], width_cm: Centimetres = 245, limit: Int = batch_l
     .sorted_by(drop => drop.last_section)
     .chunks_by(drop => drop.last_section)
     .map(stop => stop.map(drop => drop.footprint))
-  find_trip_patterns(stops, width_cm, limit).sum(pattern => Int(pattern.length_cm))
+  find_ordered_patterns(stops, width_cm, limit).sum(pattern => Int(pattern.length_cm))
 }
 
 // From a small carton to a long beam or a wide crate.

@@ -12,11 +12,12 @@ must only panic explicitly
 part proofs/fairness
 
 import ./cargo { Centimetres, Pallet, Trailer, has_no_load_limit, total_weight }
+import ./ordinary { counts_as_ordinary, is_ordinary, load_to_search }
 import ./refusals { Refusal }
 import ./rows {
   Row, can_carry, floor_length, form_rows, needs_at_least, regroup_rows, times_placed,
 }
-import ./stack_search { can_search, is_ordinary, load_to_search, tightest_stacking }
+import ./stack_search { tightest_stacking }
 import ./stacks { stack_up, times_stacked }
 
 // The rows run from the front wall, with no gaps.
@@ -164,7 +165,8 @@ fn tightest_rows(pallets: [Pallet], width_cm: Centimetres, roof_cm: Centimetres)
   stacking = tightest_stacking(searched, width_cm, roof_cm)
   proof stricter_needs_as_much(stacking.floor_length_cm, searched, pallets, width_cm, roof_cm)
 
-  // So few stacks, or stacks of so few sizes, make one batch and get their shortest rows.
+  // An ordinary load's stacks are within the limits of `is_surely_one_batch`, so they get their
+  // shortest rows.
   rows = form_rows(stacking.stack_up(pallets, roof_cm), width_cm)
   if floor_length(rows) != stacking.floor_length_cm { panic("the two searches agree on a length") }
   rows
@@ -184,7 +186,7 @@ fn best_rows(pallets: [Pallet], width_cm: Centimetres, roof_cm: Centimetres) -> 
     needs_at_least(result.sum(row => row.length_cm), pallets, width_cm, roof_cm)
   }
 
-  if can_search(pallets) {
+  if counts_as_ordinary(pallets) {
     tightest_rows(pallets, width_cm, roof_cm)
   } else {
     greedy_rows(pallets, width_cm, roof_cm)
@@ -233,7 +235,7 @@ pub fn arrange(pallets: [Pallet], trailer: Trailer) -> Plan {
   length_cm = floor_length(rows)
   if length_cm > trailer.length_cm {
     excess_cm = length_cm - trailer.length_cm
-    if can_search(pallets) { fail Refusal.too_long(excess_cm) }
+    if counts_as_ordinary(pallets) { fail Refusal.too_long(excess_cm) }
     fail Refusal.maybe_too_long(excess_cm)
   }
 

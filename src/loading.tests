@@ -112,7 +112,7 @@ test "a load is refused just when its rows are too long" (first: Sketch, rest: L
   expect arrange(pallets.reversed(), Trailer { ..endless, length_cm: plan.floor_length_cm }) == plan
 
   short = Trailer { ..endless, length_cm: plan.floor_length_cm - 1 }
-  reason: Refusal = if can_search(pallets) { :too_long(1) } else { :maybe_too_long(1) }
+  reason: Refusal = if counts_as_ordinary(pallets) { :too_long(1) } else { :maybe_too_long(1) }
   expect arrange(pallets, short) fails refusal and refusal == reason
 }
 

@@ -198,9 +198,21 @@ pub fn drop_needless_rows(edit rows: List<Pattern>, width_cm: Centimetres) {
   }
 }
 
-// The work grows exponentially with a batch's variety. This covers 14 different footprints, or 40
-// stacks in any mix of four.
-pub const batch_limit = 1 << 14
+// The work grows exponentially with a batch's variety. These are promised to make one batch: a few
+// stacks of any footprints, or more of a few footprints.
+const max_varied_stacks = 14
+const max_alike_stacks = 40
+const max_footprints = 4
+
+// The most selections that a batch may have. It's that of stacks that all differ, since those of
+// four footprints have at most 11 × 11 × 11 × 11.
+pub const batch_limit = 1 << max_varied_stacks
+
+// If so, both searches for rows find the shortest. Others may happen to make one batch too.
+pub fn is_surely_one_batch(footprints: [Footprint]) -> Bool {
+  footprints.size <= max_varied_stacks
+    or (footprints.size <= max_alike_stacks and Set.of(footprints).size <= max_footprints)
+}
 
 // Returns rows that have one place for each of the footprints. They're the shortest possible if the
 // footprints make one batch.

@@ -65,6 +65,15 @@ test "14 different stacks, or 40 of four sizes, make one batch and get the short
   expect waiting.is_empty()
 }
 
+// Footprints have the most selections when the stacks are shared evenly among them.
+test "the most varied stacks that are promised one batch do make one" {
+  (sizes, count) = each((max_varied_stacks, max_varied_stacks), (max_footprints, max_alike_stacks))
+  var waiting = List.filled_by(count, at => Footprint { ..euro, long_cm: 120 + at % sizes })
+  expect is_surely_one_batch(waiting)
+  _ = take_batch(edit waiting, batch_limit)
+  expect waiting.is_empty()
+}
+
 // These loads take about 10 m each. Their customers pay for the excess, so it mustn't grow unseen.
 test "20 different stacks, which take two batches, come close to the shortest rows" {
   loads = List.filled_by(5, seed => assorted(u64(seed), 20, 1))

@@ -5,7 +5,8 @@
 
 part proofs/stack_search
 
-import ./cargo { Centimetres, Footprint, Pallet, has_no_load_limit, sides_of }
+import ./cargo { Centimetres, Footprint, Pallet, sides_of }
+import ./ordinary { max_ordinary_selections }
 import ./rows { Row, can_carry, needs_at_least, times_placed }
 import ./selections {
   Kind, Split, are_cheapest, are_distinct, costs_at_most, count_in, is_selection, kinds_of,
@@ -14,70 +15,6 @@ import ./selections {
 }
 import ./stacks {
   Stack, in_order, is_permitted_order, join_first_with_room, keeps_stacking_rules, times_stacked,
-}
-
-// They differ only in their ids, in which side is called the length, or in their weights if no
-// pallet of the load has a load limit.
-spec fn are_of_one_kind(one: Pallet, other: Pallet, load: [Pallet]) -> Bool {
-  one.has_sides(other.length_cm, other.width_cm)
-    and (one.weight_kg == other.weight_kg or has_no_load_limit(load))
-    and one == Pallet {
-      ..other,
-      id: one.id,
-      length_cm: one.length_cm,
-      width_cm: one.width_cm,
-      weight_kg: one.weight_kg,
-    }
-}
-
-// The loads that are promised the least floor: up to 12 pallets, or up to 40 of three kinds.
-pub spec fn is_ordinary(pallets: [Pallet]) -> Bool {
-  if pallets.size <= 12 { return true }
-  pallets.size <= 40 and any first in pallets {
-    any second in pallets {
-      any third in pallets {
-        every pallet in pallets {
-          are_of_one_kind(pallet, first, pallets)
-            or are_of_one_kind(pallet, second, pallets)
-            or are_of_one_kind(pallet, third, pallets)
-        }
-      }
-    }
-  }
-}
-
-// Only a load limit goes by weight. If the load has none, the search takes each pallet as a
-// kilogram, so that weight tells no kinds apart.
-fn as_searched(pallet: Pallet, load: [Pallet]) -> Pallet {
-  has_limit = load.any(each => each.max_load_kg is not none)
-  Pallet { ..pallet, weight_kg: if has_limit { pallet.weight_kg } else { 1 } }
-}
-
-pub spec fn stand_for(searched: [Pallet], pallets: [Pallet]) -> Bool {
-  searched.size == pallets.size and every at, pallet in pallets {
-    searched[at]
-      == if has_no_load_limit(pallets) { Pallet { ..pallet, weight_kg: 1 } } else { pallet }
-  }
-}
-
-pub fn load_to_search(pallets: [Pallet]) -> List<Pallet> {
-  claim stand_for(result, pallets)
-
-  pallets.map(pallet => as_searched(pallet, pallets))
-}
-
-// The work grows exponentially with a load's variety. These have at most 4,096 selections.
-pub fn can_search(pallets: [Pallet]) -> Bool {
-  claim result == is_ordinary(pallets)
-
-  if pallets.size <= 12 { return true }
-  if pallets.size > 40 { return false }
-
-  searched = load_to_search(pallets)
-  kinds = kinds_of(searched)
-  proof no_fourth_kind(kinds, searched, pallets)
-  proof three_kinds_are_ordinary(kinds, searched, pallets)
-  kinds.size <= 3
 }
 
 spec fn could_stack(stack: Stack, kinds: [Kind], roof_cm: Int) -> Bool {
@@ -190,7 +127,7 @@ fn shortest_layouts(
   roof_cm: Centimetres,
 ) -> List<Layout?> {
   proved require are_distinct(kinds), lists_rests(rests, kinds)
-  require pallet_selection_count(kinds) <= 4096
+  require pallet_selection_count(kinds) <= max_ordinary_selections
   claim has_every_row(result, kinds, width_cm, roof_cm)
 
   footprints =
@@ -228,8 +165,11 @@ fn shortest_layouts(
   layouts
 }
 
-// Stacks of unlabelled pallets, and the floor length that their shortest rows take.
-pub data Stacking { groups: List<List<Pallet>>, floor_length_cm: i128 }
+pub data Stacking {
+  kind_of_each: List<Pallet>,  // The kind that each pallet was searched as, in the load's order.
+  groups: List<List<Pallet>>,  // The kinds of the pallets in each stack.
+  floor_length_cm: i128,       // What the stacks' shortest rows take.
+}
 
 pub fn tightest_stacking(
   pallets: [Pallet],
@@ -261,7 +201,8 @@ pub fn tightest_stacking(
     groups.append(layout.stacks.map(stack => selected_pallets(kinds, stack)))
   }
 
-  Stacking { groups, floor_length_cm: shortest.cost }
+  kind_of_each = pallets.map(pallet => pallet.unlabelled())
+  Stacking { kind_of_each, groups, floor_length_cm: shortest.cost }
 }
 
 // Gives each pallet a place that a group has for its kind. Those of a kind go from the heaviest,
@@ -276,6 +217,7 @@ fn Stacking.share_out(self, pallets: [Pallet]) -> List<List<Pallet>> {
     for kind in group { places.get_or_insert(kind, []).push(at) }
   }
 
+  kind_of = Map.of_pairs(List.filled_by(pallets.size, at => (pallets[at], @kind_of_each[at])))
   var shares = List.filled(@groups.size, List<Pallet>())
   queue = in_order(pallets, :large)
   for done, pallet in queue {
@@ -283,8 +225,7 @@ fn Stacking.share_out(self, pallets: [Pallet]) -> List<List<Pallet>> {
       shares.sum(share => share.count_of(other)) == queue[..done].count_of(other)
     }
 
-    kind = as_searched(pallet, pallets).unlabelled()
-    at = places[kind].pop() else panic("the search leaves a place for every pallet")
+    at = places[kind_of[pallet]].pop() else panic("the search leaves a place for every pallet")
     shares[at].push(pallet)
   }
 

@@ -1,6 +1,7 @@
 // Puts several customers' stacks in rows that can be unloaded in order from the rear doors.
 import ./cargo { Centimetres, Pallet }
 import ./loading { Plan }
+import ./row_search { is_surely_one_batch }
 import ./rows { Row, check_fit, deal, dealing_keeps_sum, floor_length, footprints_of, times_placed }
 import ./stacks { Stack, times_stacked }
 import ./ordered_search { find_ordered_patterns }
@@ -136,10 +137,9 @@ fn stacks_of(loads: [OwnPlan]) -> List<TripStack> {
   loads.flat_map(load => load.stacks())
 }
 
-// The trips that are promised the shortest rows: up to 14 stacks, or up to 40 of four footprints.
+// Whether the trip is promised the shortest rows for its stacks.
 pub fn has_few_stacks(loads: [OwnPlan]) -> Bool {
-  footprints = stacks_of(loads).map(placed => placed.stack.footprint())
-  footprints.size <= 14 or (footprints.size <= 40 and Set.of(footprints).size <= 4)
+  is_surely_one_batch(stacks_of(loads).map(placed => placed.stack.footprint()))
 }
 
 fn search_rows(loads: [OwnPlan], width_cm: Centimetres) -> List<TripRow> {

@@ -9,12 +9,12 @@ import ./bills { Bill, OwnQuote, bills_for, is_shared_right, is_within_whole }
 import ./cargo { Pallet, Trailer, total_weight }
 import ./loading { Plan }
 import ./money { Amount, Currency, Money }
+import ./ordinary { counts_as_ordinary, is_ordinary }
 import ./quotes { Job, is_true_of_job, quote }
 import ./rates { Rates }
 import ./refusals { TripRefusal, is_too_large }
 import ./route { Section }
 import ./rows { floor_length, times_placed }
-import ./stack_search { can_search, is_ordinary }
 import ./trip_loading {
   OwnPlan, TripRow, has_few_stacks, has_nothing_blocked, share_rows, times_carried, times_planned,
   without_labels,
@@ -280,7 +280,8 @@ fn plan_trip(trip: Trip, loads: [OwnPlan]) -> TripPlan {
   length_cm = floor_length(without_labels(rows))
   if length_cm > trailer.length_cm {
     excess_cm = length_cm - trailer.length_cm
-    tried_every_plan = has_few_stacks(loads) and trip.loads.all(load => can_search(load.pallets))
+    tried_every_plan =
+      has_few_stacks(loads) and trip.loads.all(load => counts_as_ordinary(load.pallets))
     if tried_every_plan { fail TripRefusal.too_long(excess_cm) }
     fail TripRefusal.maybe_too_long(excess_cm)
   }

@@ -55,7 +55,11 @@ spec fn row_without(row: Row, pallet: Pallet, width_cm: Int, roof_cm: Int) -> Ro
 }
 
 // Any number of the pallets may have stricter marks, or be heavier.
-pub proof fn stricter_marks_never_shorten(loose: [Pallet], strict: [Pallet], trailer: Trailer) {
+pub proof fn stricter_or_heavier_never_shortens(
+  loose: [Pallet],
+  strict: [Pallet],
+  trailer: Trailer,
+) {
   require is_ordinary(loose), are_loosened(loose, strict)
   claim if arrange(strict, trailer) returns plan {
     if arrange(loose, trailer) returns freer { freer.floor_length_cm <= plan.floor_length_cm }

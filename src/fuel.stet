@@ -2,7 +2,7 @@
 
 must not panic
 
-import ./money { Amount, nearest, within_a_half_is_nearest }
+import ./money { Amount, nearest, scale }
 import ./refusals { Refusal, is_too_large }
 
 pub type DieselPrice = Decimal(4) where it > 0
@@ -40,11 +40,5 @@ pub fn Diesel.adjustment(self, freight: Amount) -> Amount fails Refusal {
 
   change = i128(@percent_of_freight.units) * (@current_price.units - @base_price.units)
   divisor = i128(@base_price.units) * Percent(100).units
-
-  // The sign is put back afterward, since a proof can't tell when `mul_div` of a negative is none.
-  units =
-    i128(freight.units).mul_div(change.abs(), divisor, :half_up) else fail Refusal.number_too_large
-  proof within_a_half_is_nearest(units, freight.units * change.abs(), divisor)
-  amount = Amount.units(Int.of(units) else fail Refusal.number_too_large)
-  if change < 0 { -amount } else { amount }
+  scale(freight, change, divisor)
 }

@@ -25,6 +25,8 @@ pub data Money { amount: Price, currency: Currency }
 pub data Unrounded { numerator: i128, denominator: Int, currency: Currency }
   where numerator >= 0 and denominator >= 1
 
+pub type Rounding = to_nearest | down
+
 // Converts to the currency of a quote.
 pub data Exchange { target: Currency, pln_per_eur: ExchangeRate? }
 
@@ -33,7 +35,7 @@ pub spec fn nearest(numerator: Int, denominator: Int) -> Int {
   if denominator > 0 { (2 * numerator + denominator) / (2 * denominator) } else { 0 }
 }
 
-pub proof fn within_a_half_is_nearest(whole: Int, numerator: Int, denominator: Int) {
+proof fn within_a_half_is_nearest(whole: Int, numerator: Int, denominator: Int) {
   require numerator >= 0, -denominator <= 2 * (numerator - whole * denominator) < denominator
   claim whole == nearest(numerator, denominator)
 }
@@ -48,40 +50,6 @@ pub spec fn Exchange.worth(self, numerator: Int, denominator: Int, currency: Cur
     else => none
   }
 }
-
-// What to multiply and divide by, to convert from this currency.
-fn Exchange.ratio(self, currency: Currency) -> (Int, Int) {
-  if currency == @target { return (1, 1) }
-  rate = @pln_per_eur else fail Refusal.no_exchange_rate
-  one = ExchangeRate(1)
-  match @target {
-    :pln => (rate.units, one.units)
-    :eur => (one.units, rate.units)
-  }
-}
-
-pub fn Exchange.convert(self, sum: Unrounded) -> Amount {
-  claim if succeeds { result >= 0 }
-  claim if succeeds {
-    result.units == @worth(sum.numerator, sum.denominator, sum.currency)
-  }
-
-  claim if sum.currency != @target and @pln_per_eur is none { fails }
-  claim if fails Refusal(refusal) {
-    match @worth(sum.numerator, sum.denominator, sum.currency) {
-      none => refusal is :no_exchange_rate
-      some(units) => refusal is :number_too_large and is_too_large(units)
-    }
-  }
-
-  (times, over) = @ratio(sum.currency)
-  divisor = i128(sum.denominator) * over
-  units = sum.numerator.mul_div(times, divisor, :half_up) else fail Refusal.number_too_large
-  proof within_a_half_is_nearest(units, sum.numerator * times, divisor)
-  Amount.units(Int.of(units) else fail Refusal.number_too_large)
-}
-
-pub type Rounding = to_nearest | down
 
 spec fn whole_part(numerator: Int, denominator: Int) -> Int {
   if denominator > 0 { numerator / denominator } else { 0 }
@@ -105,24 +73,84 @@ pub spec fn Exchange.whole_due(self, sum: Money) -> Int {
   @worth(sum.amount.units, 1, sum.currency) else 0
 }
 
-// The grosze or cents that `part / whole` of a sum comes to, which may be more than an Amount
-// holds.
-pub fn Exchange.part_of(self, sum: Money, part: Int, whole: Int, rounding: Rounding) -> i128 {
-  require 0 <= part <= whole, whole >= 1
+// `units × times / over`, in whole grosze or cents. All money is rounded here.
+fn round(units: i128, times: i128, over: i128, rounding: Rounding) -> i128 {
+  require units >= 0, times >= 0, over >= 1
+  claim if succeeds and rounding is :down { result == whole_part(units * times, over) }
+  claim if succeeds and rounding is :to_nearest { result == nearest(units * times, over) }
+
+  match rounding {
+    :down => units.mul_div(times, over, :floor) else fail Refusal.number_too_large
+    :to_nearest => {
+      whole = units.mul_div(times, over, :half_up) else fail Refusal.number_too_large
+      proof within_a_half_is_nearest(whole, units * times, over)
+      whole
+    }
+  }
+}
+
+fn amount_of(units: i128) -> Amount {
+  Amount.units(Int.of(units) else fail Refusal.number_too_large)
+}
+
+// `amount × times / over`, with a half rounded away from zero.
+pub fn scale(amount: Amount, times: i128, over: i128) -> Amount {
+  require amount >= 0, times > i128.min_value(), over >= 1
+
+  // The sign is put back afterward, since a proof can't tell when `mul_div` of a negative is none.
+  size = amount_of(round(amount.units, times.abs(), over, :to_nearest))
+  if times < 0 { -size } else { size }
+}
+
+// What to multiply and divide by, to convert from this currency.
+fn Exchange.ratio(self, currency: Currency) -> (Int, Int) {
+  if currency == @target { return (1, 1) }
+  rate = @pln_per_eur else fail Refusal.no_exchange_rate
+  one = ExchangeRate(1)
+  match @target {
+    :pln => (rate.units, one.units)
+    :eur => (one.units, rate.units)
+  }
+}
+
+// The grosze or cents that a sum comes to, which may be more than an Amount holds.
+fn Exchange.units_of(self, sum: Unrounded, rounding: Rounding) -> i128 {
+  (times, over) = @ratio(sum.currency)
+  round(sum.numerator, times, i128(sum.denominator) * over, rounding)
+}
+
+pub fn Exchange.convert(self, sum: Unrounded) -> Amount {
+  claim if succeeds { result >= 0 }
   claim if succeeds {
-    result == @part_due(sum, part, whole, rounding) and result >= 0
+    result.units == @worth(sum.numerator, sum.denominator, sum.currency)
   }
 
-  (times, over) = @ratio(sum.currency)
-  (numerator, divisor) = (i128(sum.amount.units) * times, i128(whole) * over)
-  match rounding {
-    :to_nearest => {
-      units = numerator.mul_div(part, divisor, :half_up) else never
-      proof within_a_half_is_nearest(units, numerator * part, divisor)
-      units
+  claim if sum.currency != @target and @pln_per_eur is none { fails }
+  claim if fails Refusal(refusal) {
+    match @worth(sum.numerator, sum.denominator, sum.currency) {
+      none => refusal is :no_exchange_rate
+      some(units) => refusal is :number_too_large and is_too_large(units)
     }
-    :down => numerator.mul_div(part, divisor, :floor) else never
   }
+
+  amount_of(@units_of(sum, :to_nearest))
+}
+
+fn Money.part(self, part: Int, whole: Int) -> Unrounded {
+  require part >= 0, whole >= 1
+
+  Unrounded { numerator: i128(@amount.units) * part, denominator: whole, currency: @currency }
+}
+
+// What `part / whole` of a sum comes to. It's a load's share of a toll or a fare, alone or on a
+// trip.
+pub fn Exchange.part_of(self, sum: Money, part: Int, whole: Int, rounding: Rounding) -> Amount {
+  require 0 <= part <= whole, whole >= 1
+  claim if succeeds {
+    result.units == @part_due(sum, part, whole, rounding) and result >= 0
+  }
+
+  amount_of(@units_of(sum.part(part, whole), rounding))
 }
 
 // What grosze and cents are worth together, with nothing rounded, in ten-thousandths of a grosz.
@@ -173,8 +201,8 @@ pub fn is_overpaid(sum: Money, grosze: Paid?, cents: Paid?, pln_per_eur: Exchang
   to_eur = Exchange { target: :eur, pln_per_eur }
   match (grosze, cents) {
     (none, none) => false
-    (some(paid), none) => paid > to_pln.part_of(sum, 1, 1, :to_nearest)
-    (none, some(paid)) => paid > to_eur.part_of(sum, 1, 1, :to_nearest)
+    (some(paid), none) => paid > to_pln.units_of(sum.part(1, 1), :to_nearest)
+    (none, some(paid)) => paid > to_eur.units_of(sum.part(1, 1), :to_nearest)
     (some(in_pln), some(in_eur)) => {
       // These are in ten-thousandths of a grosz. Whatever overflows is more than any sum is worth.
       (per_cent, per_grosz) = to_pln.ratio(:eur)

@@ -155,8 +155,7 @@ fn Tariff.share_of(self, cost: Money) -> Amount {
   claim if succeeds { @is_share(result, cost) }
 
   proof part_is_worth_no_more(@exchange, cost, @share.kg, @share.of_kg)
-  numerator = i128(cost.amount.units) * @share.kg
-  @exchange.convert(Unrounded { numerator, denominator: @share.of_kg, currency: cost.currency })
+  @exchange.part_of(cost, @share.kg, @share.of_kg, :to_nearest)
 }
 
 fn Tariff.price_road(self, road: Road) -> RoadLeg {

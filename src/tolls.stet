@@ -54,11 +54,9 @@ pub fn Sharing.share_of(self, cost: Money, payer: Payer) -> Amount {
   claim result.units == @due(cost, payer.kg, payer.currency) and result >= 0
 
   exchange = Exchange { target: payer.currency, pln_per_eur: @pln_per_eur }
-  units = exchange.part_of(cost, payer.kg, @of_kg, @rounding) catch _ {
-    panic("a load's own job is refused if its toll or fare can't be converted")
+  exchange.part_of(cost, payer.kg, @of_kg, @rounding) catch _ {
+    panic("a load's own job is refused if its share can't be converted, or is too large")
   }
-
-  Amount.units(Int.of(units) else panic("it's no more than the load's own job pays"))
 }
 
 fn Sharing.paid_in(self, currency: Currency, cost: Money, payers: [Payer]) -> Paid? {

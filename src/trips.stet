@@ -2,7 +2,7 @@
 
 must only panic explicitly
 
-part proofs/currencies, proofs/trips
+part proofs/trips
 
 import json { Json }
 import ./bills { Bill, OwnQuote, bills_for, is_shared_right, is_within_whole }

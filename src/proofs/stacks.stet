@@ -1,5 +1,5 @@
-// Why `strongest_first` is the only order that has to be tried, and which changes keep a stack
-// sound.
+// Why `strongest_first` is the only order that has to be tried, which changes keep a stack sound,
+// and why `put_weight_low` leaves no swap to make.
 part of stacks
 
 proof fn rules_survive_removal(pallets: [Pallet], at: Int) {
@@ -68,4 +68,64 @@ pub spec fn Stack.loosened(self, level: Int, pallet: Pallet) -> Stack {
   pallets = @pallets.with_item_at(level, pallet)
   prove every from in 0..=pallets.size { weight_from(pallets, from) <= weight_from(@pallets, from) }
   Stack { pallets }
+}
+
+proof fn settled_has_weight_low(stack: Stack) {
+  require every level in 0..stack.pallets.size { stack.is_settled_at(level) }
+  claim stack.has_weight_low()
+
+  pallets = stack.pallets
+  prove every lower in 0..pallets.size {
+    every upper in lower + 1..pallets.size {
+      if pallets[upper].weight_kg > pallets[lower].weight_kg {
+        not keeps_stacking_rules(pallets.swapped(lower, upper))
+      }
+    }
+  } by {
+    when_swap_is_permitted(pallets, lower, upper, total_weight(pallets[lower..]))
+  }
+}
+
+proof fn footprints_shrink(pallets: [Pallet], lower: Int, upper: Int) {
+  require 0 <= lower <= upper < pallets.size
+  claim if has_no_overhang(pallets) { lies_within(pallets[upper], pallets[lower]) }
+  decreases upper
+
+  if lower < upper { footprints_shrink(pallets, lower, upper - 1) }
+}
+
+proof fn weight_after_swap(pallets: [Pallet], lower: Int, upper: Int, level: Int) {
+  require 0 <= lower < upper < pallets.size, 0 <= level <= pallets.size
+  claim weight_from(pallets.swapped(lower, upper), level)
+    == weight_from(pallets, level)
+      + if lower < level <= upper { pallets[lower].weight_kg - pallets[upper].weight_kg } else { 0 }
+  decreases pallets.size - level
+
+  if level < pallets.size { weight_after_swap(pallets, lower, upper, level + 1) }
+}
+
+// `should_swap` looks at just two pallets, and still agrees with the rules for the whole stack.
+proof fn when_swap_is_permitted(pallets: [Pallet], lower: Int, upper: Int, total_kg: i128) {
+  require 0 <= lower < upper < pallets.size, keeps_stacking_rules(pallets)
+  require total_kg == weight_from(pallets, lower)
+  require pallets[upper].weight_kg > pallets[lower].weight_kg
+  claim keeps_stacking_rules(pallets.swapped(lower, upper))
+    == should_swap(pallets[lower], pallets[upper], total_kg)
+
+  (light, heavy) = (pallets[lower], pallets[upper])
+  swapped = pallets.swapped(lower, upper)
+
+  // Only these two marks can be broken by the swap.
+  prove keeps_marks(swapped) == (heavy.stackable and not light.floor_only)
+  prove has_no_overhang(swapped) == (heavy.footprint() == light.footprint()) by {
+    footprints_shrink(swapped, lower, upper)
+  }
+
+  if should_swap(light, heavy, total_kg) {
+    prove every level in 0..swapped.size {
+      if swapped[level].max_load_kg is some(limit) { weight_from(swapped, level + 1) <= limit }
+    } by {
+      weight_after_swap(pallets, lower, upper, level + 1)
+    }
+  }
 }

@@ -1,7 +1,42 @@
-// A customer can't shorten an ordinary load by adding a pallet, or by permitting less. In each case
-// the harder load's plan can be turned into one for the easier load, whose own is no longer.
+// How the plans for two loads, or for one load on two trailers, compare.
 part of loading
 
+// A dispatcher who's told that a load is or may be too long gets a plan on a trailer that's longer
+// by that much, and on none that's shorter.
+pub proof fn excess_length_is_exact(pallets: [Pallet], trailer: Trailer, length_cm: Centimetres) {
+  claim if arrange(pallets, trailer) fails :too_long(excess_cm) | :maybe_too_long(excess_cm) {
+    (arrange(pallets, Trailer { ..trailer, length_cm }) succeeds)
+      == (length_cm >= trailer.length_cm + excess_cm)
+  }
+}
+
+spec fn differ_only_in_weights(one: [Pallet], other: [Pallet]) -> Bool {
+  one.size == other.size and every at, pallet in one {
+    other[at] == Pallet { ..pallet, weight_kg: other[at].weight_kg }
+  }
+}
+
+// If no pallet has a load limit, the weights never change the floor that an ordinary load takes.
+// These are the rows that `floor_needed` measures, for a plan or a refusal.
+pub proof fn weights_change_no_floor(
+  one: [Pallet],
+  other: [Pallet],
+  width_cm: Centimetres,
+  roof_cm: Centimetres,
+) {
+  require is_ordinary(one), has_no_load_limit(one), differ_only_in_weights(one, other)
+  require every pallet in one { pallet.height_cm <= roof_cm and pallet.goes_into(width_cm) }
+  claim if best_rows(one, width_cm, roof_cm) returns first {
+    if best_rows(other, width_cm, roof_cm) returns second {
+      first.sum(row => row.length_cm) == second.sum(row => row.length_cm)
+    }
+  }
+
+  prove load_to_search(one) == load_to_search(other)
+}
+
+// A customer can't shorten an ordinary load by adding a pallet, or by permitting less. In each case
+// the harder load's plan can be turned into one for the easier load, whose own is no longer.
 proof fn plan_is_no_longer(pallets: [Pallet], trailer: Trailer, rows: List<Row>) {
   require is_ordinary(pallets), can_carry(rows, pallets, trailer.width_cm, trailer.height_cm)
   require rows.size <= 1 << 48

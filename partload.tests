@@ -1,8 +1,6 @@
 // These tests call the library as another program would.
 import json
-
-const demo_job: Str = embed "demo/job.json"
-const demo_rates: Str = embed "demo/rates.json"
+import ./src/samples { demo_job, demo_rates, demo_trip_json }
 
 // Shows a row's length, and each of its stacks from the floor upward, as in "80: a/b c".
 fn describe(row: Row) -> Text {
@@ -11,12 +9,12 @@ fn describe(row: Row) -> Text {
 }
 
 test "a load is arranged without any rates, as it is in its quote" {
-  job = json.decode_strict<Job>(demo_job)
+  job = demo_job()
   plan = arrange(job.pallets, job.trailer)
   expect plan.rows.map(describe) == ["100: tiles/lamps paper/glass", "90: lathe"]
   expect plan.floor_length_cm == 190
 
-  quoted = quote(job, json.decode_strict<Rates>(demo_rates))
+  quoted = quote(job, demo_rates())
   expect quoted.plan == plan and quoted.total == 1290.69
 }
 
@@ -28,9 +26,9 @@ test "both calls refuse a load that exceeds the caller's own trailer" {
     (Trailer { payload_kg: 2500 }, Refusal.too_heavy(20)),
   )
 
-  job = Job { ..json.decode_strict<Job>(demo_job), trailer }
+  job = Job { ..demo_job(), trailer }
   expect arrange(job.pallets, trailer) fails refusal and refusal == reason
-  expect quote(job, json.decode_strict<Rates>(demo_rates)) fails refusal and refusal == reason
+  expect quote(job, demo_rates()) fails refusal and refusal == reason
 }
 
 test "a job reads back as it was written" (pallet: Pallet, trailer: Trailer) {
@@ -38,11 +36,9 @@ test "a job reads back as it was written" (pallet: Pallet, trailer: Trailer) {
   expect json.decode_strict<Job>(json.encode(job)) == job
 }
 
-const demo_trip: Str = embed "demo/trip.json"
-
 test "a trip is planned and quoted, or refused" {
-  var trip = json.decode_strict<Trip>(demo_trip)
-  prices = json.decode_strict<Rates>(demo_rates)
+  var trip = json.decode_strict<Trip>(demo_trip_json)
+  prices = demo_rates()
   quoted = quote_trip(trip, prices)
   expect quoted.plan.rows.map(row => row.stacks.map(placed => placed.customer).join(" "))
     == ["Nordverk", "Drukpol Nordverk"]

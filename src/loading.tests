@@ -1,17 +1,15 @@
 import random
 import ./cargo { Kilograms }
 import ./models { has_a_permitted_order, stack_by_stack }
-import ./samples { Sketch, alike_pallets_from, euro, pallets_from, unstackable }
-
-fn euros(count: Size) -> List<Pallet> { List.filled_by(count, at => euro("P{at}")) }
+import ./samples { Sketch, alike_pallets_from, copies, endless, euro, pallets_from, unstackable }
 
 fn on_the_floor(pallets: [Pallet]) -> List<Pallet> { pallets.map(pallet => unstackable(pallet)) }
 
 test "a standard trailer takes 34 euro pallets, or 68 in two tiers" {
-  expect arrange(on_the_floor(euros(34)), Trailer {}).floor_length_cm == 1360
-  expect arrange(on_the_floor(euros(35)), Trailer {}) fails :too_long(40)
-  expect arrange(euros(68), Trailer {}).floor_length_cm == 1360
-  expect arrange(euros(69), Trailer {}) fails :maybe_too_long(40)
+  expect arrange(on_the_floor(copies(34, euro("P"))), Trailer {}).floor_length_cm == 1360
+  expect arrange(on_the_floor(copies(35, euro("P"))), Trailer {}) fails :too_long(40)
+  expect arrange(copies(68, euro("P")), Trailer {}).floor_length_cm == 1360
+  expect arrange(copies(69, euro("P")), Trailer {}) fails :maybe_too_long(40)
 }
 
 test "a pallet may fill the trailer exactly, and is refused if it's any larger" {
@@ -60,10 +58,10 @@ fn floor_both_ways(pallets: [Pallet]) -> (Int, Int) {
 
 test "the stacking that gives the shorter rows is chosen" {
   tops = on_the_floor([euro("x"), euro("y")])
-  expect floor_both_ways(euros(2) + tops) == (80, 80)
+  expect floor_both_ways(copies(2, euro("P")) + tops) == (80, 80)
 
   // With a top on each crate, this would take 240 cm.
-  crates = euros(2).map(pallet => Pallet { ..pallet, width_cm: 240 })
+  crates = copies(2, euro("P")).map(pallet => Pallet { ..pallet, width_cm: 240 })
   expect floor_both_ways(crates + tops) == (200, 200)
 }
 
@@ -102,8 +100,6 @@ test "beams of many lengths lie side by side, as far as the wall" {
   expect arrange(beams(48, 600, 10), Trailer {}).rows.size == 2
 }
 
-const endless = Trailer { length_cm: Int.max_value(), payload_kg: Int.max_value() }
-
 fn floor_of(pallets: [Pallet]) -> Int { arrange(pallets, endless).floor_length_cm }
 
 test "a load is refused just when its rows are too long" (first: Sketch, rest: List<Sketch>) {
@@ -128,7 +124,7 @@ test "only an ordinary load is surely too long, however short the trailer" {
 
   // With a load limit on any pallet, weight tells the others' kinds apart too.
   limited = [Pallet { ..euro("x"), max_load_kg: 9000, stackable: each(true, false) }]
-  two_weights = euros(20) + [euro("y", 100, 301)]
+  two_weights = copies(20, euro("P")) + [euro("y", 100, 301)]
   expect arrange(limited + two_weights, stub) fails :too_long(_)
   expect arrange(limited + two_weights + [euro("z", 100, 302)], stub) fails :maybe_too_long(_)
 }
@@ -237,7 +233,7 @@ test "loads just past the limits take no more floor than they used to" {
 
 test "a load of many batches has no needless row, and none that's longer than it needs to be" {
   var rng = random.new(u64(each(0..12)))
-  pallets = on_the_floor(euros(45)).map(pallet => {
+  pallets = on_the_floor(copies(45, euro("P"))).map(pallet => {
     Pallet { ..pallet, length_cm: 20 + 20 * rng.below(20), width_cm: 10 + 10 * rng.below(16) }
   })
 

@@ -1,25 +1,30 @@
 // These tests run the real main on a simulated machine.
 import server/scenarios { CommandResult, run_command, write_file }
 import ./cargo { Pallet }
-import ./money { Currency, Money }
+import ./money { Currency }
 import ./route { Ferry, Road, Section }
-import ./samples { euro, unstackable }
+import ./samples {
+  copies, demo_job_json, demo_rates_json, demo_trip_json, eur, euro, load, low, plain, road, tall,
+  unstackable,
+}
 import ./trips { Load }
 
-const demo_rates: Str = embed "../demo/rates.json"
-const demo_job: Str = embed "../demo/job.json"
 const demo_quote: Str = embed "../demo/quote.txt"
-const demo_trip: Str = embed "../demo/trip.json"
 const demo_trip_quote: Str = embed "../demo/trip_quote.txt"
 
 fn with_tool(scene: fn()) {
-  scenarios.run(main, autostart: false, files: [("rates", demo_rates), ("job", demo_job)], scene)
+  scenarios.run(
+    main,
+    autostart: false,
+    files: [("rates", demo_rates_json), ("job", demo_job_json)],
+    scene,
+  )
 }
 
 // Quotes for the demo, with some text replaced in whichever of its files has it.
 fn run_edited(given: Str, edited: Str) -> CommandResult {
-  write_file("rates", demo_rates.replace(given, edited))
-  write_file("job", demo_job.replace(given, edited))
+  write_file("rates", demo_rates_json.replace(given, edited))
+  write_file("job", demo_job_json.replace(given, edited))
   run_command("rates job")
 }
 
@@ -30,14 +35,14 @@ fn stopped(exit_code: u8, message: Str) -> CommandResult {
 test "the demo is quoted, from a file or from standard input" with scenarios {
   with_tool(() => {
     expect run_command("rates job") == CommandResult { stdout: demo_quote }
-    expect run_command("rates", input: demo_job) == CommandResult { stdout: demo_quote }
+    expect run_command("rates", input: demo_job_json) == CommandResult { stdout: demo_quote }
   })
 }
 
 test "a quote in euros from rates in złoty, with cheap diesel, worked by hand" with scenarios {
   with_tool(() => {
-    write_file("rates", demo_rates.replace("5.50", "4.50"))
-    write_file("job", demo_job.replace(`"PLN",`, `"EUR",`))
+    write_file("rates", demo_rates_json.replace("5.50", "4.50"))
+    write_file("job", demo_job_json.replace(`"PLN",`, `"EUR",`))
     stdout = """
       Row  Along × across  Pallets, from the floor up
       1    80 × 120 cm     tiles, lamps
@@ -64,8 +69,8 @@ test "a quote in euros from rates in złoty, with cheap diesel, worked by hand" 
 
 test "a quote in złoty from rates in euros, for a bulky load, worked by hand" with scenarios {
   with_tool(() => {
-    write_file("rates", demo_rates.replace("PLN", "EUR").replace("333", "500"))
-    write_file("job", demo_job.replace("24000", "3000"))
+    write_file("rates", demo_rates_json.replace("PLN", "EUR").replace("333", "500"))
+    write_file("job", demo_job_json.replace("24000", "3000"))
     stdout = """
       Row  Along × across  Pallets, from the floor up
       1    80 × 120 cm     tiles, lamps
@@ -92,11 +97,11 @@ test "a quote in złoty from rates in euros, for a bulky load, worked by hand" w
 
 test "a refused load exits with 1, and gets no price" with scenarios {
   with_tool(() => {
-    expect run_command("rates", input: demo_job.replace("1360", "180"))
+    expect run_command("rates", input: demo_job_json.replace("1360", "180"))
       == stopped(1, "refused: the load's rows are 10 cm longer than the trailer")
-    expect run_command("rates", input: demo_job.replace("270", "155"))
+    expect run_command("rates", input: demo_job_json.replace("270", "155"))
       == stopped(1, "refused: pallet lamps is taller than the trailer")
-    expect run_command("rates", input: demo_job.replace("SE", "NO"))
+    expect run_command("rates", input: demo_job_json.replace("SE", "NO"))
       == stopped(1, "refused: the rates have no table for NO")
   })
 }
@@ -104,22 +109,22 @@ test "a refused load exits with 1, and gets no price" with scenarios {
 test "a mistake in the job exits with 2, and says where it is" with scenarios {
   with_tool(() => {
     expect run_command("rates x") == stopped(2, `"x": no such file or folder`)
-    expect run_command("rates", input: demo_job.replace("800", "0"))
+    expect run_command("rates", input: demo_job_json.replace("800", "0"))
       == stopped(2, `in the job: "pallets[0].weight_kg": must be at least 1`)
-    expect run_command("rates", input: demo_job.replace("520", "-1"))
+    expect run_command("rates", input: demo_job_json.replace("520", "-1"))
       == stopped(2, `in the job: "route[1].fare.amount": must be at least 0`)
-    expect run_command("rates", input: demo_job.replace(`"stackable": true,`, ""))
+    expect run_command("rates", input: demo_job_json.replace(`"stackable": true,`, ""))
       == stopped(2, `in the job: "pallets[0].stackable": is needed`)
 
     // A misspelled mark mustn't be skipped, or its pallet could be stacked.
-    misspelled = run_command("rates", input: demo_job.replace("floor_only", "flooronly"))
+    misspelled = run_command("rates", input: demo_job_json.replace("floor_only", "flooronly"))
     expect misspelled.exit_code == 2 and misspelled.stderr.contains("flooronly isn't allowed")
   })
 }
 
 test "a rate table with tied or unsorted bands exits with 2" with scenarios {
   with_tool(() => {
-    write_file("rates", demo_rates.replace("3000,", each("1500,", "1000,")))
+    write_file("rates", demo_rates_json.replace("3000,", each("1500,", "1000,")))
     outcome = run_command("rates job")
     expect outcome.exit_code == 2 and outcome.stderr.contains("must be in rising order of up_to_kg")
   })
@@ -156,7 +161,7 @@ test "a mistake in the rates exits with 2" with scenarios {
 
 test "a country's name has to match exactly" with scenarios {
   with_tool(() => {
-    expect run_command("rates", input: demo_job.replace("SE", "se"))
+    expect run_command("rates", input: demo_job_json.replace("SE", "se"))
       == stopped(1, "refused: the rates have no table for se")
   })
 }
@@ -204,26 +209,20 @@ test "an id may have a decimal comma" with scenarios {
 
 test "the demo's trip is quoted, from a file or from standard input" with scenarios {
   with_tool(() => {
-    write_file("trip", demo_trip)
+    write_file("trip", demo_trip_json)
     expect run_command("--trip rates trip") == CommandResult { stdout: demo_trip_quote }
-    expect run_command("--trip rates", input: demo_trip)
+    expect run_command("--trip rates", input: demo_trip_json)
       == CommandResult { stdout: demo_trip_quote }
   })
 }
 
-fn load(customer: Str, count: u8, last_section: Int? = none, currency: Currency? = none) -> Load {
-  pallets = List.filled_by(count, at => unstackable(euro("p{at + 1}", 100, 200)))
-  Load { customer, pallets, last_section, currency }
-}
-
-// Quotes for 300 km in Poland with a toll, and 200 km without.
-fn run_trip(loads: [Load], currency: Currency = :pln) -> CommandResult {
-  sections: List<Section> = [
-    :road(Road { country: "PL", km: 300, toll: Money { amount: 120, currency: :pln } }),
-    :road(Road { country: "PL", km: 200 }),
-  ]
-
-  run_command("--trip rates", input: json.encode(Trip { currency, loads, route: sections }))
+fn run_trip(
+  loads: [Load],
+  currency: Currency = :pln,
+  sections: [Section] = [road(300, 120), road(200)],
+) -> CommandResult {
+  trip = Trip { currency, loads, route: sections }
+  run_command("--trip rates", input: json.encode(trip))
 }
 
 test "a trip is printed as its plan, and then each customer's charges" with scenarios {
@@ -309,7 +308,7 @@ test "each customer's table is in their currency, and each currency has a total"
       Trip total  80.67 EUR
 
       """
-    expect run_trip([load("A", 1, 1, :eur), load("B", 2)]) == CommandResult { stdout }
+    expect run_trip([load("A", 1, 1, currency: :eur), load("B", 2)]) == CommandResult { stdout }
     expect run_trip([load("A", 1, 1), load("B", 2, currency: :pln)], :eur)
       == CommandResult { stdout }
   })
@@ -317,7 +316,7 @@ test "each customer's table is in their currency, and each currency has a total"
 
 test "a currency that no load is in has no total" with scenarios {
   with_tool(() => {
-    printed = run_trip([load("A", 1, 1, :eur), load("B", 2, currency: :eur)]).stdout
+    printed = run_trip([load("A", 1, 1, currency: :eur), load("B", 2, currency: :eur)]).stdout
     expect printed.ends_with(" 133.37\n\nTrip total  214.04 EUR\n")
   })
 }
@@ -325,19 +324,19 @@ test "a currency that no load is in has no total" with scenarios {
 test "without an exchange rate, a trip is refused in the name of a load that needs one"
     with scenarios {
   with_tool(() => {
-    write_file("rates", demo_rates.replace(`"pln_per_eur": 4.30,`, ""))
+    write_file("rates", demo_rates_json.replace(`"pln_per_eur": 4.30,`, ""))
     reason = "an amount has to be converted, and the rates have no pln_per_eur"
-    expect run_trip([load("A", 1, 1, :eur), load("B", 2)])
+    expect run_trip([load("A", 1, 1, currency: :eur), load("B", 2)])
       == stopped(1, "refused: customer A: {reason}")
 
-    printed = run_trip([load("A", 1, 1, :pln), load("B", 2, currency: :pln)], :eur).stdout
+    printed = run_trip([load("A", 1, 1, currency: :pln), load("B", 2, currency: :pln)], :eur).stdout
     expect printed.ends_with(" 573.50\n\nTrip total  920.40 PLN\n")
   })
 }
 
 // Quotes the demo's trip, with this JSON as the second load's currency.
 fn run_with_currency(currency: Str) -> CommandResult {
-  edited = demo_trip.replace(`"Drukpol",`, `"Drukpol", "currency": ` + currency + ",")
+  edited = demo_trip_json.replace(`"Drukpol",`, `"Drukpol", "currency": ` + currency + ",")
   run_command("--trip rates", input: edited)
 }
 
@@ -362,7 +361,7 @@ test "null counts as left out for the trailer, its fields and floor_only" with s
     expect run_edited(demo_trailer, all_null) == as_demo
     expect run_edited(`"tiles",`, `"tiles", "floor_only": null,`) == as_demo
 
-    trip = demo_trip.replace(`"loads"`, `"trailer": null, "loads"`)
+    trip = demo_trip_json.replace(`"loads"`, `"trailer": null, "loads"`)
     expect run_command("--trip rates", input: trip) == CommandResult { stdout: demo_trip_quote }
   })
 }
@@ -372,7 +371,7 @@ test "null is wrong input in a required field, or an unknown one" with scenarios
     expect run_edited(`"stackable": true`, `"stackable": null`)
       == stopped(2, `in the job: "pallets[0].stackable": is null`)
     expect run_edited("800", "null") == stopped(2, `in the job: "pallets[0].weight_kg": is null`)
-    expect run_command("rates", input: demo_job.cut_text(`"route"`).0 + `"route": null }`)
+    expect run_command("rates", input: demo_job_json.cut_text(`"route"`).0 + `"route": null }`)
       == stopped(2, `in the job: "route": is null`)
 
     unknown = run_edited(`"tiles",`, `"tiles", "flooronly": null,`)
@@ -397,13 +396,13 @@ fn field_paths(tree: json.Tree, path: List<Text>) -> List<List<Text>> {
 
 test "null in any field of the demo's files does what leaving it out does" with scenarios {
   set_time_limit(120s)
-  trip = demo_trip
+  trip = demo_trip_json
     .replace(`"loads"`, `"trailer": ` + demo_trailer + `, "loads"`)
     .replace(`"Drukpol",`, `"Drukpol", "currency": "EUR",`)
   (file, text, command) = each(
-    ("job", demo_job, "rates job"),
+    ("job", demo_job_json, "rates job"),
     ("job", trip[..], "--trip rates job"),
-    ("rates", demo_rates, "rates job"),
+    ("rates", demo_rates_json, "rates job"),
   )
 
   whole = json.parse(text).tree()
@@ -442,7 +441,7 @@ test "a refused trip exits with 1, and gets no price" with scenarios {
 
 fn run_job(
   pallets: [Pallet],
-  sections: [Section] = [:road(Road { country: "PL", km: 500 })],
+  sections: [Section] = [road(500)],
   currency: Currency = :pln,
 ) -> CommandResult {
   run_command("rates", input: json.encode(Job { currency, pallets, route: sections }))
@@ -453,17 +452,15 @@ const not_all_tried = ", but not every plan was tried"
 test "a load that's too long says so if not every plan was tried" with scenarios {
   with_tool(() => {
     certain = "the load's rows are 240 cm longer than the trailer"
-    expect run_job(load("A", 40).pallets) == stopped(1, "refused: {certain}")
+    expect run_job(copies(40, plain)) == stopped(1, "refused: {certain}")
     expect run_trip([load("A", 40)]) == stopped(1, "refused: customer A: {certain}")
 
     uncertain = "the load's rows are 280 cm longer than the trailer{not_all_tried}"
-    expect run_job(load("A", 41).pallets) == stopped(1, "refused: {uncertain}")
+    expect run_job(copies(41, plain)) == stopped(1, "refused: {uncertain}")
     expect run_trip([load("A", 41)]) == stopped(1, "refused: customer A: {uncertain}")
 
     // These would fit in 13.00 m, with each tall pallet on a low one.
-    low = List.filled_by(26, at => Pallet { ..euro("low{at}", 80, 200), width_cm: 100 })
-    tall = List.filled_by(26, at => euro("tall{at}", 160, 200))
-    expect run_job(low + tall)
+    expect run_job(copies(26, low) + copies(26, tall))
       == stopped(1, "refused: the load's rows are 140 cm longer than the trailer{not_all_tried}")
   })
 }
@@ -479,14 +476,14 @@ test "a trip that's too long says so if not every plan was tried" with scenarios
 
 test "a mistake in the trip exits with 2, as does a trip in place of a job" with scenarios {
   with_tool(() => {
-    expect run_command("--trip rates", input: demo_trip.replace("900", "0"))
+    expect run_command("--trip rates", input: demo_trip_json.replace("900", "0"))
       == stopped(2, `in the trip: "loads[0].pallets[0].weight_kg": must be at least 1`)
 
     // A misspelled stop mustn't be skipped, or its load would be carried to the end.
-    misspelled = run_command("--trip rates", input: demo_trip.replace("last_section", "last"))
+    misspelled = run_command("--trip rates", input: demo_trip_json.replace("last_section", "last"))
     expect misspelled.exit_code == 2 and misspelled.stderr.contains("Did you mean last_section?")
 
-    expect run_command("rates", input: demo_trip).exit_code == 2
+    expect run_command("rates", input: demo_trip_json).exit_code == 2
     expect run_command("--trip rates job").exit_code == 2
   })
 }
@@ -506,19 +503,19 @@ fn expect_lines(outcome: CommandResult, lines: [Str]) {
 }
 
 test "pallets never stand one behind another, even beside a long pipe" with scenarios {
-  pipe = Pallet { ..unstackable(euro("pipe", 100, 200)), length_cm: 1200, width_cm: 40 }
+  pipe = Pallet { ..plain, id: "pipe", length_cm: 1200, width_cm: 40 }
   with_tool(() => {
-    expect_lines(run_job([pipe] + load("A", 2).pallets), [
+    expect_lines(run_job([pipe] + copies(2, plain)), [
       "By floor length, 12.00 m 21000 kg",
       "Chargeable weight 21000 kg",
       "Total 2266.00",
     ])
-    expect_lines(run_job([pipe] + load("A", 3).pallets), [
+    expect_lines(run_job([pipe] + copies(3, plain)), [
       "By floor length, 12.80 m 22400 kg",
       "Chargeable weight 22400 kg",
       "Total 2266.00",
     ])
-    expect run_job([pipe] + load("A", 7).pallets)
+    expect run_job([pipe] + copies(7, plain))
       == stopped(1, "refused: the load's rows are 40 cm longer than the trailer")
   })
 }
@@ -538,16 +535,16 @@ test "a heavy pallet may go on a light one that has no load limit" with scenario
 
 test "an id may look like two, or look blank" with scenarios {
   with_tool(() => {
-    pallet = unstackable(euro(each("a,\u{a0}b", "\u{200e}"), 100, 200))
+    pallet = Pallet { ..plain, id: each("a,\u{a0}b", "\u{200e}") }
     expect_lines(run_job([pallet]), ["Total 566.50"])
   })
 }
 
 test "a route of ferries alone needs no exchange rate for the rate tables" with scenarios {
-  ferry = Ferry { name: "Ystad", fare: Money { amount: 480, currency: :eur } }
+  ferry = Ferry { name: "Ystad", fare: eur(480) }
   with_tool(() => {
-    write_file("rates", demo_rates.replace(`"pln_per_eur": 4.30,`, ""))
-    expect_lines(run_job(load("A", 1).pallets, [:ferry(ferry)], :eur), [
+    write_file("rates", demo_rates_json.replace(`"pln_per_eur": 4.30,`, ""))
+    expect_lines(run_job(copies(1, plain), [:ferry(ferry)], :eur), [
       "Charge Basis EUR",
       "Ferry Ystad 1400/24000 of 480.00 EUR 28.00",
       "Fuel adjustment 0.00",
@@ -557,22 +554,22 @@ test "a route of ferries alone needs no exchange rate for the rate tables" with 
 }
 
 test "a toll of nothing in the other currency still needs an exchange rate" with scenarios {
-  free = Road { country: "PL", km: 500, toll: Money { amount: 0, currency: :eur } }
+  free = Road { country: "PL", km: 500, toll: eur(0) }
   with_tool(() => {
-    expect_lines(run_job(load("A", 1).pallets, [:road(free)]), [
+    expect_lines(run_job(copies(1, plain), [:road(free)]), [
       "Toll PL 1400/24000 of 0.00 EUR 0.00",
       "Total 566.50",
     ])
 
-    write_file("rates", demo_rates.replace(`"pln_per_eur": 4.30,`, ""))
-    expect run_job(load("A", 1).pallets, [:road(free)])
+    write_file("rates", demo_rates_json.replace(`"pln_per_eur": 4.30,`, ""))
+    expect run_job(copies(1, plain), [:road(free)])
       == stopped(1, "refused: an amount has to be converted, and the rates have no pln_per_eur")
   })
 }
 
 // Gives the demo's rates this JSON as their table for Poland.
 fn write_polish_table(bands: Str) {
-  var rates = json.parse(demo_rates).tree()
+  var rates = json.parse(demo_rates_json).tree()
   expect rates.put_at(["countries", "PL"], json.parse(bands).tree())
   write_file("rates", rates.json())
 }
@@ -580,33 +577,31 @@ fn write_polish_table(bands: Str) {
 test "a heavier band's rate is taken as given, even if it's cheaper" with scenarios {
   with_tool(() => {
     write_polish_table(`[{ "up_to_kg": 1500, "per_km": 2 }, { "up_to_kg": 3000, "per_km": 1 }]`)
-    expect_lines(run_job(load("A", 2).pallets), ["Chargeable weight 1400 kg", "Total 1030.00"])
-    expect_lines(run_job(load("A", 3).pallets), ["Chargeable weight 2100 kg", "Total 515.00"])
+    expect_lines(run_job(copies(2, plain)), ["Chargeable weight 1400 kg", "Total 1030.00"])
+    expect_lines(run_job(copies(3, plain)), ["Chargeable weight 2100 kg", "Total 515.00"])
   })
 }
 
 test "an empty rate table refuses the load, and a null one is wrong input" with scenarios {
   with_tool(() => {
     write_polish_table("[]")
-    expect run_job(load("A", 1).pallets)
+    expect run_job(copies(1, plain))
       == stopped(1, "refused: the table for PL has no rate for 1400 kg")
 
     write_polish_table("null")
-    outcome = run_job(load("A", 1).pallets)
+    outcome = run_job(copies(1, plain))
     expect outcome.exit_code == 2 and outcome.stdout == ""
   })
 }
 
 test "one customer's load limit doesn't change another's kinds" with scenarios {
-  var pallets = List.filled_by(13, at => Pallet { ..euro("low{at}", 80, 200), width_cm: 100 })
-    + List.filled_by(13, at => euro("tall{at}", 160, 200))
+  var pallets = copies(13, low) + copies(13, tall)
   pallets[0].weight_kg = 201
   pallets[13].weight_kg = 201
   limited = Pallet { ..euro("p1", 100, 200), max_load_kg: 500 }
   loads = [Load { customer: "A", pallets }, Load { customer: "B", pallets: [limited] }]
-  trip = Trip { currency: :pln, loads, route: [:road(Road { country: "PL", km: 500 })] }
   with_tool(() => {
-    outcome = run_command("--trip rates", input: json.encode(trip))
+    outcome = run_trip(loads, sections: [road(500)])
     expect_lines(outcome, [
       "Floor length 7.20 m of 13.60 m",
       "Customer A",

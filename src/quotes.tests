@@ -1,20 +1,19 @@
-import json
 import ./fuel { Diesel }
 import ./money { ExchangeRate, Money }
 import ./rates { Band, PerKm }
 import ./route { Ferry, Road }
-import ./samples { euro, unstackable, usual_rates }
+import ./samples { copies, demo_rates, eur, euro, low, road, tall, unstackable, usual_rates }
 import ./weights { Equivalents }
 
 // Five pallets make three stacks, which stand in one row of 120 cm.
 fn to_sweden(currency: Currency) -> Job {
   route: List<Section> = [
-    :road(Road { country: "PL", km: 300, toll: Money { amount: 160, currency: :pln } }),
-    :ferry(Ferry { name: "Ystad", fare: Money { amount: 400, currency: :eur } }),
-    :road(Road { country: "SE", km: 60 }),
+    road(300, 160),
+    :ferry(Ferry { name: "Ystad", fare: eur(400) }),
+    road(60, country: "SE"),
   ]
 
-  Job { currency, pallets: List.filled_by(5, at => euro("P{at}")), route }
+  Job { currency, pallets: copies(5, euro("P")), route }
 }
 
 test "a quote in złoty, worked by hand" {
@@ -65,7 +64,7 @@ test "without an exchange rate, a quote is given just when nothing needs convert
 
 test "any prices give a quote, unless it's too large to hold" (
   currency: Currency,
-  road: Road,
+  toll_road: Road,
   ferry: Ferry,
   per_km: PerKm,
   diesel: Diesel,
@@ -73,8 +72,8 @@ test "any prices give a quote, unless it's too large to hold" (
   pln_per_eur: ExchangeRate,
 ) {
   var rates = Rates { ..usual_rates(), diesel, equivalents, pln_per_eur }
-  rates.countries[road.country] = [Band { up_to_kg: Int.max_value(), per_km }]
-  job = Job { ..to_sweden(currency), route: [:road(road), :ferry(ferry)] }
+  rates.countries[toll_road.country] = [Band { up_to_kg: Int.max_value(), per_km }]
+  job = Job { ..to_sweden(currency), route: [:road(toll_road), :ferry(ferry)] }
   quoted = quote(job, rates) catch refusal {
     expect refusal == :number_too_large
     return
@@ -83,11 +82,9 @@ test "any prices give a quote, unless it's too large to hold" (
   expect quoted.total >= quoted.legs.sum(leg => leg.shared_cost())
 }
 
-const demo_rates: Str = embed "../demo/rates.json"
-
 fn quote_for_500_km(pallets: [Pallet], trailer: Trailer = Trailer {}) -> Quote {
-  job = Job { currency: :pln, pallets, route: [:road(Road { country: "PL", km: 500 })], trailer }
-  quote(job, json.decode_strict<Rates>(demo_rates))
+  job = Job { currency: :pln, pallets, route: [road(500)], trailer }
+  quote(job, demo_rates())
 }
 
 // `stet test --coverage` generates calls of helpers too, and a long list has too many orders.
@@ -149,18 +146,10 @@ test "several pallets under a heavy top go in order of weight" {
   expect quoted.total == 566.5
 }
 
-// Copies of a pallet, each with its own id.
-fn copies(count: u8, pallet: Pallet) -> List<Pallet> {
-  List.filled_by(count, at => Pallet { ..pallet, id: "{pallet.id}{at}" })
-}
-
 // The floor length, the chargeable weight and the total.
 fn Quote.charged(self) -> (Int, Int, Amount) {
   (@plan.floor_length_cm, @weights.chargeable_kg, @total)
 }
-
-const low = Pallet { ..euro("low", 80, 200), width_cm: 100 }
-const tall = euro("tall", 160, 200)
 
 test "tall pallets ride on low ones, whether or not they're stackable themselves" {
   pallets = copies(2, low) + copies(2, Pallet { ..tall, stackable: each(true, false) })

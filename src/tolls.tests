@@ -1,6 +1,4 @@
-import ./money { Price }
-
-fn pln(amount: Price) -> Money { Money { amount, currency: :pln } }
+import ./samples { eur, pln }
 
 type Counts = List<u16>
 
@@ -18,8 +16,7 @@ test "loads that count as less than the payload pay their parts of it" {
 
 test "loads that count as more than the payload share the whole" {
   expect shares(pln(120), [16_000, 11_200, 4200], 24_000) == [61.15, 42.8, 16.05]
-  expect shares(Money { amount: 500, currency: :eur }, [16_000, 11_200], 24_000)
-    == [1264.71, 885.29]
+  expect shares(eur(500), [16_000, 11_200], 24_000) == [1264.71, 885.29]
 }
 
 test "all the shares are rounded down, just if they'd pass the whole" {
@@ -30,7 +27,7 @@ test "all the shares are rounded down, just if they'd pass the whole" {
 
 test "the whole is rounded to the nearest too, before it's compared" {
   // It's 8.6 grosze, which the whole truck pays as 9.
-  expect shares(Money { amount: 0.02, currency: :eur }, [1, 1, 1], 3) == [0.03, 0.03, 0.03]
+  expect shares(eur(0.02), [1, 1, 1], 3) == [0.03, 0.03, 0.03]
 }
 
 test "a whole that's too large to hold may still be shared" {
@@ -48,8 +45,7 @@ test "a share is converted straight into its load's currency" {
   expect shares(pln(6.47), [1], 100, in_eur: [1]) == [0.06, 0.02]
 
   // By way of 29.17 EUR, it would be 125.43 PLN.
-  expect shares(Money { amount: 500, currency: :eur }, [1400], 24_000, in_eur: [1400])
-    == [125.42, 29.17]
+  expect shares(eur(500), [1400], 24_000, in_eur: [1400]) == [125.42, 29.17]
 }
 
 test "shares in both currencies are all rounded down, just if they'd be worth more than the whole" {

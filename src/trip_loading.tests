@@ -2,9 +2,7 @@ import random
 import ./cargo { Footprint, Pallet, Trailer }
 import ./loading { arrange }
 import ./models { Drop, from_the_doors }
-import ./samples { Sketch, Step, euro, pallets_from, unstackable }
-
-const endless = Trailer { length_cm: Int.max_value(), payload_kg: Int.max_value() }
+import ./samples { Sketch, Step, endless, euro, pallets_from, plain }
 
 fn own(customer: Str, last_section: Int, pallets: [Pallet]) -> OwnPlan {
   OwnPlan { customer, last_section, plan: arrange(pallets, endless) }
@@ -19,23 +17,22 @@ fn shown(loads: [OwnPlan]) -> List<Text> {
 
 fn shared_floor(loads: [OwnPlan]) -> i128 { floor_length(without_labels(share_rows(loads, 245))) }
 
-const single = unstackable(euro("p1"))
-const crate = Pallet { ..single, length_cm: 240, width_cm: 100 }
+const crate = Pallet { ..plain, length_cm: 240, width_cm: 100 }
 
 test "customers' stackable pallets stand side by side, and not on each other" {
   expect shown(["A", "B", "C"].map(name => own(name, 1, [euro("p1")]))) == ["120: A B C"]
 }
 
 test "what comes off last is at the front wall" {
-  expect shown([own("A", 1, [single]), own("B", 2, [crate]), own("C", 3, [single])])
+  expect shown([own("A", 1, [plain]), own("B", 2, [crate]), own("C", 3, [plain])])
     == ["80: C", "100: B", "80: A"]
-  expect shown([own("A", 1, [single]), own("B", 3, [crate]), own("C", 2, [single])])
+  expect shown([own("A", 1, [plain]), own("B", 3, [crate]), own("C", 2, [plain])])
     == ["100: B", "80: A C"]
 }
 
 fn row_for(last_sections: [Int]) -> TripRow {
   stacks = last_sections.map(last_section => {
-    TripStack { customer: "A", last_section, stack: Stack(single) }
+    TripStack { customer: "A", last_section, stack: Stack(plain) }
   })
 
   TripRow { length_cm: 120, stacks }
@@ -95,7 +92,7 @@ fn varied_loads(seed: u64) -> List<OwnPlan> {
   List.filled_by(12, at => {
     pallets = List.filled_by(1 + rng.below(4), number => {
       (length_cm, width_cm) = (60 + 5 * rng.below(21), 60 + 5 * rng.below(21))
-      Pallet { ..single, id: "p{number}", length_cm, width_cm }
+      Pallet { ..plain, id: "p{number}", length_cm, width_cm }
     })
 
     own("C{at}", 1, pallets)
@@ -120,8 +117,8 @@ test "trips that take several batches are shorter than their own rows" {
 
 test "a row of more than one batch is kept whole" {
   beams =
-    List.filled_by(16, at => Pallet { ..single, id: "p{at}", length_cm: 600 - at, width_cm: 15 })
-  expect shared_floor([own("A", 1, beams), own("B", 1, [single])]) == 680
+    List.filled_by(16, at => Pallet { ..plain, id: "p{at}", length_cm: 600 - at, width_cm: 15 })
+  expect shared_floor([own("A", 1, beams), own("B", 1, [plain])]) == 680
 }
 
 type AnyPallets = List<(Pallet, Step)> where it.size <= 9

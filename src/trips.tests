@@ -1,32 +1,17 @@
 import random
-import ./cargo { Centimetres, Kilograms }
+import ./cargo { Centimetres }
 import ./fuel { Diesel }
 import ./models { Drop, from_the_doors }
-import ./money { ExchangeRate, Price }
+import ./money { ExchangeRate }
 import ./quotes { Quote }
 import ./rates { Band, PerKm }
-import ./route { Ferry, Kilometres, Road, Share }
-import ./samples { Sketch, Step, euro, pallets_from, unstackable }
-
-const demo_job: Str = embed "../demo/job.json"
-const demo_rates: Str = embed "../demo/rates.json"
-
-fn rates_of_demo() -> Rates { json.decode_strict<Rates>(demo_rates) }
-fn quoted(trip: Trip) -> TripQuote { quote_trip(trip, rates_of_demo()) }
-
-fn load(customer: Str, count: u8, last_section: Int? = none, kg: Kilograms = 200) -> Load {
-  pallets = List.filled_by(count, at => unstackable(euro("p{at + 1}", 100, kg)))
-  Load { customer, pallets, last_section }
+import ./route { Ferry, Road, Share }
+import ./samples {
+  Sketch, Step, copies, demo_job, demo_rates, eur, euro, load, numbered, pallets_from, plain, pln,
+  road,
 }
 
-fn Load.paying(take self, currency: Currency?) -> Load { Load { ..self, currency } }
-
-fn pln(amount: Price) -> Money { Money { amount, currency: :pln } }
-fn eur(amount: Price) -> Money { Money { amount, currency: :eur } }
-
-fn road(km: Kilometres, toll: Price? = none, country: Str = "PL") -> Section {
-  :road(Road { country, km, toll: toll.map(amount => Money { amount, currency: :pln }) })
-}
+fn quoted(trip: Trip) -> TripQuote { quote_trip(trip, demo_rates()) }
 
 fn trip_of(loads: [Load], route: [Section] = [road(500)]) -> Trip {
   Trip { currency: :pln, loads, route }
@@ -80,7 +65,7 @@ test "34 customers fill the trailer and share its toll, and 35 are refused" {
 }
 
 test "a fare is shared by those still aboard" {
-  ferry = Ferry { name: "Ystad", fare: Money { amount: 500, currency: :eur } }
+  ferry = Ferry { name: "Ystad", fare: eur(500) }
   to_sweden = trip_of(
     [load("A", 10, kg: 1600), load("B", 16), load("C", 6, 1)],
     [road(300, 120), :ferry(ferry), road(100, country: "SE")],
@@ -123,9 +108,9 @@ test "a last section that the route doesn't have is refused" {
 }
 
 test "a fare after every load's last section needs no exchange rate" {
-  ferry = Ferry { name: "Ystad", fare: Money { amount: 500, currency: :eur } }
+  ferry = Ferry { name: "Ystad", fare: eur(500) }
   trip = trip_of([load("A", 1, 1)], [road(500), :ferry(ferry)])
-  expect quote_trip(trip, Rates { ..rates_of_demo(), pln_per_eur: none }).totals == [pln(566.5)]
+  expect quote_trip(trip, Rates { ..demo_rates(), pln_per_eur: none }).totals == [pln(566.5)]
 }
 
 test "every load needs a customer of its own" {
@@ -142,13 +127,13 @@ test "a load whose own job is refused is named" {
 
 test "a sum that's too large to hold is refused, though each own job is quoted" {
   most = Int.max_value()
-  var rates = rates_of_demo()
+  var rates = demo_rates()
   rates.countries["PL"] = [Band { up_to_kg: most, per_km: 1 }]
   rates.equivalents.kg_per_loading_metre = most
   bulky = Trip { ..trip_of([load("A", 1), load("B", 1)]), trailer: Trailer { payload_kg: most } }
   expect quote_trip(bulky, rates) fails :number_too_large
 
-  rates = rates_of_demo()
+  rates = demo_rates()
   rates.countries["PL"] = [Band { up_to_kg: most, per_km: 100 }]
   far = trip_of([load("A", 1), load("B", 1)], [road(500_000_000_000_000)])
 
@@ -156,14 +141,14 @@ test "a sum that's too large to hold is refused, though each own job is quoted" 
 
   // Each currency's total has to fit, and they're never added together.
   rates.pln_per_eur = 1
-  mixed = Trip { ..far, loads: [load("A", 1), load("B", 1).paying(:eur)] }
+  mixed = Trip { ..far, loads: [load("A", 1), load("B", 1, currency: :eur)] }
   expect quote_trip(mixed, rates).totals
     == [pln(51_500_000_000_000_000), eur(51_500_000_000_000_000)]
 }
 
 // A has one pallet for the first section, and B has two for both.
 fn two_customers(currency: Currency, of_a: Currency?, of_b: Currency?) -> Trip {
-  loads = [load("A", 1, 1).paying(of_a), load("B", 2).paying(of_b)]
+  loads = [load("A", 1, 1, currency: of_a), load("B", 2, currency: of_b)]
   Trip { currency, loads, route: [road(300, 120), road(200)] }
 }
 
@@ -183,7 +168,7 @@ test "a trip whose loads are all in euros is quoted as a trip in euros" {
 test "each customer is charged in their own currency, and each currency has a total" {
   trip = quoted(
     trip_of(
-      [load("A", 2, 1), load("B", 4).paying(:eur), load("C", 1, 2).paying(:eur)],
+      [load("A", 2, 1), load("B", 4, currency: :eur), load("C", 1, 2, currency: :eur)],
       [road(300, 120), :ferry(Ferry { name: "Ystad", fare: eur(500) }), road(100, country: "SE")],
     )
   )
@@ -197,53 +182,48 @@ test "each customer is charged in their own currency, and each currency has a to
 }
 
 test "an exchange rate is needed only if some load's own job needs it" {
-  no_rate = Rates { ..rates_of_demo(), pln_per_eur: none }
+  no_rate = Rates { ..demo_rates(), pln_per_eur: none }
   expect quote_trip(two_customers(:pln, :eur, none), no_rate) fails :own_job("A", :no_exchange_rate)
   expect quote_trip(two_customers(:eur, :pln, none), no_rate) fails :own_job("B", :no_exchange_rate)
   expect quote_trip(two_customers(:eur, :pln, :pln), no_rate).totals == [pln(920.4)]
 }
 
 test "names that differ only in case or white space each have their own currency" {
-  trip = quoted(trip_of([load("A", 1), load("A ", 1).paying(:eur), load("a", 1)]))
+  trip = quoted(trip_of([load("A", 1), load("A ", 1, currency: :eur), load("a", 1)]))
   expect trip.charged() == [566.5, 131.75, 566.5] and trip.totals == [pln(1133), eur(131.75)]
 }
 
 test "customers in both currencies never pay more of a toll than the whole truck does" {
   // Quoted twice and cut together, they'd pay 50.00 PLN and 11.63 EUR, which is worth 50.009 PLN.
-  halves = trip_of([load("A", 17), load("B", 17).paying(:eur)], [road(500, 100)])
+  halves = trip_of([load("A", 17), load("B", 17, currency: :eur)], [road(500, 100)])
   expect quoted(Trip { ..halves, trailer: Trailer { payload_kg: 23_800 } }).shares(0) == [50, 11.62]
 }
 
-// A count of unstackable pallets, and their length and width.
-type Goods = (u8, Centimetres, Centimetres)
-
-fn pallets_of(goods: [Goods]) -> List<Pallet> {
-  var pallets = List<Pallet>()
-  for (count, length_cm, width_cm) in goods {
-    for _ in 0..count {
-      pallets.push(Pallet { ..unstackable(euro("p{pallets.size}", 100, 200)), length_cm, width_cm })
-    }
-  }
-
-  pallets
+// So many plain pallets, of this length and width.
+fn sized(count: u8, length_cm: Centimetres, width_cm: Centimetres) -> List<Pallet> {
+  List.filled(count, Pallet { ..plain, length_cm, width_cm })
 }
 
 // Quotes the goods as a job, and as a trip of one customer.
 fn quoted_both_ways(
-  goods: [Goods],
+  goods: [Pallet],
   route: [Section],
   trailer: Trailer = Trailer {},
 ) -> (Quote, TripQuote) {
-  pallets = pallets_of(goods)
+  pallets = numbered(goods)
   job = Job { currency: :pln, pallets, route, trailer }
   trip = Trip { ..trip_of([Load { customer: "A", pallets }], route), trailer }
-  (quote(job, rates_of_demo()), quoted(trip))
+  (quote(job, demo_rates()), quoted(trip))
 }
 
 test "a trip's only customer is charged for the floor that its plan takes" {
   (job, trip) = quoted_both_ways(
-    [(5, 120, 120), (5, 120, 100), (6, 110, 110), (7, 80, 60), (8, 60, 40)],
-    json.decode_strict<Job>(demo_job).route,
+    sized(5, 120, 120)
+      + sized(5, 120, 100)
+      + sized(6, 110, 110)
+      + sized(7, 80, 60)
+      + sized(8, 60, 40),
+    demo_job().route,
   )
 
   expect trip.plan.floor_length_cm == 1110 and trip.bills[0].floor_length_cm == 1110
@@ -253,7 +233,11 @@ test "a trip's only customer is charged for the floor that its plan takes" {
 
 test "a load isn't refused when a trip's rows for it would fit" {
   (job, trip) = quoted_both_ways(
-    [(7, 120, 120), (7, 120, 100), (7, 114, 114), (6, 60, 40), (5, 80, 60)],
+    sized(7, 120, 120)
+      + sized(7, 120, 100)
+      + sized(7, 114, 114)
+      + sized(6, 60, 40)
+      + sized(5, 80, 60),
     [road(500)],
   )
 
@@ -263,9 +247,13 @@ test "a load isn't refused when a trip's rows for it would fit" {
 }
 
 // Up to six each of nine sizes, with sides from 40 to 160 cm, which take several batches.
-fn varied_goods(seed: u64) -> List<Goods> {
-  var rng = random.new(seed)
-  List.filled_by(9, _ => (u8(1 + rng.below(6)), 40 + 5 * rng.below(25), 40 + 5 * rng.below(25)))
+fn varied_goods(seed: u64) -> List<Pallet> {
+  var rng = random.new(seed), goods = List<Pallet>()
+  for _ in 0..9 {
+    goods.append(sized(u8(1 + rng.below(6)), 40 + 5 * rng.below(25), 40 + 5 * rng.below(25)))
+  }
+
+  goods
 }
 
 // The floor that a trip's search finds for each seed's goods. A job mustn't take more.
@@ -287,7 +275,7 @@ test "a trip is only called too long if no rows of its stacks would fit" {
   var rng = random.new(u64(each(0..4)))
   (sizes, count) = each((14, 1), (4, 10), (16, 1), (6, 5))
   loads = List.filled_by(sizes, at => {
-    pallets = pallets_of([(u8(count), 60 + rng.below(101), 60 + rng.below(101))])
+    pallets = numbered(sized(u8(count), 60 + rng.below(101), 60 + rng.below(101)))
     Load { customer: "C{at}", pallets, last_section: if at == 0 { 1 + rng.below(2) } else { 2 } }
   })
 
@@ -296,7 +284,7 @@ test "a trip is only called too long if no rows of its stacks would fit" {
   }))
 
   trailer = Trailer { length_cm: from_the_doors(drops) - 1 }
-  (trip, rates) = (Trip { ..trip_of(loads, [road(100), road(100)]), trailer }, rates_of_demo())
+  (trip, rates) = (Trip { ..trip_of(loads, [road(100), road(100)]), trailer }, demo_rates())
   expect quote_trip(trip, rates) fails refusal
     and (refusal is not :too_long(_) or refusal == :too_long(1))
 }
@@ -304,7 +292,7 @@ test "a trip is only called too long if no rows of its stacks would fit" {
 // Quotes for loads of one pallet each, in so many sizes, and then these, on a trailer of 2 m.
 fn quoted_on_2_metres(count: u8, sizes: Centimetres, others: [Load] = []) -> TripQuote {
   loads = List.filled_by(count, at => {
-    Load { customer: "C{at}", pallets: pallets_of([(1, 120 + at % sizes, 80)]) }
+    Load { customer: "C{at}", pallets: sized(1, 120 + at % sizes, 80) }
   })
 
   quoted(Trip { ..trip_of(loads + others), trailer: Trailer { length_cm: 200 } })
@@ -317,7 +305,7 @@ test "a trip is surely too long only with few stacks, and if each load is ordina
   expect quoted_on_2_metres(41, 1) fails :maybe_too_long(_)
 
   // These sheets make one stack, but only 40 of them are an ordinary load.
-  sheets = List.filled_by(41, at => euro("p{at}", 1, 1))
+  sheets = copies(41, euro("p", 1, 1))
   expect quoted_on_2_metres(13, 13, [
     Load { customer: "A", pallets: sheets[..40] },
   ]) fails :too_long(_)
@@ -362,7 +350,12 @@ test "the others' currencies change only how a customer's shares are rounded" (d
   trip = trip_from(drawn)
   mixed = quoted(trip)
   for currency in Currency.all {
-    alike = quoted(Trip { ..trip, currency, loads: trip.loads.map(each => each.paying(none)) })
+    alike = quoted(Trip {
+      ..trip,
+      currency,
+      loads: trip.loads.map(each => Load { ..each, currency: none }),
+    })
+
     expect mixed.plan == alike.plan
     for at, bill in mixed.bills {
       other = alike.bills[at]
@@ -390,11 +383,11 @@ test "any prices give a quote, unless a number is too large to hold" (
   spare_kg: Size,
   currency_of_b: Currency?,
 ) {
-  var rates = Rates { ..rates_of_demo(), diesel, pln_per_eur }
+  var rates = Rates { ..demo_rates(), diesel, pln_per_eur }
   rates.countries[toll_road.country] = [Band { up_to_kg: Int.max_value(), per_km }]
   trip = Trip {
     currency,
-    loads: [load("A", 1), load("B", 3, 1).paying(currency_of_b), load("C", 1)],
+    loads: [load("A", 1), load("B", 3, 1, currency: currency_of_b), load("C", 1)],
     route: [:road(toll_road), :ferry(ferry)],
     trailer: Trailer { payload_kg: 1000 + spare_kg },
   }

@@ -4,11 +4,11 @@ import ./quotes { Job }
 import ./route { Ferry, Road }
 import ./samples { Step, euro, usual_rates }
 
-// One low pallet, so that it's charged for 1,400 kg or for its weight.
-data DrawnLoad { weight: Step, last_section: Step, currency: Currency }
+// A load of one low pallet, so that it's charged for 1,400 kg or for its weight.
+data DrawnPayer { weight: Step, last_section: Step, currency: Currency }
 data DrawnCost { units: u8, currency: Currency, is_fare: Bool }
 
-type Loads = List<DrawnLoad> where it.size <= 8
+type Loads = List<DrawnPayer> where it.size <= 8
 type Payload = Int where 4200 <= it <= 12_000
 
 fn DrawnCost.section(self) -> Section {

@@ -1,6 +1,6 @@
 import random
 import ./models { Drop, from_the_doors, trip_by_brute_force }
-import ./samples { Step }
+import ./samples { Shape, Step, assorted }
 
 const euro = Footprint { long_cm: 120, short_cm: 80 }
 const crate = Footprint { long_cm: 240, short_cm: 100 }
@@ -32,40 +32,26 @@ fn floor_length(drops: [Drop], width_cm: Centimetres = 245, limit: Int = batch_l
   find_ordered_patterns(stops, width_cm, limit).sum(pattern => Int(pattern.length_cm))
 }
 
-// From a small carton to a long beam or a wide crate.
-data Shape { length: Step, width: Step, last_section: Step }
-
-fn Shape.drop(self) -> Drop {
-  (one, other) = (10 * @length * @length, 25 * @width)
-  footprint = Footprint { long_cm: max(one, other), short_cm: min(one, other) }
-  Drop { footprint, last_section: @last_section }
+fn drops_from(shapes: [(Shape, Step)]) -> List<Drop> {
+  shapes.map(((shape, last_section)) => Drop { footprint: shape.compact_footprint(), last_section })
 }
 
-type Few = List<Shape> where it.size <= 6
+type Few = List<(Shape, Step)> where it.size <= 6
 type Width = Int where 150 <= it <= 400
 
 test "no rows that can be unloaded are shorter" (shapes: Few, width_cm: Width) {
-  drops = shapes.map(shape => shape.drop())
+  drops = drops_from(shapes)
   expect floor_length(drops, width_cm) == trip_by_brute_force(drops, [], width_cm)
-}
-
-// Some copies each of several footprints, whose sides are from 60 to 160 cm, each for any stop.
-fn assorted(seed: u64, sizes: u8, copies: u8, stops: u8) -> List<Drop> {
-  var rng = random.new(seed), drops = List<Drop>()
-  for _ in 0..sizes {
-    (one, other) = (60 + rng.below(101), 60 + rng.below(101))
-    footprint = Footprint { long_cm: max(one, other), short_cm: min(one, other) }
-    for _ in 0..copies {
-      drops.push(Drop { footprint, last_section: rng.below(Int(stops) + 1) })
-    }
-  }
-
-  drops
 }
 
 test "14 different stacks, or 40 of four footprints, get the shortest rows" {
   (sizes, copies) = each((14, 1), (4, 10))
-  drops = assorted(u64(each(0..4)), u8(sizes), u8(copies), u8(each(0, 1, 2, 5, 40)))
+  (seed, stops) = (u64(each(0..4)), each(1, 2, 3, 6, 41))
+  var rng = random.new(seed), drops = List<Drop>()
+  for footprint in assorted(seed, u8(sizes), u8(copies)) {
+    drops.push(Drop { footprint, last_section: rng.below(stops) })
+  }
+
   expect floor_length(drops) == from_the_doors(drops)
 }
 
@@ -77,7 +63,7 @@ fn floor_in_order(drops: [Drop]) -> Int {
 
 type BatchLimit = Int where 2 <= it <= 64
 
-test "batches do no worse than the order given" (shapes: List<Shape>, limit: BatchLimit) {
-  drops = shapes.map(shape => shape.drop())
+test "batches do no worse than the order given" (shapes: List<(Shape, Step)>, limit: BatchLimit) {
+  drops = drops_from(shapes)
   expect floor_length(drops, 245, limit) <= floor_in_order(drops)
 }

@@ -9,6 +9,7 @@ test words {
   :too_wide("a")             => "pallet a is wider than the trailer, whichever way it's turned"
   :too_heavy(7)              => "the load is 7 kg over the trailer's payload"
   :too_long(7)               => "the load's rows are 7 cm longer than the trailer"
+  :maybe_too_long(7)         => "the load's rows are 7 cm longer than the trailer, but not every plan was tried"
   :no_route                  => "the route has no sections"
   :unknown_country("CZ")     => "the rates have no table for CZ"
   :above_rate_table("CZ", 7) => "the table for CZ has no rate for 7 kg"
@@ -26,5 +27,6 @@ test trip_words {
   :own_job("A", :too_heavy(7)) => "customer A: the load is 7 kg over the trailer's payload"
   :too_heavy(1)                => "the trip is 1 kg over the trailer's payload"
   :too_long(40)                => "the trip's rows are 40 cm longer than the trailer"
+  :maybe_too_long(40)          => "the trip's rows are 40 cm longer than the trailer, but not every plan was tried"
   :number_too_large            => "a weight or a price is too large to work out"
 }

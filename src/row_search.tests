@@ -1,6 +1,5 @@
-import random
 import ./models { by_brute_force, row_by_row }
-import ./samples { Sketch, Step, pallets_from }
+import ./samples { Shape, Sketch, assorted, pallets_from }
 
 const euro = Footprint { long_cm: 120, short_cm: 80 }
 const industrial = Footprint { long_cm: 120, short_cm: 100 }
@@ -44,20 +43,9 @@ test "no arrangement in rows is shorter" (sketches: Few, width_cm: Width) {
   expect floor_length(footprints, width_cm) == by_brute_force(footprints, [], width_cm)
 }
 
-// Some copies each of several different footprints, whose sides are from 60 to 160 cm.
-fn assorted(seed: u64, sizes: Size, copies: Size) -> List<Footprint> {
-  var rng = random.new(seed), drawn = List<Footprint>()
-  while drawn.size < sizes {
-    (one, other) = (60 + rng.below(101), 60 + rng.below(101))
-    drawn.push_unique(Footprint { long_cm: max(one, other), short_cm: min(one, other) })
-  }
-
-  drawn.flat_map(footprint => List.filled(copies, footprint))
-}
-
 test "14 different stacks, or 40 of four sizes, make one batch and get the shortest rows" {
   (sizes, copies) = each((14, 1), (4, 10))
-  footprints = assorted(u64(each(0..5)), sizes, copies)
+  footprints = assorted(u64(each(0..5)), u8(sizes), u8(copies))
   expect floor_length(footprints) == row_by_row(footprints)
 
   var waiting = copy footprints
@@ -107,14 +95,6 @@ fn could_share_a_row(lots: [Lot], length_cm: Int) -> Bool {
   }
 
   width_cm <= 245
-}
-
-// From a small carton to a long beam or a wide crate.
-data Shape { length: Step, width: Step }
-
-fn Shape.footprint(self) -> Footprint {
-  (one, other) = (20 * @length * @length, 5 * @width * @width)
-  Footprint { long_cm: max(one, other), short_cm: min(one, other) }
 }
 
 test "no row is paid for whose stacks would all fit in another" (

@@ -1,6 +1,7 @@
 // Values that the tests of several modules share.
 import json
-import ./cargo { Centimetres, Kilograms, Pallet, Trailer }
+import random
+import ./cargo { Centimetres, Footprint, Kilograms, Pallet, Trailer }
 import ./fuel { Diesel }
 import ./money { Currency, Money, Price }
 import ./quotes { Job }
@@ -108,4 +109,36 @@ pub fn alike_pallets_from(sketches: [Sketch]) -> List<Pallet> {
     max_load_kg = pallet.max_load_kg.map(limit => Kilograms(3 * limit))
     Pallet { ..pallet, length_cm, width_cm, height_cm: pallet.height_cm / 3, max_load_kg }
   })
+}
+
+type Sketches = List<Sketch> where 1 <= it.size <= 6
+
+// A customer's load to generate.
+pub data DrawnLoad { sketches: Sketches, last_section: Step, currency: Currency? }
+
+fn footprint_of(one_cm: Centimetres, other_cm: Centimetres) -> Footprint {
+  Footprint { long_cm: max(one_cm, other_cm), short_cm: min(one_cm, other_cm) }
+}
+
+// A footprint to generate, from a small carton to a long beam or a wide crate.
+pub data Shape { length: Step, width: Step }
+
+// It's up to 720 × 180 cm.
+pub fn Shape.footprint(self) -> Footprint {
+  footprint_of(20 * @length * @length, 5 * @width * @width)
+}
+
+// It's up to 360 × 150 cm, so it goes into a narrower trailer.
+pub fn Shape.compact_footprint(self) -> Footprint {
+  footprint_of(10 * @length * @length, 25 * @width)
+}
+
+// So many each of several different footprints, whose sides are from 60 to 160 cm.
+pub fn assorted(seed: u64, sizes: u8, count: u8) -> List<Footprint> {
+  var rng = random.new(seed), drawn = List<Footprint>()
+  while drawn.size < sizes {
+    drawn.push_unique(footprint_of(60 + rng.below(101), 60 + rng.below(101)))
+  }
+
+  drawn.flat_map(footprint => List.filled(count, footprint))
 }

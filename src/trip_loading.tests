@@ -2,7 +2,7 @@ import random
 import ./cargo { Footprint, Pallet, Trailer }
 import ./loading { arrange }
 import ./models { Drop, from_the_doors }
-import ./samples { Sketch, Step, endless, euro, pallets_from, plain }
+import ./samples { DrawnLoad, Step, endless, euro, pallets_from, plain }
 
 fn own(customer: Str, last_section: Int, pallets: [Pallet]) -> OwnPlan {
   OwnPlan { customer, last_section, plan: arrange(pallets, endless) }
@@ -47,10 +47,6 @@ test "the checks reject rows that block a stack, or that don't fit" {
   expect row_for([1, 1, 1]).fits(240) and not row_for([1, 1, 1]).fits(239)
   expect not TripRow { ..row_for([1]), length_cm: 79 }.fits(245)
 }
-
-type Sketches = List<Sketch> where 1 <= it.size <= 6
-
-data DrawnLoad { last_section: Step, sketches: Sketches }
 
 fn plans_from(drawn: [DrawnLoad]) -> List<OwnPlan> {
   List.filled_by(drawn.size, at => {

@@ -7,7 +7,7 @@ import ./quotes { Quote }
 import ./rates { Band, PerKm }
 import ./route { Ferry, Road, Share }
 import ./samples {
-  Sketch, Step, copies, demo_job, demo_rates, eur, euro, load, numbered, pallets_from, plain, pln,
+  DrawnLoad, copies, demo_job, demo_rates, eur, euro, load, numbered, pallets_from, plain, pln,
   road,
 }
 
@@ -314,15 +314,13 @@ test "a trip is surely too long only with few stacks, and if each load is ordina
   ]) fails :maybe_too_long(_)
 }
 
-type Sketches = List<Sketch> where 1 <= it.size <= 5
-
-data DrawnLoad { sketches: Sketches, last_section: Step?, currency: Currency? }
-
 type DrawnLoads = List<DrawnLoad> where 1 <= it.size <= 10
 
 fn trip_from(drawn: DrawnLoads) -> Trip {
   loads = List.filled_by(drawn.size, at => {
-    last_section = drawn[at].last_section.map(step => Int(step).ceil_div(2))
+    // It's one of the route's three sections, or is left out.
+    section = Int(drawn[at].last_section) % 4
+    last_section: Int? = if section > 0 { section } else { none }
     pallets = pallets_from(drawn[at].sketches)
     Load { customer: "C{at}", pallets, last_section, currency: drawn[at].currency }
   })

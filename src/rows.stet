@@ -38,14 +38,30 @@ pub spec fn needs_at_least(length_cm: Int, pallets: [Pallet], width_cm: Int, roo
   }
 }
 
+// A job's row or a trip's. The only difference is that a trip's stacks are labelled.
+pub trait AnyRow {
+  length(self) -> Centimetres
+  footprints(self) -> List<Footprint>
+}
+
+pub Row is AnyRow {
+  fn length(self) -> Centimetres { @length_cm }
+  fn footprints(self) -> List<Footprint> { @stacks.map(stack => stack.footprint()) }
+}
+
+pub fn floor_length<R: AnyRow>(rows: [R]) -> i128 { rows.sum(row => i128(row.length())) }
+
+pub fn fits_across<R: AnyRow>(row: R, width_cm: Centimetres) -> Bool {
+  (row_cm, footprints) = (row.length(), row.footprints())
+  footprints.all(footprint => footprint.along(row_cm) <= row_cm)
+    and footprints.sum(footprint => i128(footprint.across(row_cm))) <= width_cm
+}
+
 pub fn Row.fits(self, width_cm: Centimetres) -> Bool {
   claim result == @is_within(width_cm)
 
-  @stacks.all(stack => stack.footprint().along(@length_cm) <= @length_cm)
-    and @stacks.sum(stack => i128(stack.footprint().across(@length_cm))) <= width_cm
+  fits_across(self, width_cm)
 }
-
-pub fn floor_length(rows: [Row]) -> i128 { rows.sum(row => i128(row.length_cm)) }
 
 // For each footprint, lists the row of each place that the patterns have for it, last row first.
 fn free_places(patterns: [Pattern]) -> Map<Footprint, List<Int>> {
@@ -65,22 +81,22 @@ pub data Dealt<T: Owned> { length_cm: Centimetres, stacks: List<T> }
 // Gives each stack in turn the first free place that the patterns have for its footprint.
 pub fn deal<T: Owned + Copy + Equal>(
   patterns: [Pattern],
-  stacks: [T],
+  take stacks: List<T>,
   footprint_of: fn(T) -> Footprint,
 ) -> List<Dealt<T>> {
   claim every stack: T {
-    result.sum(row => row.stacks.count_of(stack)) == stacks.count_of(stack)
+    result.sum(row => row.stacks.count_of(stack)) == (old stacks).count_of(stack)
   }
 
   claim every row in result {
-    every stack in row.stacks { stacks.has(stack) }
+    every stack in row.stacks { (old stacks).has(stack) }
   }
 
   var places = free_places(patterns)
   var rows = patterns.map(pattern => Dealt<T> { length_cm: pattern.length_cm, stacks: [] })
-  for done, stack in stacks {
+  for done, stack in take stacks {
     invariant every other: T {
-      rows.sum(row => row.stacks.count_of(other)) == stacks[..done].count_of(other)
+      rows.sum(row => row.stacks.count_of(other)) == (old stacks)[..done].count_of(other)
     }
 
     at = places[footprint_of(stack)].pop() else panic("the search leaves a place for every stack")
@@ -92,10 +108,10 @@ pub fn deal<T: Owned + Copy + Equal>(
 
 // A search only proposes rows. With this check, a bug in it can cause a panic, but never a plan
 // that doesn't fit.
-pub fn check_fit(rows: [Row], width_cm: Centimetres) {
-  claim every row in rows { row.is_within(width_cm) }
-
-  if not rows.all(row => row.fits(width_cm)) { panic("the search only proposes rows that fit") }
+pub fn check_fit<R: AnyRow>(rows: [R], width_cm: Centimetres) {
+  if not rows.all(row => fits_across(row, width_cm)) {
+    panic("the search only proposes rows that fit")
+  }
 }
 
 fn fill_rows(patterns: [Pattern], stacks: [Stack], width_cm: Centimetres) -> List<Row> {
@@ -127,7 +143,7 @@ pub fn form_rows(stacks: [Stack], width_cm: Centimetres) -> List<Row> {
 // these rows. Their order doesn't depend on that of the rows.
 pub fn footprints_of(rows: [Row]) -> List<Footprint> {
   rows
-    .map(row => (row.length_cm, row.stacks.map(stack => stack.footprint())))
+    .map(row => (row.length_cm, row.footprints()))
     .sorted_by(((length_cm, row)) => (length_cm, row.map(each => (each.long_cm, each.short_cm))))
     .flat_map(((_, row)) => row)
 }

@@ -1,8 +1,10 @@
 // Puts several customers' stacks in rows that can be unloaded in order from the rear doors.
-import ./cargo { Centimetres, Pallet }
+import ./cargo { Centimetres, Footprint, Pallet }
 import ./loading { Plan }
 import ./row_search { is_surely_one_batch }
-import ./rows { Row, check_fit, deal, dealing_keeps_sum, floor_length, footprints_of, times_placed }
+import ./rows {
+  AnyRow, check_fit, deal, dealing_keeps_sum, floor_length, footprints_of, times_placed,
+}
 import ./stacks { Stack, times_stacked }
 import ./ordered_search { find_ordered_patterns }
 
@@ -14,6 +16,11 @@ pub data TripStack { customer: Text, last_section: Int, stack: Stack }
 
 // It's a Row whose stacks are labelled with their loads.
 pub data TripRow { length_cm: Centimetres, stacks: List<TripStack> }
+
+pub TripRow is AnyRow {
+  fn length(self) -> Centimetres { @length_cm }
+  fn footprints(self) -> List<Footprint> { @stacks.map(placed => placed.stack.footprint()) }
+}
 
 spec fn TripStack.times_holding(self, customer: Text, pallet: Pallet) -> Int {
   if @customer == customer { @stack.pallets.count_of(pallet) } else { 0 }
@@ -59,16 +66,6 @@ pub spec fn has_nothing_blocked(rows: [TripRow]) -> Bool {
   }
 }
 
-// Labels make no difference to whether rows fit, or to the floor that they take.
-pub fn without_labels(rows: [TripRow]) -> List<Row> {
-  claim result.size == rows.size and every at, row in result {
-    row.length_cm == rows[at].length_cm
-      and every width_cm: Int { row.is_within(width_cm) == rows[at].is_within(width_cm) }
-  }
-
-  rows.map(row => Row { length_cm: row.length_cm, stacks: row.stacks.map(placed => placed.stack) })
-}
-
 // The rows run from the front wall.
 fn can_unload(rows: [TripRow]) -> Bool {
   claim if result { has_nothing_blocked(rows) }
@@ -100,15 +97,15 @@ spec fn carry_just(rows: [TripRow], loads: [OwnPlan]) -> Bool {
     }
 }
 
+fn OwnPlan.labelled(self, stacks: [Stack]) -> List<TripStack> {
+  stacks.map(stack => TripStack { customer: @customer, last_section: @last_section, stack })
+}
+
 fn OwnPlan.rows(self) -> List<TripRow> {
   claim carry_just(result, [self])
   claim result.sum(row => row.length_cm) == @plan.rows.sum(row => row.length_cm)
 
-  @plan.rows.map(row => {
-    stacks =
-      row.stacks.map(stack => TripStack { customer: @customer, last_section: @last_section, stack })
-    TripRow { length_cm: row.length_cm, stacks }
-  })
+  @plan.rows.map(row => TripRow { length_cm: row.length_cm, stacks: @labelled(row.stacks) })
 }
 
 fn OwnPlan.stacks(self) -> List<TripStack> {
@@ -120,7 +117,7 @@ fn OwnPlan.stacks(self) -> List<TripStack> {
     }
   }
 
-  @rows().flat_map(row => row.stacks)
+  @plan.rows.flat_map(row => @labelled(row.stacks))
 }
 
 fn stacks_of(loads: [OwnPlan]) -> List<TripStack> {
@@ -152,17 +149,19 @@ fn search_rows(loads: [OwnPlan], width_cm: Centimetres) -> List<TripRow> {
     .map(stop => footprints_of(stop.flat_map(load => load.plan.rows)))
   patterns = find_ordered_patterns(stops, width_cm)
   queue = stacks_of(in_order)
+  spec stacks = queue
   dealt = deal(patterns, queue, placed => placed.stack.footprint())
-  from_doors = dealt.map(row => TripRow { length_cm: row.length_cm, stacks: row.stacks })
+  var rows = dealt.map(row => TripRow { length_cm: row.length_cm, stacks: row.stacks })
   prove every customer: Text {
     every pallet: Pallet {
-      times_carried(from_doors, customer, pallet) == times_among(queue, customer, pallet)
+      times_carried(rows, customer, pallet) == times_among(stacks, customer, pallet)
     }
   } by {
-    dealing_keeps_sum(dealt, queue, placed => placed.times_holding(customer, pallet))
+    dealing_keeps_sum(dealt, stacks, placed => placed.times_holding(customer, pallet))
   }
 
-  from_doors.reversed()
+  rows.reverse()
+  rows
 }
 
 // Returns rows from the front wall. The search only proposes them, so a bug in it can cause a panic
@@ -178,10 +177,9 @@ pub fn share_rows(loads: [OwnPlan], width_cm: Centimetres) -> List<TripRow> {
 
   // A lone load keeps the rows that it's charged for. Searching them once more could shorten them.
   rows = if loads is [only] { only.rows() } else { search_rows(loads, width_cm) }
-  plain = without_labels(rows)
-  check_fit(plain, width_cm)
+  check_fit(rows, width_cm)
   if not can_unload(rows) { panic("the search keeps the stops in order") }
-  if floor_length(plain) > loads.sum(load => i128(load.plan.floor_length_cm)) {
+  if floor_length(rows) > loads.sum(load => i128(load.plan.floor_length_cm)) {
     panic("the search does no worse than the loads' own rows")
   }
 

@@ -2,6 +2,7 @@ import random
 import ./cargo { Footprint, Pallet, Trailer }
 import ./loading { arrange }
 import ./models { Drop, from_the_doors }
+import ./rows { fits_across }
 import ./samples { DrawnLoad, Step, endless, euro, pallets_from, plain }
 
 fn own(customer: Str, last_section: Int, pallets: [Pallet]) -> OwnPlan {
@@ -14,8 +15,6 @@ fn shown(loads: [OwnPlan]) -> List<Text> {
     "{row.length_cm}: {row.stacks.map(placed => placed.customer).join(" ")}"
   })
 }
-
-fn shared_floor(loads: [OwnPlan]) -> i128 { floor_length(without_labels(share_rows(loads, 245))) }
 
 const crate = Pallet { ..plain, length_cm: 240, width_cm: 100 }
 
@@ -38,14 +37,12 @@ fn row_for(last_sections: [Int]) -> TripRow {
   TripRow { length_cm: 120, stacks }
 }
 
-fn TripRow.fits(self, width_cm: Centimetres) -> Bool { without_labels([self])[0].fits(width_cm) }
-
 test "the checks reject rows that block a stack, or that don't fit" {
   expect can_unload([row_for([2, 3]), row_for([2]), row_for([1, 2])])
   expect not can_unload([row_for([3, 1]), row_for([2])])
   expect not can_unload([row_for([1]), row_for([]), row_for([1, 2])])
-  expect row_for([1, 1, 1]).fits(240) and not row_for([1, 1, 1]).fits(239)
-  expect not TripRow { ..row_for([1]), length_cm: 79 }.fits(245)
+  expect fits_across(row_for([1, 1, 1]), 240) and not fits_across(row_for([1, 1, 1]), 239)
+  expect not fits_across(TripRow { ..row_for([1]), length_cm: 79 }, 245)
 }
 
 fn plans_from(drawn: [DrawnLoad]) -> List<OwnPlan> {
@@ -68,7 +65,7 @@ test "each load keeps its own stacks, in rows no longer than they need be" (draw
     expect theirs.all(each => each.last_section == load.last_section)
   }
 
-  expect rows.all(row => not TripRow { ..row, length_cm: row.length_cm - 1 }.fits(245))
+  expect rows.all(row => not fits_across(TripRow { ..row, length_cm: row.length_cm - 1 }, 245))
 }
 
 type SmallLoads = List<DrawnLoad> where it.size <= 4
@@ -79,7 +76,7 @@ test "a small trip gets the shortest rows for its stacks" (drawn: SmallLoads) {
     Drop { footprint: placed.stack.footprint(), last_section: placed.last_section }
   })
 
-  expect shared_floor(loads) == from_the_doors(drops)
+  expect floor_length(share_rows(loads, 245)) == from_the_doors(drops)
 }
 
 // Loads of up to four pallets that all differ, and come off together, so they take several batches.
@@ -108,13 +105,13 @@ test "trips that take several batches are shorter than their own rows" {
   trips = List.filled_by(4, seed => varied_loads(u64(seed)))
   expect trips.map(loads => loads.sum(load => load.plan.floor_length_cm))
     == [2395, 2140, 1695, 2080]
-  expect trips.map(loads => shared_floor(loads)) == [1865, 1755, 1195, 1610]
+  expect trips.map(loads => floor_length(share_rows(loads, 245))) == [1865, 1755, 1195, 1610]
 }
 
 test "a row of more than one batch is kept whole" {
   beams =
     List.filled_by(16, at => Pallet { ..plain, id: "p{at}", length_cm: 600 - at, width_cm: 15 })
-  expect shared_floor([own("A", 1, beams), own("B", 1, [plain])]) == 680
+  expect floor_length(share_rows([own("A", 1, beams), own("B", 1, [plain])], 245)) == 680
 }
 
 type AnyPallets = List<(Pallet, Step)> where it.size <= 9

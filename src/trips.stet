@@ -17,7 +17,6 @@ import ./route { Section }
 import ./rows { floor_length, times_placed }
 import ./trip_loading {
   OwnPlan, TripRow, has_few_stacks, has_nothing_blocked, share_rows, times_carried, times_planned,
-  without_labels,
 }
 
 // It goes on at the start, and comes off after its last section, counted from 1, or else at the
@@ -277,7 +276,7 @@ fn plan_trip(trip: Trip, loads: [OwnPlan]) -> TripPlan {
   if weight_kg > trailer.payload_kg { fail TripRefusal.too_heavy(weight_kg - trailer.payload_kg) }
 
   rows = share_rows(loads, trailer.width_cm)
-  length_cm = floor_length(without_labels(rows))
+  length_cm = floor_length(rows)
   if length_cm > trailer.length_cm {
     excess_cm = length_cm - trailer.length_cm
     tried_every_plan =

@@ -64,5 +64,14 @@ pub proof fn currencies_change_no_plan_or_weight(one: Trip, other: Trip, rates: 
     }
 
     prove plans_of(first) == plans_of(second)
+    bills_keep_own_weights(one, rates)
+    bills_keep_own_weights(other, rates)
+  }
+}
+
+proof fn bills_keep_own_weights(trip: Trip, rates: Rates) {
+  claim if quote_trip(trip, rates) returns quoted and trip.own_quotes(rates) returns loads {
+    quoted.bills.size == loads.size
+      and every at, bill in quoted.bills { bill.weights == loads[at].quote.weights }
   }
 }

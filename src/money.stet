@@ -116,21 +116,21 @@ fn Exchange.units_of(self, sum: Unrounded, rounding: Rounding) -> i128 {
   round(sum.numerator, times, i128(sum.denominator) * over, rounding)
 }
 
-pub fn Exchange.convert(self, sum: Unrounded) -> Amount {
+pub fn Exchange.convert(self, sum: Unrounded, rounding: Rounding = :to_nearest) -> Amount {
   claim if succeeds { result >= 0 }
-  claim if succeeds {
+  claim if succeeds and rounding is :to_nearest {
     result.units == @worth(sum.numerator, sum.denominator, sum.currency)
   }
 
   claim if sum.currency != @target and @pln_per_eur is none { fails }
-  claim if fails Refusal(refusal) {
+  claim if fails Refusal(refusal) and rounding is :to_nearest {
     match @worth(sum.numerator, sum.denominator, sum.currency) {
       none => refusal is :no_exchange_rate
       some(units) => refusal is :number_too_large and is_too_large(units)
     }
   }
 
-  amount_of(@units_of(sum, :to_nearest))
+  amount_of(@units_of(sum, rounding))
 }
 
 fn Money.part(self, part: Int, whole: Int) -> Unrounded {
@@ -147,7 +147,7 @@ pub fn Exchange.part_of(self, sum: Money, part: Int, whole: Int, rounding: Round
     result.units == @part_due(sum, part, whole, rounding) and result >= 0
   }
 
-  amount_of(@units_of(sum.part(part, whole), rounding))
+  @convert(sum.part(part, whole), rounding)
 }
 
 // What grosze and cents are worth together, with nothing rounded, in ten-thousandths of a grosz.

@@ -51,7 +51,6 @@ proof fn section_is_shared(
 
   sharing = sharings[at]
   payers = loads.map(own => own.payer_on(at))
-  prove bills.sum(bill => bill.count_on(at, payload_kg)) == payers.sum(payer => payer.kg)
   prove every load, bill in bills {
     bill.paid_on(at) == sharing.due_of(route[at].cost(), payers[load].kg, bill.currency)
   }

@@ -25,10 +25,7 @@ proof fn sum_by_rows<T: Owned + Copy + Equal>(rows: [Dealt<T>], f: fn(T) -> Int)
   claim rows.flat_map(row => row.stacks).sum(f) == rows.sum(row => row.stacks.sum(f))
   decreases rows.size
 
-  if rows.first() is some(first) {
-    prove rows.flat_map(row => row.stacks) == first.stacks + rows[1..].flat_map(row => row.stacks)
-    sum_by_rows(rows[1..], f)
-  }
+  if rows.size > 0 { sum_by_rows(rows[1..], f) }
 }
 
 proof fn count_by_rows<T: Owned + Copy + Equal>(rows: [Dealt<T>], stack: T) {

@@ -35,7 +35,6 @@ proof fn strongest_order_keeps_rules(sorted: [Pallet], order: [Pallet]) {
   at = order.find(sorted[0]) else never
   prove rank(sorted[0]) <= rank(order[0])
   prove every level in 0..order.size { lies_within(order[level], order[0]) }
-  prove sorted[0].footprint() == order[0].footprint()
   if order.size > 1 {
     rest = order.without(at)
     rules_survive_removal(order, at)

@@ -1,4 +1,4 @@
-// The library's entry point, which quotes for carrying part of a truck's load.
+// Quotes for one customer's job: arranges its load, weighs it and prices its route.
 
 must only panic explicitly
 
